@@ -1,0 +1,70 @@
+// Where every object is, and which of them are on loan.
+import ./village { Item, Kind, Person, Place }
+
+// An object that plays no part in a morning is `elsewhere`.
+pub type Spot = carried | kept_by(Person) | lying(Place) | inside_goat | elsewhere
+
+pub data Loan { item: Item, lender: Person }
+
+// Each object has one slot in `spots`, so it can't be in two places or in none.
+pub type Goods { spots: List<Spot>, pub readonly loans: List<Loan> }
+  claim @spots.size == Item.all.size
+  // Nobody is ever said to be owed a thing that they have in their hands.
+  claim every loan in @loans { @spots[Int(loan.item)] != :kept_by(loan.lender) }
+
+pub fn Goods.new() -> Goods {
+  claim result.loans.is_empty()
+  claim every item: Item { result.spot_of(item) == :elsewhere }
+
+  Goods { spots: List.filled(Item.all.size, Spot.elsewhere), loans: [] }
+}
+
+pub fn Goods.spot_of(self, item: Item) -> Spot { @spots[Int(item)] }
+
+pub fn Goods.items_at(self, spot: Spot) -> List<Item> {
+  claim every item: Item { result.has(item) == (@spot_of(item) == spot) }
+
+  Item.all.filter(item => @spot_of(item) == spot)
+}
+
+pub fn Goods.find(self, kind: Kind, spot: Spot) -> Item? {
+  claim if result is some(item) { item.kind == kind and @spot_of(item) == spot }
+  claim if result is none {
+    every item: Item { item.kind != kind or @spot_of(item) != spot }
+  }
+
+  Item.all.first_where(item => item.kind == kind and @spot_of(item) == spot)
+}
+
+// A loan ends when the object reaches its lender's hands, and in no other way.
+pub fn Goods.move(edit self, item: Item, to: Spot) {
+  claim @spot_of(item) == to
+  claim every other: Item {
+    other == item or @spot_of(other) == (old self).spot_of(other)
+  }
+
+  claim every loan: Loan {
+    @loans.has(loan) == ((old @loans).has(loan) and @spot_of(loan.item) != :kept_by(loan.lender))
+  }
+
+  @loans.retain(loan => loan.item != item or to != :kept_by(loan.lender))
+  @spots[Int(item)] = to
+}
+
+// Puts an object in the apprentice's hands, and writes down who is owed it.
+pub fn Goods.lend(edit self, item: Item, lender: Person) {
+  claim @spot_of(item) == :carried
+  claim every other: Item {
+    other == item or @spot_of(other) == (old self).spot_of(other)
+  }
+
+  claim @loans == old @loans + [Loan { item, lender }]
+
+  @spots[Int(item)] = :carried
+  @loans.push(Loan { item, lender })
+}
+
+pub proof fn every_object_has_exactly_one_location(goods: Goods, item: Item, other: Spot) {
+  claim goods.items_at(goods.spot_of(item)).has(item)
+  claim other == goods.spot_of(item) or not goods.items_at(other).has(item)
+}
