@@ -1,0 +1,80 @@
+// What the apprentice knows. This module can't see the village, so a memory starts empty and grows
+// only by `look` and `hear`.
+import ./village { Kind, Person, Place }
+
+// A thing counts as being at a place only while it's lying there for anyone to pick up.
+pub type Subject = person(Person) | thing(Kind)
+
+pub type News = is_at(Subject, Place) | is_not_at(Subject, Place) | wants(Person, Kind)
+pub type Source = own_eyes | told_by(Person) | note_from(Person)
+pub data Fact { news: News, source: Source }
+
+// Where he believes that something is, and why.
+pub data Lead { place: Place, source: Source }
+
+pub type Memory { pub readonly facts: List<Fact> }
+
+pub fn Memory.new() -> Memory {
+  claim result.facts.is_empty()
+
+  Memory { facts: [] }
+}
+
+fn Fact.is_about(self, subject: Subject) -> Bool {
+  match @news {
+    :is_at(other, _) | :is_not_at(other, _) => other == subject
+    :wants(_, _) => false
+  }
+}
+
+// He believes whatever he learned last, even if it's wrong.
+pub fn Memory.lead_to(self, subject: Subject) -> Lead? {
+  claim if result is some(lead) {
+    @facts.has(Fact { news: :is_at(subject, lead.place), source: lead.source })
+  }
+
+  fact = try @facts.last_where(known => known.is_about(subject))
+  :is_at(_, place) = fact.news else return none
+  Lead { place, source: fact.source }
+}
+
+pub fn Memory.last_request(self) -> Kind? {
+  claim if result is some(kind) {
+    any fact in @facts { fact.news is :wants(_, wanted) and wanted == kind }
+  }
+
+  fact = try @facts.last_where(known => known.news is :wants(_, _))
+  :wants(_, kind) = fact.news else return none
+  kind
+}
+
+pub fn Memory.hear(edit self, news: News, source: Source) {
+  claim @facts == old @facts + [Fact { news, source }]
+
+  @facts.push(Fact { news, source })
+}
+
+spec fn is_plain_to_see(news: News, here: Place, in_sight: [Subject]) -> Bool {
+  match news {
+    :is_at(subject, place) => place == here and in_sight.has(subject)
+    :is_not_at(subject, place) => place == here and not in_sight.has(subject)
+    :wants(_, _) => false
+  }
+}
+
+const subjects: List<Subject> =
+  Person.all.map(person => Subject.person(person)) + Kind.all.map(kind => Subject.thing(kind))
+
+// Notes whatever surprises him here: something that's in sight, or something that isn't after all.
+pub fn Memory.look(edit self, here: Place, in_sight: [Subject]) {
+  claim every fact in @facts {
+    (old @facts).has(fact) or is_plain_to_see(fact.news, here, in_sight)
+  }
+
+  for subject in subjects {
+    is_expected = @lead_to(subject)?.place == here
+    if in_sight.has(subject) == is_expected { continue }
+    news: News = if is_expected { :is_not_at(subject, here) } else { :is_at(subject, here) }
+    @facts.push(Fact { news, source: :own_eyes })
+  }
+}

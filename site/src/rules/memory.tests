@@ -1,0 +1,37 @@
+const goat = Subject.thing(:goat)
+
+test "he wakes knowing nothing, not even that Mrs. Pell is at home" {
+  expect Memory().lead_to(:person(:pell)) is none
+  expect Memory().last_request() is none
+}
+
+test "he remembers what he saw after he has walked on" {
+  var memory = Memory()
+  memory.look(:cottage, [goat])
+  memory.look(:dairy, [])
+  expect memory.lead_to(goat) == Lead { place: :cottage, source: :own_eyes }
+}
+
+test "he believes a rumor until he has seen that it's false" {
+  var memory = Memory()
+  memory.hear(:is_at(goat, :pond), :told_by(:dunn))
+  memory.look(:green, [])
+  expect memory.lead_to(goat) == Lead { place: :pond, source: :told_by(:dunn) }
+  memory.look(:pond, [])
+  expect memory.lead_to(goat) is none
+}
+
+test "a second look teaches him nothing" {
+  var memory = Memory()
+  memory.look(:green, [goat])
+  memory.look(:green, [goat])
+  expect memory.facts.size == 1
+}
+
+test "the latest request is the one that he has in mind" {
+  var memory = Memory()
+  memory.hear(:wants(:pell, :bowl), :told_by(:pell))
+  memory.hear(:wants(:quill, :goat), :told_by(:quill))
+  memory.look(:green, [:thing(:spectacles)])
+  expect memory.last_request() == Kind.goat
+}
