@@ -1,0 +1,71 @@
+// Everything that can happen in a panel of the comic.
+import ./goods { Goods }
+import ./memory { Source, Subject }
+import ./mornings { Absence, Chore }
+import ./village { Item, Kind, Person, Place }
+
+pub type Event =
+  | set_off
+  | walked
+  | followed_lead(Subject, Source)
+  | walked_back
+  | picked_up(Item)
+  | not_there(Subject)
+  | no_idea(Subject)
+  | nothing_requested
+  | has_already(Item)
+  | has_none(Kind)
+  | greeted(Person, request: Kind?)
+  | too_busy(Person, Chore)
+  | read_note(Absence)
+  | waited(minutes: Int, until: Person?)
+  | helped(Chore)
+  | no_help_needed
+  | heard_rumor(Kind, Place)
+  | no_news(Person)
+  | refused(Person, price: Kind)
+  | none_to_spare(Person, Kind)
+  | no_swap(Person, Item)
+  | borrowed(Person, Item)
+  | swapped(Item)
+  | returned(Person, Item)
+  | delivered(Item)
+  | shrugged
+  | baked
+  | empty_handed
+  | out_of_time
+  // An absurdity can't be recorded without the card that caused it.
+  | absurd(Folly, culprit: Int)
+
+pub type Folly =
+  | walked_in_circle
+  | knocked_outdoors
+  | watched_chore(Person)
+  | asked_fixture_for(Kind)
+  | asked_fixture_for_news
+  | haggled_with_fixture(Item)
+  | asked_baker_for_butter
+  | gave_to_fixture(Item)
+  | gave_to_goat(Item)
+  | gave_away(Person, Item)
+  | too_much_butter(Item)
+  | goat_ate_butter
+  | kept_butter
+  | stranded(after_failure: Bool)
+
+// One moment of a morning, as it stood when the event was over.
+pub data Panel {
+  event: Event,
+  // The card that he was obeying. The first and last panels have none.
+  card: Int?,
+  time: Int,
+  place: Place,
+  host: Person?,
+  chore: Chore?,
+  goods: Goods,
+}
+
+pub fn Panel.culprit(self) -> Int? {
+  :absurd(_, culprit) = @event else return none
+  culprit
+}

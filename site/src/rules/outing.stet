@@ -1,0 +1,116 @@
+// A morning in progress, and the few things that the apprentice can do to it.
+import ./events { Event, Folly, Panel }
+import ./goods { Goods, Spot }
+import ./memory { Memory, News, Source, Subject }
+import ./mornings { Chore, Morning, start_time }
+import ./village { Item, Kind, Person, Place }
+
+pub const walking_minutes = 10
+
+pub type Outing {
+  pub readonly morning: Morning,
+  pub readonly goods: Goods,
+  pub readonly memory: Memory,
+  pub readonly time: Int = start_time,
+  pub readonly place: Place = :bakery,
+  pub readonly panels: List<Panel> = [],
+  // The card that he's obeying.
+  pub card: Int? = none,
+  // The card that put the goat in his charge, which is to blame for whatever she eats.
+  goat_card: Int? = none,
+  helped: List<Person> = [],
+}
+
+pub fn Outing.new(morning: Morning) -> Outing {
+  var outing = Outing { morning, goods: morning.goods_at_dawn(), memory: Memory() }
+  outing.show(:set_off)
+  outing
+}
+
+// The person who is where he is.
+pub fn Outing.host(self) -> Person? {
+  Person.all.first_where(person => @morning.place_of(person, @time) == @place)
+}
+
+// What that person is busy with.
+pub fn Outing.chore(self) -> Chore? {
+  host = try @host()
+  if @helped.has(host) { none } else { @morning.chore_of(host) }
+}
+
+pub fn Outing.carried(self, kind: Kind) -> Item? { @goods.find(kind, :carried) }
+
+pub fn Outing.is_delivered(self) -> Bool { @goods.find(:butter, :kept_by(:baker)) is not none }
+
+spec fn Outing.is_here(self, subject: Subject) -> Bool {
+  match subject {
+    :person(person) => @morning.place_of(person, @time) == @place
+    :thing(kind) => any item: Item { item.kind == kind and @goods.spot_of(item) == :lying(@place) }
+  }
+}
+
+fn Outing.in_sight(self) -> List<Subject> {
+  // He can't see anything that's somewhere else.
+  claim every subject in result { @is_here(subject) }
+
+  var subjects = List<Subject>()
+  if @host() is some(host) { subjects.push(:person(host)) }
+  for item in @goods.items_at(:lying(@place)) { subjects.push(:thing(item.kind)) }
+  subjects
+}
+
+// Adds a panel to the strip. He sees what's in the panel just when the reader does.
+pub fn Outing.show(edit self, event: Event) {
+  @memory.look(@place, @in_sight())
+  @panels.push(Panel {
+    event,
+    card: @card,
+    time: @time,
+    place: @place,
+    host: @host(),
+    chore: @chore(),
+    goods: @goods,
+  })
+}
+
+// Shows an absurdity that the card in hand has caused.
+pub fn Outing.blunder(edit self, folly: Folly) {
+  @show(:absurd(folly, @card else panic("he does nothing without a card")))
+}
+
+pub fn Outing.spend(edit self, minutes: Int) { @time += minutes }
+
+pub fn Outing.hear(edit self, news: News, source: Source) {
+  // He is told things only to his face, and reads a note only at the door that it's on.
+  proved require match source {
+    :told_by(teller) => @host() == teller
+    :note_from(writer) => writer.home == @place
+    :own_eyes => false
+  }
+
+  @memory.hear(news, source)
+}
+
+pub fn Outing.finish_chore(edit self, person: Person) { @helped.push(person) }
+
+pub fn Outing.move(edit self, item: Item, to: Spot) {
+  @goods.move(item, to)
+  if item == :goat { @goat_card = @card }
+}
+
+pub fn Outing.borrow(edit self, item: Item, lender: Person) {
+  @goods.lend(item, lender)
+  if item == :goat { @goat_card = @card }
+}
+
+// Shows the journey as `event`. Butter doesn't survive a walk with the goat.
+pub fn Outing.walk_to(edit self, place: Place, event: Event) {
+  @place = place
+  @time += walking_minutes
+  @show(event)
+
+  if @carried(:goat) is not none and @carried(:butter) is some(butter) {
+    @goods.move(butter, :inside_goat)
+    @show(:absurd(:goat_ate_butter, @goat_card else panic("he never sets off with the goat")))
+  }
+}
