@@ -1,0 +1,106 @@
+// The cards that get a neighbor's attention. Each function returns whether its card worked.
+import ./events { Folly }
+import ./mornings { deadline }
+import ./outing { Outing }
+import ./village { Kind, Person }
+
+pub const helping_minutes = 30
+const longest_wait = 60
+
+// Returns the person who is here and free to talk. With nobody there, he talks anyway, as `folly`.
+pub fn listener(edit outing: Outing, folly: Folly) -> Person? {
+  claim result is none or result == outing.host()
+
+  outing.spend(5)
+  host = outing.host() else {
+    outing.blunder(folly)
+    outing.spend(10)  // It would be rude not to wait for the answer.
+    return none
+  }
+
+  chore = outing.chore() else return host
+  outing.show(:too_busy(host, chore))
+  none
+}
+
+// Has the host say what they're still waiting to be given, if anything.
+pub fn hear_request(edit outing: Outing) -> Kind? {
+  host = try outing.host()
+  price = try outing.morning.price_of(host)
+  if outing.goods.find(price, :kept_by(host)) is not none { return none }
+  outing.hear(:wants(host, price), :told_by(host))
+  price
+}
+
+pub fn greet(edit outing: Outing, host: Person) -> Bool {
+  if outing.chore() is some(chore) {
+    outing.show(:too_busy(host, chore))
+    return false
+  }
+
+  request = hear_request(edit outing)
+  outing.show(:greeted(host, request))
+  true
+}
+
+pub fn knock(edit outing: Outing) -> Bool {
+  outing.spend(5)
+  resident = Person.all.first_where(person => person.home == outing.place) else {
+    outing.blunder(:knocked_outdoors)
+    return false
+  }
+
+  if outing.host() is some(host) { return greet(edit outing, host) }
+
+  absence = outing.morning.absence_of(resident) else panic("whoever isn't absent is at home")
+  if absence is :over_at(place) { outing.hear(:is_at(:person(resident), place), :note_from(resident)) }
+  outing.show(:read_note(absence))
+  false
+}
+
+pub fn wait(edit outing: Outing) -> Bool {
+  var minutes = 0
+  while minutes < longest_wait and outing.time < deadline and not has_free_host(outing) {
+    outing.spend(5)
+    minutes += 5
+  }
+
+  host = outing.host() else {
+    outing.show(:waited(minutes, none))
+    return false
+  }
+
+  if outing.chore() is not none {
+    outing.blunder(:watched_chore(host))
+    return false
+  }
+
+  if minutes > 0 { outing.show(:waited(minutes, host)) }
+  greet(edit outing, host)
+}
+
+fn has_free_host(outing: Outing) -> Bool { outing.host() is not none and outing.chore() is none }
+
+pub fn help(edit outing: Outing) -> Bool {
+  (some(host), some(chore)) = (outing.host(), outing.chore()) else {
+    outing.show(:no_help_needed)
+    return false
+  }
+
+  outing.spend(helping_minutes)
+  outing.show(:helped(chore))
+  outing.finish_chore(host)
+  true
+}
+
+pub fn ask_news(edit outing: Outing) -> Bool {
+  host = listener(edit outing, :asked_fixture_for_news) else return false
+  if outing.morning.rumors.first_where(told => told.teller == host) is some(rumor) {
+    outing.hear(:is_at(:thing(rumor.kind), rumor.place), :told_by(host))
+    outing.show(:heard_rumor(rumor.kind, rumor.place))
+  } else {
+    outing.show(:no_news(host))
+  }
+
+  true
+}

@@ -1,0 +1,97 @@
+// The cards by which things change hands. Each function returns whether its card worked.
+import ./calling { hear_request, listener }
+import ./events { Event }
+import ./outing { Outing }
+import ./village { Item, Kind, Person }
+
+pub fn borrow(edit outing: Outing, kind: Kind) -> Bool {
+  // Mrs. Pell lends only after her bowl is returned.
+  claim if result and outing.host() == Person.pell {
+    (old outing).goods.spot_of(:bowl) == :kept_by(:pell)
+  }
+
+  host = listener(edit outing, :asked_fixture_for(kind)) else return false
+  if host == :baker and kind == :butter {
+    outing.blunder(:asked_baker_for_butter)
+    return false
+  }
+
+  // Farmer Dunn doesn't lend, however many eggs he has been given.
+  price = hear_request(edit outing)
+  if price is not none or host == :dunn {
+    outing.show(:refused(host, price else :eggs))
+    return false
+  }
+
+  item = spare(edit outing, host, kind) else return false
+  outing.borrow(item, host)
+  show_gain(edit outing, item, :borrowed(host, item))
+  true
+}
+
+pub fn swap(edit outing: Outing, kind: Kind) -> Bool {
+  offer = take_out(edit outing, kind) else return false
+  host = listener(edit outing, :haggled_with_fixture(offer)) else return false
+  if host != :dunn or kind != :eggs {
+    outing.show(:no_swap(host, offer))
+    return false
+  }
+
+  butter = spare(edit outing, host, :butter) else return false
+  outing.move(offer, :kept_by(host))
+  outing.move(butter, :carried)
+  show_gain(edit outing, butter, :swapped(butter))
+  true
+}
+
+// This works whenever he has the thing, since the card doesn't say who is to get it.
+pub fn hand_over(edit outing: Outing, kind: Kind) -> Bool {
+  item = take_out(edit outing, kind) else return false
+  outing.spend(5)
+  if outing.host() is some(host) { give(edit outing, item, host) } else { abandon(edit outing, item) }
+  true
+}
+
+fn give(edit outing: Outing, item: Item, host: Person) {
+  outing.move(item, :kept_by(host))
+  if item.kind == :butter and host == :baker {
+    outing.show(:delivered(item))
+  } else if item.kind != :butter and item.owner == host {
+    outing.show(:returned(host, item))
+  } else {
+    outing.blunder(:gave_away(host, item))
+  }
+}
+
+fn abandon(edit outing: Outing, item: Item) {
+  if outing.goods.spot_of(:goat) == :lying(outing.place) {
+    outing.move(item, if item.kind.is_edible { :inside_goat } else { :lying(outing.place) })
+    outing.blunder(:gave_to_goat(item))
+  } else {
+    outing.move(item, :lying(outing.place))
+    outing.blunder(:gave_to_fixture(item))
+  }
+}
+
+// Finds a thing in his basket, or shows that he has none.
+fn take_out(edit outing: Outing, kind: Kind) -> Item? {
+  item = outing.carried(kind)
+  if item is none { outing.show(:has_none(kind)) }
+  item
+}
+
+// Finds a thing of the host's, or shows that they have none.
+fn spare(edit outing: Outing, host: Person, kind: Kind) -> Item? {
+  item = outing.goods.find(kind, :kept_by(host))
+  if item is none { outing.show(:none_to_spare(host, kind)) }
+  item
+}
+
+fn show_gain(edit outing: Outing, item: Item, event: Event) {
+  butter_count = outing.goods.items_at(:carried).count(other => other.kind == :butter)
+  if item.kind == :butter and butter_count > 1 {
+    outing.blunder(:too_much_butter(item))
+  } else {
+    outing.show(event)
+  }
+}

@@ -1,0 +1,95 @@
+import ./events { Event }
+import ./mornings { mornings }
+import ./plan { Order }
+
+const hand_bowl = Order.hand_over(:named(:bowl))
+
+data Trial { outing: Outing, did_work: Bool, event: Event }
+
+// Obeys every order on the morning that has this number, and reports on the last of them.
+fn trial(number: Int, orders: [Order]) -> Trial {
+  var outing = Outing(mornings[number - 1]), did_work = false
+  for card, order in orders { did_work = obey(edit outing, Instruction { card, order }) }
+  event = outing.panels[outing.panels.size - 1].event
+  Trial { outing, did_work, event }
+}
+
+fn Trial.ending(self) -> (Bool, Event) { (@did_work, @event) }
+
+test "Mrs. Pell lends only after her bowl is returned" {
+  expect trial(1, [:go(:cottage), :borrow(:butter)]).ending() == (false, :refused(:pell, :bowl))
+  polite = trial(1, [:go(:cottage), hand_bowl, :borrow(:butter)])
+  expect polite.ending() == (true, :borrowed(:pell, :pell_butter))
+  expect polite.outing.goods.loans == [Loan { item: :pell_butter, lender: :pell }]
+}
+
+test "Farmer Dunn swaps butter for eggs, and for nothing else, and never lends" {
+  goods = trial(1, [:go(:dairy), :swap(:eggs)]).outing.goods
+  expect goods.items_at(:carried) == [Item.dunn_butter, :bowl]
+  expect goods.items_at(:kept_by(:dunn)) == [Item.baker_eggs]
+  expect trial(1, [:go(:dairy), :swap(:bowl)]).ending() == (false, :no_swap(:dunn, :bowl))
+  expect not trial(1, [:go(:cottage), :swap(:eggs)]).did_work
+  expect not trial(1, [:go(:dairy), :hand_over(:named(:eggs)), :borrow(:butter)]).did_work
+}
+
+test "he keeps the eggs when there's no butter to swap them for" {
+  short = trial(6, [:go(:dairy), :swap(:eggs)])
+  expect short.ending() == (false, :none_to_spare(:dunn, :butter))
+  expect short.outing.goods.spot_of(:baker_eggs) == :carried
+}
+
+test "borrowed eggs are still owed after they've been swapped" {
+  goods = trial(5, [:go(:parsonage), :borrow(:eggs), :go(:dairy), :swap(:eggs)]).outing.goods
+  expect goods.spot_of(:quill_eggs) == :kept_by(:dunn)
+  expect goods.loans.has(Loan { item: :quill_eggs, lender: :quill })
+}
+
+test "with nobody there, he hands things to a door or a goat" {
+  expect trial(5, [:go(:cottage), hand_bowl]).ending()
+    == (true, :absurd(:gave_to_fixture(:bowl), 1))
+  fed = trial(2, [:go(:cottage), hand_bowl, :hand_over(:named(:eggs))])
+  expect fed.event == :absurd(:gave_to_goat(:baker_eggs), 2)
+  expect fed.outing.goods.spot_of(:bowl) == :lying(:cottage)
+  expect fed.outing.goods.spot_of(:baker_eggs) == :inside_goat
+}
+
+test "a busy neighbor has time for him once he has helped, and not if he only waits" {
+  expect trial(3, [:go(:cottage), :knock]).ending() == (false, :too_busy(:pell, :laundry))
+  expect trial(3, [:go(:cottage), :wait]).ending() == (false, :absurd(:watched_chore(:pell), 1))
+  helpful = trial(3, [:go(:cottage), :help, :knock])
+  expect helpful.did_work and helpful.outing.time == 7 * 60 + 45
+}
+
+test "he waits until someone comes, but for no more than an hour" {
+  expect trial(4, [:go(:dairy), :wait]).outing.time == 8 * 60
+  expect trial(4, [:go(:dairy), :wait]).did_work
+  expect trial(3, [:go(:dairy), :wait]).ending() == (false, :waited(60, none))
+}
+
+test "he can find Mrs. Pell only after he has read her note" {
+  expect trial(7, [:go(:cottage), :find(:pell)]).ending() == (false, :no_idea(:person(:pell)))
+  found = trial(7, [:go(:cottage), :knock, :find(:pell)])
+  expect found.did_work and found.outing.place == :green
+}
+
+test "he fetches from where he was told to look, rightly or wrongly" {
+  fetch = Order.fetch(:named(:spectacles))
+  misled = trial(8, [:go(:cottage), :ask_news, fetch])
+  expect not misled.did_work and misled.outing.panels.any(panel => panel.place == :green)
+  expect trial(8, [:go(:dairy), :ask_news, fetch]).outing.carried(:spectacles) is not none
+}
+
+test "what was asked for means nothing until someone has asked" {
+  expect trial(6, [:go(:dairy), :fetch(:requested)]).ending() == (false, :nothing_requested)
+  favor =
+    trial(6, [:go(:dairy), :go(:parsonage), :knock, :fetch(:requested), :hand_over(:requested)])
+  expect favor.ending() == (true, :returned(:quill, :goat))
+}
+
+test "he takes other cards literally too" {
+  expect trial(1, [:go(:bakery)]).event == :absurd(:walked_in_circle, 0)
+  expect trial(1, [:borrow(:butter)]).event == :absurd(:asked_baker_for_butter, 0)
+  expect trial(1, [:go(:pond), :knock]).event == :absurd(:knocked_outdoors, 1)
+  greedy = trial(1, [:go(:cottage), hand_bowl, :borrow(:butter), :go(:dairy), :swap(:eggs)])
+  expect greedy.event == :absurd(:too_much_butter(:dunn_butter), 4)
+}
