@@ -53,7 +53,10 @@ pub fn knock(edit outing: Outing) -> Bool {
   if outing.host() is some(host) { return greet(edit outing, host) }
 
   absence = outing.morning.absence_of(resident) else panic("whoever isn't absent is at home")
-  if absence is :over_at(place) { outing.hear(:is_at(:person(resident), place), :note_from(resident)) }
+  if absence is :over_at(place) {
+    outing.hear(:is_at(:person(resident), place), :note_from(resident))
+  }
+
   outing.show(:read_note(absence))
   false
 }

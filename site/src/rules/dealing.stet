@@ -48,7 +48,12 @@ pub fn swap(edit outing: Outing, kind: Kind) -> Bool {
 pub fn hand_over(edit outing: Outing, kind: Kind) -> Bool {
   item = take_out(edit outing, kind) else return false
   outing.spend(5)
-  if outing.host() is some(host) { give(edit outing, item, host) } else { abandon(edit outing, item) }
+  if outing.host() is some(host) {
+    give(edit outing, item, host)
+  } else {
+    abandon(edit outing, item)
+  }
+
   true
 }
 

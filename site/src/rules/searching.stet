@@ -25,7 +25,10 @@ fn follow_lead(edit outing: Outing, subject: Subject) -> Bool {
     return false
   }
 
-  if lead.place != outing.place { outing.walk_to(lead.place, :followed_lead(subject, lead.source)) }
+  if lead.place != outing.place {
+    outing.walk_to(lead.place, :followed_lead(subject, lead.source))
+  }
+
   true
 }
 
@@ -43,6 +46,7 @@ pub fn find(edit outing: Outing, person: Person) -> Bool {
 // He comes back to where he started, with the thing or without it.
 pub fn fetch(edit outing: Outing, kind: Kind) -> Bool {
   claim outing.place == (old outing).place
+
   // He never gets hold of a thing that he knew nothing about.
   claim if (old outing).memory.lead_to(:thing(kind)) is none {
     identical(outing.goods, (old outing).goods)

@@ -28,15 +28,15 @@ pub table Kind | label: Str       | is_edible: Bool {
 }
 
 // The objects themselves. There is just one of each.
-pub table Item | label: Str | kind: Kind | owner: Person {
-  pell_butter | "Mrs. Pell’s butter" | :butter | :pell
-  dunn_butter | "the dairy’s butter" | :butter | :dunn
-  quill_butter | "the parson’s butter" | :butter | :quill
-  baker_eggs | "the bakery’s eggs" | :eggs | :baker
-  quill_eggs | "the parson’s eggs" | :eggs | :quill
-  bowl | "the blue bowl" | :bowl | :pell
-  goat | "the goat" | :goat | :quill
-  spectacles | "the spectacles" | :spectacles | :quill
+pub table Item | label: Str            | kind: Kind  | owner: Person {
+  pell_butter  | "Mrs. Pell’s butter"  | :butter     | :pell
+  dunn_butter  | "the dairy’s butter"  | :butter     | :dunn
+  quill_butter | "the parson’s butter" | :butter     | :quill
+  baker_eggs   | "the bakery’s eggs"   | :eggs       | :baker
+  quill_eggs   | "the parson’s eggs"   | :eggs       | :quill
+  bowl         | "the blue bowl"       | :bowl       | :pell
+  goat         | "the goat"            | :goat       | :quill
+  spectacles   | "the spectacles"      | :spectacles | :quill
 }
 
 pub Place is Json

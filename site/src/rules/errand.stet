@@ -1,0 +1,131 @@
+// The errand as the player writes it: a flat list of cards, each of which names its group.
+import json { Json }
+import extra/viewers/nesting
+import ./plan { Instruction, Mode, Order, Step }
+
+pub const max_cards = 99
+
+pub type Face = order(Order) | group(Mode)
+
+// Cards with no parent are at the top, where he does them all.
+pub data Card { id: Int, parent: Int?, face: Face }
+
+pub Face is Json
+pub Card is Json
+
+pub type Errand { pub readonly cards: List<Card> }
+
+pub fn Errand.new() -> Errand { Errand { cards: [] } }
+
+pub fn Errand.card(self, id: Int?) -> Card? { @cards.first_where(card => card.id == id) }
+
+pub fn Errand.cards_in(self, group: Int?) -> List<Card> {
+  @cards.filter(card => card.parent == group)
+}
+
+pub fn Errand.mode_of(self, group: Int?) -> Mode {
+  if @card(group)?.face is some(:group(mode)) { mode } else { :do_all }
+}
+
+pub fn Errand.is_first(self, card: Card) -> Bool { @cards_in(card.parent).first() == card }
+
+// Whether reaching this card means that he has just given up on an earlier choice.
+pub fn Errand.begins_fallback(self, card: Card) -> Bool {
+  if not @is_first(card) { return @mode_of(card.parent) == :try_each }
+  @card(card.parent) is some(group) and @begins_fallback(group)
+}
+
+pub fn Errand.plan(self) -> Step { :group(:do_all, @steps_in(none)) }
+
+fn Errand.steps_in(self, group: Int?) -> List<Step> { @cards_in(group).map(card => @step_of(card)) }
+
+pub fn Errand.step_of(self, card: Card) -> Step {
+  match card.face {
+    :order(order) => :single(Instruction { card: card.id, order })
+    :group(mode) => :group(mode, @steps_in(card.id))
+  }
+}
+
+// The cards inside a group at any depth, in the order that they're read.
+pub fn Errand.cards_under(self, group: Int?) -> List<Card> {
+  var found = List<Card>()
+  for card in @cards_in(group) {
+    found.push(card)
+    found.append(@cards_under(card.id))
+  }
+
+  found
+}
+
+fn Errand.unused_id(self) -> Int? {
+  for id in 1..=max_cards {
+    if @card(id) is none { return id }
+  }
+
+  none
+}
+
+// Puts a card at the end of the group `near`, or after the order `near`, or else last of all.
+// Returns its id, or none if the errand is full.
+pub fn Errand.add(edit self, face: Face, near: Int?) -> Int? {
+  id = try @unused_id()
+  position = @cards.find_where(card => card.id == near)
+  if position is some(at) and @cards[at].face is :order(_) {
+    @cards.insert(at + 1, Card { id, parent: @cards[at].parent, face })
+  } else {
+    @cards.push(Card { id, parent: @card(near)?.id, face })
+  }
+
+  id
+}
+
+// Puts a new group where a card is, with that card inside it, and returns the group's id.
+pub fn Errand.wrap(edit self, wrapped: Int, mode: Mode) -> Int? {
+  id = try @unused_id()
+  at = try @cards.find_where(card => card.id == wrapped)
+  parent = replace(edit @cards[at].parent, id)
+  @cards.insert(at, Card { id, parent, face: :group(mode) })
+  id
+}
+
+// A group goes with all that's in it.
+pub fn Errand.remove(edit self, id: Int) {
+  inside = @cards_under(id)
+  @cards.retain(card => card.id != id and not inside.has(card))
+}
+
+// A group can only become another group, so that its cards still have somewhere to be.
+pub fn Errand.rewrite(edit self, id: Int, face: Face) {
+  for edit card in @cards {
+    if card.id == id and (card.face is :group(_)) == (face is :group(_)) { card.face = face }
+  }
+}
+
+pub fn Errand.move(edit self, move: nesting.Move) {
+  var cards = copy @cards
+  _ = move.apply(
+    edit cards,
+    card => "{card.id}",
+    card => card.parent.map(id => "{id}"),
+    (card, parent) => Card { ..card, parent: parent?.to_int() },
+  )
+
+  if Errand.from_stand_in(cards) is some(moved) { self = moved }
+}
+
+// Saved cards may have been changed by hand, so they're only loaded if they make a proper tree.
+pub Errand is StandIn {
+  fn stand_in(self) -> List<Card> { @cards }
+
+  fn from_stand_in(take cards: List<Card>) -> Errand? {
+    errand = Errand { cards }
+    if errand.is_tree() { errand } else { none }
+  }
+}
+
+fn Errand.is_tree(self) -> Bool {
+  @cards.all(card => 1 <= card.id <= max_cards)
+    and Set.of(@cards.map(card => card.id)).size == @cards.size
+    and @cards.all(card => card.parent is none or @card(card.parent)?.face is some(:group(_)))
+    and @cards_under(none).size == @cards.size
+}
