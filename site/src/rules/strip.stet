@@ -1,0 +1,74 @@
+// Sends the apprentice through a whole morning, and keeps the story of it.
+import ./errand { Errand }
+import ./events { Event, Panel }
+import ./goods { Goods }
+import ./memory { Memory }
+import ./mornings { Morning, deadline }
+import ./obey { obey }
+import ./outing { Outing }
+import ./plan { Instruction, Results, Step, has_failed, has_worked, may_obey, standing }
+
+pub data Strip { panels: List<Panel>, results: Results, goods: Goods, memory: Memory }
+
+pub table Grade | label: Str {
+  no_butter     | "no butter"
+  muddled       | "butter, and a muddle"
+  perfect       | "butter, and no nonsense"
+}
+
+pub fn send(errand: Errand, morning: Morning) -> Strip {
+  claim never uses obey except [take_turn]
+
+  var outing = Outing(morning)
+  results = follow(edit outing, errand.plan())
+  finish(edit outing, errand.plan(), results)
+  Strip { panels: outing.panels, results, goods: outing.goods, memory: outing.memory }
+}
+
+fn follow(edit outing: Outing, plan: Step) -> Results {
+  // He doesn't give up while there's time and something left to try.
+  claim has_worked(plan, result) or has_failed(plan, result) or outing.time >= deadline
+
+  var results = Results()
+  while outing.time < deadline and standing(plan, results) is :due(instruction) {
+    take_turn(edit outing, plan, edit results, instruction)
+  }
+
+  results
+}
+
+fn take_turn(edit outing: Outing, plan: Step, edit results: Results, instruction: Instruction) {
+  // A fallback is tried only after the choices before it have failed.
+  proved require may_obey(plan, instruction, results)
+  claim last obey returned did_work and results.get(instruction.card) == did_work
+
+  results[instruction.card] = obey(edit outing, instruction)
+}
+
+// When the cards run out, so does he. Nothing says to come home, unless a card does.
+fn finish(edit outing: Outing, plan: Step, results: Results) {
+  last_card = outing.card.take()
+  ending = standing(plan, results)
+  event: Event = match last_card {
+    _ if ending is :due(_) => :out_of_time
+    some(card) if outing.place != :bakery => :absurd(:stranded(ending == :failed), card)
+    _ if outing.is_delivered() => :baked
+    some(card) if outing.carried(:butter) is not none => :absurd(:kept_butter, card)
+    else => :empty_handed
+  }
+
+  if event is :absurd(_, _) { outing.spend(max(0, deadline - outing.time)) }
+  outing.show(event)
+}
+
+pub fn Strip.delivery_time(self) -> Int? {
+  @panels.first_where(panel => panel.event is :delivered(_))?.time
+}
+
+// The card behind each absurdity, in order.
+pub fn Strip.culprits(self) -> List<Int> { @panels.filter_map(panel => panel.culprit()) }
+
+pub fn Strip.grade(self) -> Grade {
+  if @delivery_time() is none { return :no_butter }
+  if @culprits().is_empty() { :perfect } else { :muddled }
+}

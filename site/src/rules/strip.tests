@@ -1,0 +1,116 @@
+import ./goods { Loan }
+import ./mornings { mornings }
+import ./plan { Order }
+import ./samples { Sketch, bakers_errand, first_draft, write_out }
+
+const fetch_butter: List<Order> = [:go(:dairy), :swap(:eggs), :go(:bakery)]
+const deliver = Order.hand_over(:named(:butter))
+
+fn in_order(orders: [Order]) -> Errand { write_out(orders.map(order => Sketch.card(order))) }
+
+fn Strip.ending(self) -> Event { @panels[@panels.size - 1].event }
+
+test "the baker's errand is perfect on every morning" {
+  expect send(bakers_errand, mornings[each(0..10)]).grade() == :perfect
+}
+
+test "the first draft works on the first morning alone" {
+  index = each(0..10)
+  expect send(first_draft, mornings[index]).grade()
+    == if index == 0 { :perfect } else { :no_butter }
+}
+
+test "he stays wherever the cards leave him, and the last of them is to blame" {
+  expect send(first_draft, mornings[1]).ending() == :absurd(:stranded(true), 5)
+  expect send(in_order([:go(:pond)]), mornings[0]).ending() == :absurd(:stranded(false), 1)
+  expect send(in_order(fetch_butter), mornings[0]).ending() == :absurd(:kept_butter, 3)
+  expect send(Errand(), mornings[0]).ending() == :empty_handed
+}
+
+test "butter that arrives at ten is in time, and he starts no card after that" {
+  // Each lap of the bakery takes five minutes, and the errand itself takes thirty.
+  just_in_time =
+    send(in_order(List.filled(30, Order.go(:bakery)) + fetch_butter + [deliver]), mornings[0])
+  expect just_in_time.delivery_time() == deadline and just_in_time.grade() == :muddled
+  late = send(in_order(List.filled(31, Order.go(:bakery)) + fetch_butter + [deliver]), mornings[0])
+  expect late.ending() == :out_of_time and late.grade() == :no_butter
+}
+
+// This reads the groups in the obvious way, and returns none once time is up.
+fn follow_plainly(edit outing: Outing, step: Step) -> Bool? {
+  match step {
+    :single(instruction) => if outing.time < deadline {
+      obey(edit outing, instruction)
+    } else {
+      none
+    }
+    :group(:do_all, steps) => {
+      for inner in steps {
+        if not try follow_plainly(edit outing, inner) { return false }
+      }
+
+      true
+    }
+    :group(:try_each, steps) => {
+      for inner in steps {
+        if try follow_plainly(edit outing, inner) { return true }
+      }
+
+      false
+    }
+  }
+}
+
+// A random errand would soon fail, so each part of this one has "Never mind" to fall back on.
+fn stubborn(sketches: [Sketch]) -> Errand {
+  write_out(sketches.map(sketch => Sketch.try_each([sketch, :card(:shrug)])))
+}
+
+test "any errand goes as a plain reading of it would" (sketches: List<Sketch>) {
+  errand = stubborn(sketches)
+  for morning in mornings {
+    var outing = Outing(morning)
+    _ = follow_plainly(edit outing, errand.plan())
+    panels = send(errand, morning).panels
+    expect panels[..panels.size - 1] == outing.panels
+  }
+}
+
+test "what's owed is just what the comic shows being borrowed and not given back" (
+  orders: List<Order>,
+) {
+  errand = stubborn(
+    ([Order.go(each(:cottage, :parsonage)), :hand_over(:named(:bowl))] + orders).map(
+      order => Sketch.card(order)
+    )
+  )
+  for morning in mornings {
+    strip = send(errand, morning)
+    var owed: List<Loan> = [Loan { item: :bowl, lender: :pell }]
+    for panel in strip.panels {
+      match panel.event {
+        :borrowed(lender, item) => owed.push(Loan { item, lender })
+        :absurd(:too_much_butter(item), _) => if panel.host is some(lender) and lender != :dunn {
+          owed.push(Loan { item, lender })
+        }
+        :returned(lender, item) | :absurd(:gave_away(lender, item), _) =>
+          owed.retain(loan => loan != Loan { item, lender })
+        else => {}
+      }
+    }
+
+    expect strip.goods.loans == owed
+  }
+}
+
+test "a thing that he never sees or hears of makes no difference to him" (orders: List<Order>) {
+  errand = stubborn((orders + [:fetch(:named(:spectacles))]).map(order => Sketch.card(order)))
+  for morning in mornings {
+    absent = send(errand, Morning { ..morning, items: morning.items + [(:spectacles, :elsewhere)] })
+    if absent.panels.any(panel => panel.place == :pond) { continue }
+    hidden =
+      send(errand, Morning { ..morning, items: morning.items + [(:spectacles, :lying(:pond))] })
+    expect hidden.panels.map(panel => panel.event) == absent.panels.map(panel => panel.event)
+    expect hidden.memory == absent.memory
+  }
+}
