@@ -1,5 +1,6 @@
 @import "stet/look";
 @import "./styles/ink.css";
+@import "./styles/layout.css";
 
 @palette { color: #b8402b; gray: warm }
 
@@ -12,6 +13,10 @@
   --pale-butter: #fff3bf;
   --jam: #b8402b;
   --leaf: #2f6b3c;
+  --try-ink: #7a3f8c;
+  --try-paper: #f0e1f5;
+  --all-ink: #24618f;
+  --all-paper: #dcecf8;
   --font-sans: "Iowan Old Style", "Palatino Linotype", Palatino, Georgia, "Liberation Serif", serif;
   --font-heading: var(--font-sans);
   --font-comic: "Chalkboard SE", "Comic Neue", "Comic Sans MS", "Liberation Sans", sans-serif;
@@ -19,4 +24,3 @@
   --radius: 6px;
 }
 
-body { background: var(--table); color: var(--ink); }

@@ -1,6 +1,50 @@
 import test_tabs { css, open_tab }
+import ./helpers { open_morning }
 
-test "the page opens on the village and its people" with test_tabs {
+with test_tabs
+
+test "the page opens on the village and its people" {
   tab = open_tab("/")
   expect tab.texts(css(".guide dt")) == ["The baker", "Mrs. Pell", "Farmer Dunn", "Parson Quill"]
+}
+
+test "a morning has no strip until Pim has been sent" {
+  tab = open_tab("/")
+  open_morning(tab, 3)
+  expect tab.is_visible("Send Pim out to see how this morning goes.")
+  tab.click("Send Pim out")
+  expect tab.is_visible("3. Wash Day") and tab.count(css(".comic li")) == 5
+}
+
+test "the first draft brings butter home on an ordinary day" {
+  tab = open_tab("/")
+  tab.click("Send Pim out")
+  expect tab.texts(css(".stamp")) == ["Butter at 7:35"]
+  expect tab.texts(css(".comic time")) == ["7:00", "7:10", "7:15", "7:20", "7:30", "7:35", "7:35"]
+  expect tab.count(css(".blame")) == 0
+  expect tab.texts(css(".leaf-tab small")).join("") == "★✗✗✗✗✗✗✗✗✗"
+}
+
+test "each absurdity has the card that caused it beside it" {
+  tab = open_tab("/")
+  tab.click("Send Pim out")
+  tab.click("Next morning")
+  expect tab.texts(css(".stamp")) == ["No butter, 3 absurdities"]
+  expect tab.texts(css(".absurd mark"))
+    == ["Hand over the bowl", "Borrow the butter", "Borrow the butter"]
+  expect tab.texts(css(".comic .verdict")) == ["✓", "✓", "✗"]
+}
+
+test "a panel draws who and what is there, once each" {
+  tab = open_tab("/")
+  tab.click("Send Pim out")
+  third = ".comic li:nth-child(3)"
+  expect tab.count(css("{third} [data-person=pell]")) == 1
+  expect tab.count(css("{third} [data-thing=bowl]")) == 1
+  expect tab.count(css("{third} [data-thing=goat]")) == 0
+  open_morning(tab, 2)
+  expect tab.count(css("{third} [data-place=cottage]")) == 1
+  expect tab.count(css("{third} [data-person=pell]")) == 0
+  expect tab.count(css("{third} [data-thing=bowl]")) == 1
+  expect tab.count(css("{third} [data-thing=goat]")) == 1
 }

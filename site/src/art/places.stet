@@ -19,7 +19,7 @@ pub view Countryside() {
 pub view Sky(weather: Weather) {
   match weather {
     :fair | :rosy => {
-      <circle class="yellow bare" cx="-92" cy="-128" r="17"/>
+      <circle class="yellow bare" cx="-140" cy="-158" r="17"/>
       <At x={-190} y={-120}><Cloud/></At>
     }
     :cloudy | :rainy | :misty => {

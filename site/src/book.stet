@@ -1,0 +1,32 @@
+// The comic book: the errand that Pim was last sent with, what came of it, and the open page.
+import ./rules/errand { Errand }
+import ./rules/mornings { mornings }
+import ./rules/strip { Strip, send }
+
+pub type Leaf = village | morning(Int)
+
+pub var leaf = Leaf.village
+pub var sent: Errand? = none
+
+// This changes with each sending, so that the strip is dealt out afresh even if it's the same.
+pub var edition = 0
+
+pub live strips: List<Strip> = if @sent is some(errand) {
+  mornings.map(morning => send(errand, morning))
+} else {
+  []
+}
+
+pub fn turn_to(wanted: Leaf) { @leaf = wanted }
+
+// Turns to a page from somewhere that may be far from its top.
+pub fn jump_to(wanted: Leaf) {
+  @leaf = wanted
+  Window.scroll_to("book")
+}
+
+pub fn send_out(errand: Errand) {
+  @sent = errand
+  @edition += 1
+  jump_to(if @leaf == :village { :morning(0) } else { @leaf })
+}

@@ -1,0 +1,54 @@
+// The comic book, with a tab for each page. The mornings' tabs double as the scoreboard.
+import widgets/tabs
+import ../book { Leaf }
+import ../rules/mornings { mornings }
+import ../rules/strip { Grade }
+import ./morning_page { MorningPage }
+import ./village_guide { VillageGuide }
+
+const leaves: List<Leaf> = [Leaf.village] + List.filled_by(mornings.size, at => Leaf.morning(at))
+
+pub view BookPages() {
+  <section id="book" aria-label="The ten mornings">
+    <tabs.Tabs
+      id="leaves"
+      aria-label="Pages"
+      items={leaves}
+      selected={book.leaf}
+      on.select={book.turn_to(value)}
+    >
+      view label(leaf) {
+        match leaf {
+          :village => <span class="leaf-tab">"Village"</span>
+          :morning(index) => <MorningTab index={index}/>
+        }
+      }
+    </tabs.Tabs>
+    <tabs.Panel id="leaves">
+      match book.leaf {
+        :village => <VillageGuide/>
+        :morning(index) => <MorningPage key={index} index={index}/>
+      }
+    </tabs.Panel>
+  </section>
+}
+
+table symbol(grade: Grade) -> Str {
+  :no_butter => "✗"
+  :muddled   => "?!"
+  :perfect   => "★"
+}
+
+view MorningTab(index: Int) {
+  if book.strips.get(index)?.grade() is some(grade) {
+    <span
+      class="leaf-tab grade-{grade.name}"
+      role="img"
+      aria-label="Morning {index + 1}: {grade.label}"
+    >
+      "{index + 1}" <small>{symbol(grade)}</small>
+    </span>
+  } else {
+    <span class="leaf-tab" role="img" aria-label="Morning {index + 1}">"{index + 1}"</span>
+  }
+}
