@@ -1,6 +1,7 @@
 @import "stet/look";
 @import "./styles/ink.css";
 @import "./styles/layout.css";
+@import "./styles/desk.css";
 
 @palette { color: #b8402b; gray: warm }
 

@@ -3,3 +3,16 @@ import test_tabs { BrowserTab, css }
 pub fn open_morning(tab: BrowserTab, number: Int) {
   tab.click(css("[role=tab]:nth-of-type({number + 1})"))
 }
+
+pub fn slip(id: Int) -> Text { css("[data-card='{id}']") }
+
+// Reads the errand off the page as its cards' ids, with a dash for each group that a card is in.
+pub fn shape(tab: BrowserTab) -> Text {
+  rows = List.filled_by(tab.count(css(".slip")), at => {
+    row = ":nth-child({at + 1} of [role=treeitem])"
+    id = tab.attribute(css("{row} .slip"), "data-card") else panic("a card has no id")
+    "-".repeat(tab.count(css("{row} .spines span"))) + id
+  })
+
+  rows.join(" ")
+}

@@ -27,6 +27,12 @@ pub fn Errand.mode_of(self, group: Int?) -> Mode {
   if @card(group)?.face is some(:group(mode)) { mode } else { :do_all }
 }
 
+// The modes of the groups that a card is in, from the outermost.
+pub fn Errand.modes_around(self, card: Card) -> List<Mode> {
+  group = @card(card.parent) else return []
+  @modes_around(group) + [@mode_of(group.id)]
+}
+
 pub fn Errand.is_first(self, card: Card) -> Bool { @cards_in(card.parent).first() == card }
 
 // Whether reaching this card means that he has just given up on an earlier choice.

@@ -48,7 +48,7 @@ view Street() {
     role="img"
     aria-label="The village street, with each neighbor at their door"
   >
-    <At x={90} y={-25}><Sky weather={:fair}/></At>
+    <At x={380} y={5}><Sky weather={:fair}/></At>
     <Countryside/>
     <At x={5} y={-24} size={0.8}><Tree/></At>
     for at, person in Person.all key person {

@@ -1,0 +1,86 @@
+// The errand that's being written, which is saved in the browser, and the card that's selected.
+import json { Json }
+import storage
+import extra/undo
+import extra/viewers/nesting
+import ./rules/errand { Errand, Face, max_cards }
+import ./rules/plan { Mode }
+import ./rules/samples { first_draft }
+
+data Saved { errand: Errand }
+Saved is Json
+
+// Undo would erase whatever another tab has just written, so that clears the history. It clears
+// the selection too, whose id may now be another card's.
+live store =
+  storage.slot("errand", Saved { errand: first_draft }, on.outside_change: start_afresh())
+
+var history = undo.History<Errand>.new()
+var selected_id: Int? = none
+
+pub live errand = @store.value.errand
+pub live selected = @errand.card(@selected_id)
+pub live is_full = @errand.cards.size >= max_cards
+pub live can_undo = @history.can_undo()
+pub live can_redo = @history.can_redo()
+
+fn start_afresh() {
+  @history.clear()
+  @selected_id = none
+}
+
+fn save(changed: Errand) {
+  if changed == @errand { return }
+  @history.record(@errand)
+  @store.set(Saved { errand: changed })
+}
+
+pub fn select(id: Int?) { @selected_id = id }
+
+// The new card is selected, so that the next one follows it, or goes into it if it's a group.
+pub fn add(face: Face) {
+  var changed = copy @errand
+  id = changed.add(face, @selected_id) else return
+  save(changed)
+  @selected_id = id
+}
+
+pub fn wrap(id: Int, mode: Mode) {
+  var changed = copy @errand
+  group = changed.wrap(id, mode) else return
+  save(changed)
+  @selected_id = group
+}
+
+pub fn rewrite(id: Int, face: Face) {
+  var changed = copy @errand
+  changed.rewrite(id, face)
+  save(changed)
+}
+
+pub fn remove(id: Int) {
+  var changed = copy @errand
+  changed.remove(id)
+  replace_errand(changed)
+}
+
+pub fn move(wanted: nesting.Move) {
+  var changed = copy @errand
+  changed.move(wanted)
+  save(changed)
+}
+
+pub fn replace_errand(other: Errand) {
+  save(other)
+  @selected_id = none
+}
+
+pub fn undo_change() {
+  var earlier = copy @errand
+  if @history.undo(edit earlier) { @store.set(Saved { errand: earlier }) }
+}
+
+pub fn redo_change() {
+  var later = copy @errand
+  if @history.redo(edit later) { @store.set(Saved { errand: later }) }
+}

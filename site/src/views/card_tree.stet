@@ -1,0 +1,64 @@
+// The errand's nested cards, which can be selected, dragged and moved by the keys.
+import extra/tree_view
+import extra/tree_view/movable
+import extra/viewers/trees
+import ../desk
+import ../rules/errand { Card, Errand }
+import ../rules/plan { Mode }
+import ../words/phrases { card_text, wording_of }
+
+pub live outline =
+  trees.from_records(desk.errand.cards, item_of, card => card.parent.map(id => "{id}"))
+
+fn item_of(card: Card) -> trees.Item {
+  trees.Item {
+    id: "{card.id}",
+    label: card_text(card.face),
+    is_branch: card.face is :group(_),
+    starts_open: true,
+  }
+}
+
+pub view CardTree() {
+  live selected_id = desk.selected.map(card => "{card.id}")
+  live tree = tree_view.tree(
+    @outline,
+    selected: @selected_id,
+    selects_branches: true,
+    on.select: desk.select(value.to_int()),
+  )
+
+  <movable.Movable
+    tree={@tree}
+    label="Cards in the errand"
+    class="card-tree"
+    on.move={desk.move(value)}
+  >
+    view text(row) {
+      if desk.errand.card(row.id.to_int()) is some(card) { <CardFace card={card}/> }
+    }
+  </movable.Movable>
+}
+
+table lead_in(mode: Mode, is_first: Bool) -> Str {
+  _         | true  => ""
+  :do_all   | false => "then"
+  :try_each | false => "or else"
+}
+
+view CardFace(card: Card) {
+  live wording = wording_of(card.face)
+  live within = desk.errand.mode_of(card.parent)
+  live mode: Mode? = if card.face is :group(own) { own } else { none }
+
+  // These join up from row to row, into a colored spine down the side of each group.
+  <span class="spines">
+    for at, around in desk.errand.modes_around(card) key at {
+      <span data-mode={around.name}></span>
+    }
+  </span>
+  <span class="slip" data-card={card.id} data-mode={@mode?.name}>
+    <i class="in-{@within.name}">"{lead_in(@within, desk.errand.is_first(card))} "</i>
+    <span class="words">"{@wording.verb} " <b>{@wording.blank}</b></span>
+  </span>
+}

@@ -1,0 +1,54 @@
+// The side of the page where the errand is written.
+import icons { Icon }
+import ../book
+import ../desk
+import ./card_tools { CardTools }
+import ./card_tree { CardTree }
+
+pub view WritingDesk() {
+  <section id="desk" class="desk" aria-label="The errand" on.keydown={press(event)}>
+    <header>
+      <h2>"The errand"</h2>
+      <span class="card-count">{desk.errand.cards.size.with_noun("card", "cards")}</span>
+      <button
+        class="ghost icon"
+        aria-label="Undo"
+        data-tip="Undo"
+        disabled={not desk.can_undo}
+        on.click={desk.undo_change()}
+      >
+        <Icon name={icons.undo_2}/>
+      </button>
+      <button
+        class="ghost icon"
+        aria-label="Redo"
+        data-tip="Redo"
+        disabled={not desk.can_redo}
+        on.click={desk.redo_change()}
+      >
+        <Icon name={icons.redo_2}/>
+      </button>
+    </header>
+    if desk.errand.cards.is_empty() {
+      <p class="no-cards">
+        "There are no cards yet, and Pim will do exactly that. Pick one below."
+      </p>
+    } else {
+      <CardTree/>
+    }
+    <CardTools/>
+    <button class="primary send" on.click={book.send_out(desk.errand)}>"Send Pim out"</button>
+  </section>
+}
+
+fn press(key: KeyEvent) {
+  if key.key is "Delete" | "Backspace" and desk.selected is some(card) {
+    desk.remove(card.id)
+  } else if key.key is "z" | "Z" and (key.ctrl or key.meta) {
+    if key.shift { desk.redo_change() } else { desk.undo_change() }
+  } else {
+    return
+  }
+
+  key.prevent_default()
+}

@@ -1,0 +1,90 @@
+import test_tabs { css, open_tab, role }
+import ../helpers { shape, slip }
+
+with test_tabs
+
+const first_shape = "1 -2 --3 --4 --5 6 7"
+
+test "the first draft is laid out in its groups" {
+  tab = open_tab("/")
+  expect shape(tab) == first_shape and tab.is_visible("7 cards")
+  expect tab.texts(css(".slip"))[..4] == [
+    "Try these until one works",
+    "Do all of these",
+    "Go to Mrs. Pell’s cottage",
+    "then Hand over the bowl",
+  ]
+}
+
+test "the arrows move a card about, and in and out of groups" {
+  tab = open_tab("/")
+  tab.click(slip(4))
+  tab.click("Move up")
+  expect shape(tab) == "1 -2 --4 --3 --5 6 7"
+  tab.click("Move out of its group")
+  expect shape(tab) == "1 -2 --3 --5 -4 6 7"
+  expect tab.texts(slip(4)) == ["or else Hand over the bowl"]
+  tab.click("Move into the group above")
+  expect shape(tab) == "1 -2 --3 --5 --4 6 7"
+  expect tab.is_disabled("Move into the group above")
+}
+
+test "a card can be dragged into a group, and Escape calls a drag off" {
+  tab = open_tab("/")
+  tab.point_at(slip(6), 60.0, 14.0)
+  tab.pointer_down()
+  tab.point_at(slip(4), 60.0, 14.0)
+  tab.point_at(slip(1), 60.0, 14.0)
+  is_called_off = each(false, true)
+  if is_called_off { tab.press("escape") }
+  tab.pointer_up()
+  expect shape(tab) == if is_called_off { first_shape } else { "1 -2 --3 --4 --5 -6 7" }
+}
+
+test "wrapping and removing can be undone and redone" {
+  tab = open_tab("/")
+  expect tab.is_disabled("Undo")
+  tab.click(slip(4))
+  tab.click("Wrap in…")
+  tab.click(role(:menuitem, "Try these until one works"))
+  expect shape(tab) == "1 -2 --3 --8 ---4 --5 6 7"
+  tab.click("Remove")
+  expect shape(tab) == "1 -2 --3 --5 6 7"
+  tab.click("Undo")
+  tab.click("Undo")
+  expect shape(tab) == first_shape and tab.is_disabled("Undo")
+  tab.click("Redo")
+  expect shape(tab) == "1 -2 --3 --8 ---4 --5 6 7"
+}
+
+test "Delete removes only the selected card, however often it's pressed" {
+  tab = open_tab("/")
+  tab.click(slip(6))
+  tab.press("delete")
+  tab.press("delete")
+  expect shape(tab) == "1 -2 --3 --4 --5 7"
+  tab.press("ctrl+z")
+  expect shape(tab) == first_shape
+}
+
+test "the errand survives a reload, and a damaged one gives way to the first draft" {
+  tab = open_tab("/")
+  tab.click(slip(1))
+  tab.click("Remove")
+  tab.reload()
+  expect shape(tab) == "6 7"
+  tab.store(:local, "errand", `{"errand":[{"id":1,"parent":1,"face":{"group":"do_all"}}]}`)
+  tab.reload()
+  expect shape(tab) == first_shape
+}
+
+test "two tabs share the errand, and neither can undo the other's work" {
+  (one, other) = (open_tab("/"), open_tab("/"))
+  one.click(slip(7))
+  other.click(slip(6))
+  one.click("Remove")
+  expect not other.is_visible("Remove")
+  other.click(slip(6))
+  other.click("Remove")
+  expect shape(one) == "1 -2 --3 --4 --5" and one.is_disabled("Undo")
+}
