@@ -1,4 +1,4 @@
-import test_tabs { BrowserTab, css }
+import test_tabs { BrowserTab, css, role }
 
 pub fn open_morning(tab: BrowserTab, number: Int) {
   tab.click(css("[role=tab]:nth-of-type({number + 1})"))
@@ -16,3 +16,10 @@ pub fn shape(tab: BrowserTab) -> Text {
 
   rows.join(" ")
 }
+
+pub fn pick(tab: BrowserTab, menu: Str, item: Str) {
+  tab.click(role(:button, menu))
+  tab.click(role(:menuitem, item))
+}
+
+pub fn scoreboard(tab: BrowserTab) -> Text { tab.texts(css(".leaf-tab small")).join("") }

@@ -79,9 +79,11 @@
   flex-wrap: wrap;
   gap: 0.1rem;
   align-items: center;
-  min-height: 2rem;
+  align-content: start;
+  min-height: 4.2rem;
 
-  p { margin: 0 auto; color: var(--soft-ink); font-size: 0.95rem; font-style: italic; }
+  p { width: 100%; margin: 0; color: var(--soft-ink); font-size: 0.95rem; font-style: italic; line-height: 1.2; }
+  .idle { padding: 0.9rem 1.5rem 0; text-align: center; }
   > button { color: var(--ink); }
 }
 
@@ -91,4 +93,42 @@
   box-shadow: 0 3px 0 var(--ink);
   font-size: 1.25rem;
   font-weight: 700;
+}
+
+.deck {
+  display: flex;
+  flex-wrap: wrap;
+  gap: 0.3rem;
+  padding-top: 0.4rem;
+  border-top: 3px double #c5b28c;
+}
+
+.destination {
+  display: flex;
+  gap: 0.5rem;
+  align-items: baseline;
+  width: 100%;
+  height: 1.4rem;
+  margin: 0;
+  font-size: 0.95rem;
+  white-space: nowrap;
+
+  span { overflow: hidden; font-weight: 700; text-overflow: ellipsis; }
+  button { flex: none; font-size: inherit; }
+}
+
+.pile {
+  flex: 1 1 auto;
+  height: 1.85rem;
+  min-height: 0;
+  padding: 0 0.5rem;
+  border: 1px solid var(--mode-ink, #c5b28c);
+  border-radius: 4px;
+  background: var(--mode-paper, var(--paper));
+  box-shadow: 0 2px 0 var(--mode-ink, #c5b28c);
+  color: var(--mode-ink, var(--ink));
+  font-size: 0.97rem;
+
+  &[data-mode] { flex-basis: 45%; font-weight: 700; }
+  &:hover:enabled { background: var(--pale-butter); }
 }

@@ -7,6 +7,10 @@ pub const max_cards = 99
 
 pub type Face = order(Order) | group(Mode)
 
+pub fn Face.mode(self) -> Mode? {
+  if self is :group(mode) { mode } else { none }
+}
+
 // Cards with no parent are at the top, where he does them all.
 pub data Card { id: Int, parent: Int?, face: Face }
 
@@ -23,9 +27,7 @@ pub fn Errand.cards_in(self, group: Int?) -> List<Card> {
   @cards.filter(card => card.parent == group)
 }
 
-pub fn Errand.mode_of(self, group: Int?) -> Mode {
-  if @card(group)?.face is some(:group(mode)) { mode } else { :do_all }
-}
+pub fn Errand.mode_of(self, group: Int?) -> Mode { @card(group)?.face.mode() else :do_all }
 
 // The modes of the groups that a card is in, from the outermost.
 pub fn Errand.modes_around(self, card: Card) -> List<Mode> {

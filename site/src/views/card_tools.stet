@@ -6,6 +6,8 @@ import ../desk
 import ../rules/errand { Card }
 import ../rules/plan { Mode }
 import ../words/phrases { card_text }
+import ../words/deck { pile_of }
+import ./card_deck { Blanks }
 import ./card_tree
 
 pub view CardTools() {
@@ -23,12 +25,9 @@ pub view CardTools() {
       </MoveButton>
       <menus.Menu class="ghost small" disabled={desk.is_full}>
         view label() { "Wrap in…" }
-        for mode in Mode.all {
-          <menus.MenuItem on.click={desk.wrap(card.id, mode)}>
-            {card_text(:group(mode))}
-          </menus.MenuItem>
-        }
+        <Modes on.pick={desk.wrap(card.id, value)}/>
       </menus.Menu>
+      <ChangeMenu card={card}/>
       <button
         class="ghost icon small end"
         aria-label="Remove"
@@ -37,10 +36,32 @@ pub view CardTools() {
       >
         <Icon name={icons.trash_2}/>
       </button>
+      <p>{pile_of(card.face)?.meaning else ""}</p>
     } else {
-      <p>"Drag a card to move it, or select it for more."</p>
+      <p class="idle">
+        "Pim reads from the top. Drag a card to move it, or select one to change it or to add more there."
+      </p>
     }
   </div>
+}
+
+view ChangeMenu(card: Card) {
+  pile = pile_of(card.face) else return
+
+  <menus.Menu class="ghost small" disabled={card.face is :order(_) and pile.faces.size == 1}>
+    view label() { "Change…" }
+    if card.face is :group(_) {
+      <Modes on.pick={desk.rewrite(card.id, :group(value))}/>
+    } else {
+      <Blanks pile={pile} on.pick={desk.rewrite(card.id, value)}/>
+    }
+  </menus.Menu>
+}
+
+view Modes(on.pick: Mode) {
+  for mode in Mode.all {
+    <menus.MenuItem on.click={on.pick(mode)}>{card_text(:group(mode))}</menus.MenuItem>
+  }
 }
 
 view MoveButton(card: Card, step: movable.Step, label: Str, children: view()) {

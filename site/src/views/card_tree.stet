@@ -49,7 +49,6 @@ table lead_in(mode: Mode, is_first: Bool) -> Str {
 view CardFace(card: Card) {
   live wording = wording_of(card.face)
   live within = desk.errand.mode_of(card.parent)
-  live mode: Mode? = if card.face is :group(own) { own } else { none }
 
   // These join up from row to row, into a colored spine down the side of each group.
   <span class="spines">
@@ -57,7 +56,7 @@ view CardFace(card: Card) {
       <span data-mode={around.name}></span>
     }
   </span>
-  <span class="slip" data-card={card.id} data-mode={@mode?.name}>
+  <span class="slip" data-card={card.id} data-mode={card.face.mode()?.name}>
     <i class="in-{@within.name}">"{lead_in(@within, desk.errand.is_first(card))} "</i>
     <span class="words">"{@wording.verb} " <b>{@wording.blank}</b></span>
   </span>

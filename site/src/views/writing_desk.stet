@@ -2,6 +2,7 @@
 import icons { Icon }
 import ../book
 import ../desk
+import ./card_deck { CardDeck }
 import ./card_tools { CardTools }
 import ./card_tree { CardTree }
 
@@ -37,6 +38,7 @@ pub view WritingDesk() {
       <CardTree/>
     }
     <CardTools/>
+    <CardDeck/>
     <button class="primary send" on.click={book.send_out(desk.errand)}>"Send Pim out"</button>
   </section>
 }

@@ -1,0 +1,60 @@
+import test_tabs { css, open_tab, role }
+import ../helpers { open_morning, pick, scoreboard, shape, slip }
+
+with test_tabs
+
+test "a knock and a fallback to the dairy mend the second morning" {
+  tab = open_tab("/")
+  tab.click(slip(3))
+  expect tab.is_visible("Add after “Go to Mrs. Pell’s cottage”")
+  tab.click(role(:button, "Knock"))
+  tab.click(slip(1))
+  tab.click(role(:button, "Do all of these"))
+  expect tab.is_visible("Add inside “Do all of these”")
+  pick(tab, "Go to…", "the dairy")
+  pick(tab, "Swap…", "the eggs for butter")
+  expect shape(tab) == "1 -2 --3 --8 --4 --5 -9 --10 --11 6 7"
+
+  tab.click("Send Pim out")
+  expect scoreboard(tab) == "★★✗✗✗✗✗✗✗✗"
+  expect tab.count(css(".comic [data-place=dairy]")) == 0
+  open_morning(tab, 2)
+  expect tab.texts(css(".stamp")) == ["Butter at 7:45"]
+  expect tab.texts(css(".obeying")) == [
+    "Go to Mrs. Pell’s cottage",
+    "Knock",
+    "or else Go to the dairy",
+    "Swap the eggs for butter",
+    "Go to the bakery",
+    "Hand over the butter",
+  ]
+}
+
+test "a card can be added at the end, and its blank changed" {
+  tab = open_tab("/")
+  tab.click(slip(3))
+  tab.click("or at the end")
+  pick(tab, "Go to…", "the green")
+  pick(tab, "Change…", "the pond")
+  expect shape(tab) == "1 -2 --3 --4 --5 6 7 8"
+  tab.click("Send Pim out")
+  expect tab.texts(css(".stamp")) == ["Butter at 7:35, 1 absurdity"]
+  expect tab.texts(css(".absurd mark")) == ["Go to the pond"]
+  expect scoreboard(tab) == "?!✗✗✗✗✗✗✗✗✗"
+}
+
+test "a group can be changed to the other kind" {
+  tab = open_tab("/")
+  tab.click(slip(2))
+  pick(tab, "Change…", "Try these until one works")
+  expect tab.texts(slip(5)) == ["or else Borrow the butter"]
+}
+
+test "a card that's added to a folded group is shown" {
+  tab = open_tab("/")
+  tab.click(slip(2))
+  tab.press("left")
+  expect shape(tab) == "1 -2 6 7"
+  tab.click(role(:button, "Knock"))
+  expect shape(tab) == "1 -2 --3 --4 --5 --8 6 7"
+}
