@@ -1,5 +1,5 @@
-import test_tabs { css, open_tab }
-import ./helpers { open_morning }
+import test_tabs { css, open_tab, role }
+import ./helpers { open_morning, scoreboard, slip }
 
 with test_tabs
 
@@ -22,7 +22,7 @@ test "the first draft brings butter home on an ordinary day" {
   expect tab.texts(css(".stamp")) == ["Butter at 7:35"]
   expect tab.texts(css(".comic time")) == ["7:00", "7:10", "7:15", "7:20", "7:30", "7:35", "7:35"]
   expect tab.count(css(".blame")) == 0
-  expect tab.texts(css(".leaf-tab small")).join("") == "★✗✗✗✗✗✗✗✗✗"
+  expect scoreboard(tab) == "★✗✗✗✗✗✗✗✗✗"
 }
 
 test "each absurdity has the card that caused it beside it" {
@@ -47,4 +47,28 @@ test "a panel draws who and what is there, once each" {
   expect tab.count(css("{third} [data-person=pell]")) == 0
   expect tab.count(css("{third} [data-thing=bowl]")) == 1
   expect tab.count(css("{third} [data-thing=goat]")) == 1
+}
+
+test "the errand is marked with how each card went on the open morning" {
+  tab = open_tab("/")
+  tab.click(role(:button, "Do all of these"))
+  tab.click("Send Pim out")
+  expect tab.texts(css(".slip .verdict")).join("") == "✓✓✓✓✓✓✓✓"
+  open_morning(tab, 2)
+  expect tab.texts(css(".slip .verdict")).join("") == "✗✗✓✓✗"
+  expect tab.texts(css(".culprit .words")) == ["Hand over the bowl", "Borrow the butter"]
+  expect tab.count(css(".untried")) == 3
+}
+
+test "a culprit leads to its card, and the strip stays as it was until he's sent again" {
+  tab = open_tab("/")
+  open_morning(tab, 2)
+  tab.click("Send Pim out")
+  tab.click(css(".comic li:nth-child(3) button"))
+  expect tab.texts(css("[aria-selected=true] .words")) == ["Hand over the bowl"]
+  tab.click("Remove")
+  expect tab.count(css(".absurd")) == 3 and tab.count(css(".absurd button")) == 2
+  expect tab.count(css(".slip .verdict")) == 0
+  tab.click("Send him again")
+  expect tab.count(css(".absurd")) == 2 and not tab.is_visible("Send him again")
 }

@@ -1,4 +1,5 @@
 // The comic book: the errand that Pim was last sent with, what came of it, and the open page.
+import ./desk
 import ./rules/errand { Errand }
 import ./rules/mornings { mornings }
 import ./rules/strip { Strip, send }
@@ -17,6 +18,15 @@ pub live strips: List<Strip> = if @sent is some(errand) {
   []
 }
 
+pub live is_out_of_date = @sent is some(errand) and errand != desk.errand
+
+// The open strip, for as long as the cards on the desk are the ones that it came from.
+pub live marked_strip: Strip? = if @leaf is :morning(index) and not @is_out_of_date {
+  @strips.get(index)
+} else {
+  none
+}
+
 pub fn turn_to(wanted: Leaf) { @leaf = wanted }
 
 // Turns to a page from somewhere that may be far from its top.
@@ -25,8 +35,8 @@ pub fn jump_to(wanted: Leaf) {
   Window.scroll_to("book")
 }
 
-pub fn send_out(errand: Errand) {
-  @sent = errand
+pub fn send_out() {
+  @sent = desk.errand
   @edition += 1
   jump_to(if @leaf == :village { :morning(0) } else { @leaf })
 }

@@ -29,7 +29,7 @@
   overflow: auto;
 
   .tree-row { min-width: max-content; height: 34px; background-color: transparent; }
-  .tree-row > :first-child { position: relative; z-index: 1; }
+  .tree-row > :first-child { position: relative; left: 4px; z-index: 1; }
   .tree-text { position: relative; display: flex; align-items: center; height: 34px; overflow: visible; }
   [aria-selected=true] .slip { outline: 2.5px solid var(--ink); outline-offset: -1px; }
 }
@@ -73,6 +73,9 @@
 
   .words { color: var(--mode-ink); font-weight: 700; }
 }
+
+.slip.untried { border-style: dashed; background: none; box-shadow: none; color: var(--soft-ink); }
+.slip.culprit { border-color: var(--jam); background: var(--butter); }
 
 .card-tools {
   display: flex;

@@ -68,6 +68,16 @@ main {
 
 [aria-selected=true] > .leaf-tab { border: 2.5px solid var(--ink); box-shadow: 0 3px 0 var(--ink); translate: 0 -2px; }
 
+.out-of-date {
+  position: sticky;
+  top: 0.5rem;
+  z-index: 2;
+  margin: 0 0 0.8rem;
+  padding: 0.4rem 0.8rem;
+  border: 2px dashed var(--ink);
+  background: var(--pale-butter);
+}
+
 .grade-perfect { background: var(--butter); }
 .grade-muddled { background: var(--pale-butter); }
 .grade-no_butter { background: #f3d5cb; }

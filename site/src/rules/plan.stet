@@ -32,6 +32,10 @@ pub type Results = Map<Int, Bool>
 
 pub type Standing = worked | failed | due(Instruction)
 
+pub fn Mode.goes_on_after(self) -> Standing {
+  if self == :try_each { :failed } else { :worked }
+}
+
 pub spec fn has_worked(step: Step, results: Results) -> Bool {
   match step {
     :single(instruction) => results.get(instruction.card) == true
@@ -75,7 +79,7 @@ pub fn standing(step: Step, results: Results) -> Standing {
       if did_work { :worked } else { :failed }
     }
     :group(mode, steps) => {
-      goes_on: Standing = if mode == :try_each { :failed } else { :worked }
+      goes_on = mode.goes_on_after()
       for inner in steps {
         inner_standing = standing(inner, results)
         if inner_standing != goes_on { return inner_standing }

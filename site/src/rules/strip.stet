@@ -1,5 +1,5 @@
 // Sends the apprentice through a whole morning, and keeps the story of it.
-import ./errand { Errand }
+import ./errand { Card, Errand }
 import ./events { Event, Panel }
 import ./goods { Goods }
 import ./memory { Memory }
@@ -67,6 +67,28 @@ pub fn Strip.delivery_time(self) -> Int? {
 
 // The card behind each absurdity, in order.
 pub fn Strip.culprits(self) -> List<Int> { @panels.filter_map(panel => panel.culprit()) }
+
+// Whether a card or a group worked, or none if he never reached it or never finished it.
+pub fn Strip.verdict(self, errand: Errand, card: Card) -> Bool? {
+  if not @has_reached(errand, card) { return none }
+  match standing(errand.step_of(card), @results) {
+    :worked => true
+    :failed => false
+    :due(_) => none
+  }
+}
+
+// An empty group has a standing from the start, so that alone doesn't show that he came to it.
+fn Strip.has_reached(self, errand: Errand, card: Card) -> Bool {
+  goes_on = errand.mode_of(card.parent).goes_on_after()
+  for earlier in errand.cards_in(card.parent) {
+    if earlier == card { break }
+    if standing(errand.step_of(earlier), @results) != goes_on { return false }
+  }
+
+  group = errand.card(card.parent) else return true
+  @has_reached(errand, group)
+}
 
 pub fn Strip.grade(self) -> Grade {
   if @delivery_time() is none { return :no_butter }

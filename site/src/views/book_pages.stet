@@ -24,6 +24,12 @@ pub view BookPages() {
         }
       }
     </tabs.Tabs>
+    if book.is_out_of_date {
+      <p class="out-of-date" role="status">
+        "You’ve changed the errand since he went out. "
+        <button class="link" on.click={book.send_out()}>"Send him again"</button>
+      </p>
+    }
     <tabs.Panel id="leaves">
       match book.leaf {
         :village => <VillageGuide/>

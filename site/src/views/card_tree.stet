@@ -2,6 +2,8 @@
 import extra/tree_view
 import extra/tree_view/movable
 import extra/viewers/trees
+import ../book
+import ./comic { Verdict }
 import ../desk
 import ../rules/errand { Card, Errand }
 import ../rules/plan { Mode }
@@ -49,6 +51,8 @@ table lead_in(mode: Mode, is_first: Bool) -> Str {
 view CardFace(card: Card) {
   live wording = wording_of(card.face)
   live within = desk.errand.mode_of(card.parent)
+  live verdict = book.marked_strip?.verdict(desk.errand, card)
+  live is_culprit = book.marked_strip?.culprits().has(card.id) else false
 
   // These join up from row to row, into a colored spine down the side of each group.
   <span class="spines">
@@ -56,8 +60,15 @@ view CardFace(card: Card) {
       <span data-mode={around.name}></span>
     }
   </span>
-  <span class="slip" data-card={card.id} data-mode={card.face.mode()?.name}>
+  <span
+    class="slip"
+    class.culprit={@is_culprit}
+    class.untried={book.marked_strip is not none and @verdict is none}
+    data-card={card.id}
+    data-mode={card.face.mode()?.name}
+  >
     <i class="in-{@within.name}">"{lead_in(@within, desk.errand.is_first(card))} "</i>
     <span class="words">"{@wording.verb} " <b>{@wording.blank}</b></span>
+    if @verdict is some(did_work) { <Verdict did_work={did_work}/> }
   </span>
 }

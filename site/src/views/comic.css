@@ -121,6 +121,7 @@ figcaption {
 
   p { margin: 0; }
   p:first-child { font-style: italic; }
+  button { align-self: start; outline-color: white; color: white; font-size: inherit; }
 }
 
 mark {

@@ -1,5 +1,6 @@
 // One morning's comic strip.
 import ../art/scene { Scene }
+import ../desk
 import ../rules/errand { Card, Errand }
 import ../rules/events { Panel }
 import ../rules/mornings { Weather }
@@ -69,5 +70,8 @@ view Blame(card: Card, reason: Str) {
     <p>"Precisely as told:"</p>
     <mark>{card_text(card.face)}</mark>
     <p>{reason}</p>
+    if desk.errand.card(card.id)?.face == card.face {
+      <button class="link" on.click={desk.point_out(card.id)}>"Find this card"</button>
+    }
   </div>
 }

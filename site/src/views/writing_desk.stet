@@ -39,7 +39,7 @@ pub view WritingDesk() {
     }
     <CardTools/>
     <CardDeck/>
-    <button class="primary send" on.click={book.send_out(desk.errand)}>"Send Pim out"</button>
+    <button class="primary send" on.click={book.send_out()}>"Send Pim out"</button>
   </section>
 }
 
