@@ -1,4 +1,5 @@
 // Go and Borrow Butter: write an errand on the left, and read what came of it on the right.
+import widgets/dialog
 import widgets/tooltips
 import ./art/things { Thing }
 import ./views/writing_desk { WritingDesk }
@@ -13,5 +14,6 @@ view Page() {
     <WritingDesk/>
     <BookPages/>
     <tooltips.Tooltips/>
+    <dialog.ConfirmDialog/>
   </main>
 }

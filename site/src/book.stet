@@ -4,7 +4,7 @@ import ./rules/errand { Errand }
 import ./rules/mornings { mornings }
 import ./rules/strip { Strip, send }
 
-pub type Leaf = village | morning(Int)
+pub type Leaf = village | morning(Int) | account
 
 pub var leaf = Leaf.village
 pub var sent: Errand? = none

@@ -3,10 +3,12 @@ import widgets/tabs
 import ../book { Leaf }
 import ../rules/mornings { mornings }
 import ../rules/strip { Grade }
+import ./account_page { AccountPage }
 import ./morning_page { MorningPage }
 import ./village_guide { VillageGuide }
 
-const leaves: List<Leaf> = [Leaf.village] + List.filled_by(mornings.size, at => Leaf.morning(at))
+const leaves: List<Leaf> =
+  [Leaf.village] + List.filled_by(mornings.size, at => Leaf.morning(at)) + [Leaf.account]
 
 pub view BookPages() {
   <section id="book" aria-label="The ten mornings">
@@ -21,6 +23,7 @@ pub view BookPages() {
         match leaf {
           :village => <span class="leaf-tab">"Village"</span>
           :morning(index) => <MorningTab index={index}/>
+          :account => <span class="leaf-tab">"Account"</span>
         }
       }
     </tabs.Tabs>
@@ -34,6 +37,7 @@ pub view BookPages() {
       match book.leaf {
         :village => <VillageGuide/>
         :morning(index) => <MorningPage key={index} index={index}/>
+        :account => <AccountPage/>
       }
     </tabs.Panel>
   </section>

@@ -17,7 +17,11 @@ hgroup p { margin: 0; color: var(--soft-ink); font-style: italic; }
   rotate: -2deg;
 }
 
-details { flex: 1 1 14rem; max-width: 36rem; }
+details, footer button { border: 1.5px solid var(--ink); border-radius: 6px; background: var(--paper); }
+details { flex: 0 1 auto; max-width: 36rem; margin: 0; padding: 0 0.8rem; }
+details p { margin: 0 0 0.6rem; }
+summary { gap: 0.8rem; min-height: 2.3rem; padding: 0; }
+footer button { height: 2.45rem; font-weight: 700; }
 
 .dawn {
   display: grid;

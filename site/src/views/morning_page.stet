@@ -5,6 +5,7 @@ import ../rules/outing { Outing }
 import ../rules/strip { Strip }
 import ../words/phrases { clock }
 import ./comic { Comic, Frame }
+import ./morning_tally { MorningTally }
 
 pub view MorningPage(index: Int) {
   live morning = mornings[index]
@@ -31,8 +32,11 @@ pub view MorningPage(index: Int) {
       </details>
       if index + 1 < mornings.size {
         <button on.click={book.jump_to(:morning(index + 1))}>"Next morning"</button>
+      } else {
+        <button on.click={book.jump_to(:account)}>"See the final account"</button>
       }
     </footer>
+    if book.strips.get(index) is some(strip) { <MorningTally strip={strip}/> }
   </article>
 }
 

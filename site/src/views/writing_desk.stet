@@ -1,5 +1,9 @@
 // The side of the page where the errand is written.
 import icons { Icon }
+import widgets/dialog
+import widgets/menus
+import ../rules/errand { Errand }
+import ../rules/samples { bakers_errand, first_draft }
 import ../book
 import ../desk
 import ./card_deck { CardDeck }
@@ -29,6 +33,7 @@ pub view WritingDesk() {
       >
         <Icon name={icons.redo_2}/>
       </button>
+      <MoreMenu/>
     </header>
     if desk.errand.cards.is_empty() {
       <p class="no-cards">
@@ -41,6 +46,26 @@ pub view WritingDesk() {
     <CardDeck/>
     <button class="primary send" on.click={book.send_out()}>"Send Pim out"</button>
   </section>
+}
+
+view MoreMenu() {
+  <menus.Menu class="ghost icon" aria-label="More">
+    view label() { <Icon name={icons.ellipsis}/> }
+    <menus.MenuItem on.click={desk.replace_errand(first_draft)}>
+      "Go back to the first draft"
+    </menus.MenuItem>
+    <menus.MenuItem on.click={desk.replace_errand(Errand())}>"Clear all the cards"</menus.MenuItem>
+    <menus.MenuItem on.click={offer_answer()}>"Copy the baker’s own errand"</menus.MenuItem>
+  </menus.Menu>
+}
+
+action offer_answer() {
+  skip if running
+
+  detail = "The baker’s errand solves all ten mornings. It replaces yours, which Undo brings back until you leave the page."
+  if await dialog.confirm("See the answer?", detail: detail, accept: "Show me") {
+    desk.replace_errand(bakers_errand)
+  }
 }
 
 fn press(key: KeyEvent) {

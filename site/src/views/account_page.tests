@@ -1,0 +1,81 @@
+import test_tabs { css, open_tab }
+import ../helpers { open_morning, pick, scoreboard, shape }
+
+with test_tabs
+
+test "there's no account until Pim has been out" {
+  tab = open_tab("/")
+  tab.click("Account")
+  expect tab.is_visible("The baker will draw up the account once you’ve sent Pim out.")
+}
+
+test "the first draft's account has every loan, wherever the thing was left" {
+  tab = open_tab("/")
+  tab.click("Send Pim out")
+  tab.click("Account")
+  expect tab.texts(css(".loans li")) == [
+    "Butter to Mrs. Pell (with the baker)",
+    "Bowl to Mrs. Pell (left at the cottage)",
+    "Nothing",
+    "Nothing",
+    "Bowl to Mrs. Pell (left at the cottage)",
+    "Nothing",
+    "Bowl to Mrs. Pell (left at the cottage)",
+    "Nothing",
+    "Bowl to Mrs. Pell (left by the pond)",
+    "Bowl to Mrs. Pell (left at the cottage)",
+  ]
+  expect tab.texts(css(".absurdities")).join(" ") == "0 3 1 1 3 1 3 1 1 3"
+  expect tab.texts(css(".butter-time"))[..2] == ["7:35", "None"]
+  expect tab.texts(css(".totals dd")) == ["1 of 10", "17", "6", "7"]
+  expect tab.count(css(".finale [data-thing=butter]")) == 1
+}
+
+test "the baker's errand wins, and its account still has the loans" {
+  tab = open_tab("/")
+  pick(tab, "More", "Copy the baker’s own errand")
+  tab.click("Show me")
+  tab.click("Send Pim out")
+  expect scoreboard(tab) == "★★★★★★★★★★"
+  open_morning(tab, 10)
+  tab.click("See the final account")
+
+  // He borrows on every morning but the second and fourth, and on three Mrs. Pell is in town.
+  expect tab.texts(css(".totals dd")) == ["10 of 10", "0", "11", "37"]
+  expect tab.texts(css(".loans li"))[10..]
+    == ["Bowl to Mrs. Pell (with Pim)", "Eggs to Parson Quill (with Farmer Dunn)"]
+  expect tab.has_text(css(".finale"), "Ten mornings of butter, and no nonsense!")
+}
+
+test "declining the answer leaves the errand alone" {
+  tab = open_tab("/")
+  pick(tab, "More", "Copy the baker’s own errand")
+  tab.press("escape")
+  expect shape(tab) == "1 -2 --3 --4 --5 6 7"
+}
+
+test "an errand with no cards can be sent, and clearing it can be undone" {
+  tab = open_tab("/")
+  pick(tab, "More", "Clear all the cards")
+  tab.click("Send Pim out")
+  expect tab.count(css(".comic li")) == 2
+  tab.click("Account")
+  expect tab.texts(css(".totals dd")) == ["0 of 10", "0", "10", "0"]
+  tab.click("Undo")
+  expect tab.is_visible("7 cards")
+}
+
+test "a morning's tally has each object once, and only what Pim came across" {
+  tab = open_tab("/")
+  open_morning(tab, 6)
+  tab.click("Send Pim out")
+  expect tab.texts(css(".whereabouts li")) == [
+    "The parson’s butter with Parson Quill",
+    "The bakery’s eggs with Pim",
+    "The blue bowl with Mrs. Pell",
+    "The goat left at the dairy",
+    "The spectacles with Parson Quill",
+  ]
+  expect tab.texts(css(".facts li"))
+    == ["He saw that the baker was at the bakery.", "He saw that Mrs. Pell was at the cottage."]
+}
