@@ -13,6 +13,7 @@
   --butter: #ffd84f;
   --pale-butter: #fff3bf;
   --jam: #b8402b;
+  --edge: #c5b28c;
   --leaf: #2f6b3c;
   --try-ink: #7a3f8c;
   --try-paper: #f0e1f5;

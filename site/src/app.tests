@@ -72,3 +72,16 @@ test "a culprit leads to its card, and the strip stays as it was until he's sent
   tab.click("Send him again")
   expect tab.count(css(".absurd")) == 2 and not tab.is_visible("Send him again")
 }
+
+test "on a phone nothing is cut off, and buttons lead between the comic and the desk" {
+  tab = open_tab("/")
+  tab.resize(360, 740)
+  tab.click("Write the errand")
+  expect tab.bounding_box(css("#desk")).y.abs() < 2.0
+  tab.click("Send Pim out")
+  expect tab.bounding_box(css("#book")).y.abs() < 2.0
+  for button in ["Next morning", "Account", "Village"] {
+    tab.click(button)
+    expect not tab.overflows_horizontally(css("html"))
+  }
+}

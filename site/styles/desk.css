@@ -51,7 +51,7 @@
   align-items: center;
   height: 29px;
   padding: 0 0.5rem 0 0.4rem;
-  border: 1px solid #c5b28c;
+  border: 1px solid var(--edge);
   border-radius: 4px;
   background: var(--paper);
   box-shadow: 0 1.5px 0 #33261c22;
@@ -90,6 +90,10 @@
   > button { color: var(--ink); }
 }
 
+@media (width < 26rem) {
+  .pile { padding: 0 0.3rem; font-size: 0.92rem; }
+}
+
 .desk .send {
   height: 2.8rem;
   border: 2px solid var(--ink);
@@ -103,7 +107,7 @@
   flex-wrap: wrap;
   gap: 0.3rem;
   padding-top: 0.4rem;
-  border-top: 3px double #c5b28c;
+  border-top: 3px double var(--edge);
 }
 
 .destination {
@@ -125,10 +129,10 @@
   height: 1.85rem;
   min-height: 0;
   padding: 0 0.5rem;
-  border: 1px solid var(--mode-ink, #c5b28c);
+  border: 1px solid var(--mode-ink, var(--edge));
   border-radius: 4px;
   background: var(--mode-paper, var(--paper));
-  box-shadow: 0 2px 0 var(--mode-ink, #c5b28c);
+  box-shadow: 0 2px 0 var(--mode-ink, var(--edge));
   color: var(--mode-ink, var(--ink));
   font-size: 0.97rem;
 

@@ -82,7 +82,23 @@ main {
 .grade-muddled { background: var(--pale-butter); }
 .grade-no_butter { background: #f3d5cb; }
 
+.to-desk { display: none; }
+
+/* With no room beside the book, the desk goes below it, and a floating button leads there. */
 @media (width < 54rem) {
+  .to-desk {
+    position: sticky;
+    bottom: 0.8rem;
+    z-index: 2;
+    display: flex;
+    margin: 1rem 0 0 auto;
+    border: 2px solid var(--paper);
+    background: var(--ink);
+    font-weight: 700;
+  }
+
+  #book { padding-bottom: 1rem; }
+  .masthead svg { width: 2.4rem; }
   main { grid-template: "masthead" auto "book" auto "desk" 1fr / minmax(0, 1fr); }
   .masthead, #book { padding-inline: 0.8rem; }
   .desk { position: static; border-top: 2.5px solid var(--ink); border-right: 0; }

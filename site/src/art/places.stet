@@ -7,10 +7,10 @@ import ./things { At }
 pub view Countryside() {
   <path
     class="hill bare"
-    d="M-700 0v-60q90-50 190-10q110-60 230 0q120-55 250-5q130-50 270 0q110-50 230-5q120-40 230 10v70z"
+    d="M-900 0v-60q100-45 200 0q90-50 190-10q110-60 230 0q120-55 250-5q130-50 270 0q110-50 230-5q120-40 230 10q100-45 200 0v70z"
   />
-  <path class="grass bare" d="M-700-28h1400v120h-1400z"/>
-  <path class="lane bare" d="M-700-8q350-6 700 0t700 0v20q-350 8-700 2t-700 0z"/>
+  <path class="grass bare" d="M-900-28h1800v120h-1800z"/>
+  <path class="lane bare" d="M-900-8q450-6 900 0t900 0v20q-450 8-900 2t-900 0z"/>
   for at in -4..=4 {
     <At x={at * 130 - 105} y={-16}><path class="fine faint" d="M-4 0l-2-5M0 0v-7M4 0l2-5"/></At>
   }
@@ -52,7 +52,7 @@ pub view Landmark(place: Place) {
       :dairy => <Dairy/>
       :parsonage => <Parsonage/>
       :green => <Green/>
-      :pond => <Pond/>
+      :pond => <At x={0} y={-10}><Pond/></At>
     }
   </g>
 }

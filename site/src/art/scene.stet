@@ -8,9 +8,9 @@ import ./things { At, Bell, Buns, Cheeses, Cow, Duck, NestingBird, OnGoat, Pump,
 
 // Each frame is wider than any panel, which crops its sides.
 table frame(shot: Shot) -> Literal {
-  :wide   => "-500 -225 1000 260"
-  :medium => "-400 -165 800 188"
-  :close  => "-268 -140 400 130"
+  :wide   => "-900 -225 1800 260"
+  :medium => "-700 -165 1400 188"
+  :close  => "-568 -140 1000 130"
 }
 
 pub view Scene(panel: Panel, weather: Weather) {
@@ -44,11 +44,11 @@ view Setting(panel: Panel, weather: Weather) {
   // Whatever he might talk to steps aside when there's somebody real.
   <At x={if panel.host is none { 62 } else { 140 }} y={-5}>
     match panel.place {
-      :dairy => <At x={if panel.event is :read_note(_) { 55 } else { 0 }}>
+      :dairy => <At x={if is_cow_in_the_way(panel) { 55 } else { 0 }}>
         <Cow/>
       </At>
       :green => <Pump/>
-      :pond => <Duck/>
+      :pond => <At x={0} y={-12}><Duck/></At>
       else => {}
     }
   </At>
@@ -65,6 +65,10 @@ view Setting(panel: Panel, weather: Weather) {
     />
     else => {}
   }
+}
+
+fn is_cow_in_the_way(panel: Panel) -> Bool {
+  panel.event is :read_note(_) or panel.goods.spot_of(:goat) == :lying(:dairy)
 }
 
 view Host(panel: Panel, staging: Staging) {

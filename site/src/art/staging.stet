@@ -25,11 +25,12 @@ pub fn staging_of(event: Event) -> Staging {
     }
     :has_already(item) => Staging { pose: :offering, prop: item, shot: :close }
     :not_there(_) => Staging { pose: :shrugging, mood: :puzzled }
-    :no_idea(_) | :nothing_requested | :has_none(_) | :no_help_needed => Staging {
+    :no_idea(_) | :nothing_requested | :has_none(_) => Staging {
       pose: :shrugging,
       mood: :puzzled,
       shot: :close,
     }
+    :no_help_needed => Staging { pose: :cheering, shot: :close }
     :shrugged => Staging { pose: :shrugging, shot: :close }
     :greeted(_, none) => Staging { pose: :knocking }
     :greeted(_, some(_)) => Staging { pose: :knocking, host_mood: :blank }

@@ -23,4 +23,4 @@ h2 { margin: 0; font-size: 1.6rem; font-weight: 700; }
 dt { color: var(--soft-ink); }
 dd { margin: 0; font-size: 1.8rem; font-weight: 700; line-height: 1.1; }
 
-.ledger { padding: 0 0.8rem; border: 1px solid #c5b28c; background: var(--paper); }
+.ledger { --background: var(--paper); margin: 0; padding: 0 0.8rem; border: 1px solid var(--edge); background: var(--paper); }

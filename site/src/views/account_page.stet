@@ -56,7 +56,7 @@ fn judgment(account: Account, card_count: Int) -> Text {
 
 // Each morning has a dish, which is empty if no butter came.
 view ButterTable(account: Account) {
-  <svg class="ink" viewBox="-330 -150 660 172" aria-hidden="true">
+  <svg class="ink" viewBox="-335 -170 680 192" aria-hidden="true">
     <At x={330} y={35}><Sky weather={:fair}/></At>
     <Countryside/>
     <At x={-275} y={-12}><Landmark place={:bakery}/></At>
@@ -73,7 +73,7 @@ view ButterTable(account: Account) {
     <At x={-190} y={8}>
       <Pim pose={if account.is_flawless() { :cheering } else { :shrugging }}/>
     </At>
-    <At x={275} y={8}>
+    <At x={288} y={8}>
       if account.is_flawless() {
         <Villager person={:baker} pose={:offering}/>
         <At x={-50} y={-64}><Buns/></At>

@@ -40,6 +40,7 @@ pub view BookPages() {
         :account => <AccountPage/>
       }
     </tabs.Panel>
+    <button class="primary to-desk" on.click={Window.scroll_to("desk")}>"Write the errand"</button>
   </section>
 }
 

@@ -52,7 +52,7 @@ figure { display: flex; flex: 1; flex-direction: column; min-width: 0; margin: 0
 .frame .bubble {
   position: relative;
   min-width: 3.5rem;
-  max-width: min(14.5rem, 92%);
+  max-width: min(13.4rem, 92%);
   margin-top: 0.4rem;
   padding: 0.3rem 0.65rem;
   border: 1.5px solid var(--ink);

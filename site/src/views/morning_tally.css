@@ -3,7 +3,7 @@
   flex-wrap: wrap;
   gap: 0.8rem 1.6rem;
   padding: 0.8rem 1rem;
-  border: 1px solid #c5b28c;
+  border: 1px solid var(--edge);
   background: var(--paper);
 }
 

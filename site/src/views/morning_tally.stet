@@ -19,7 +19,7 @@ pub view MorningTally(strip: Strip) {
       </ul>
     </section>
     <section>
-      <h3>"All that Pim knew"</h3>
+      <h3>"What Pim had to go on"</h3>
       <ul class="facts">
         for fact in Set.of(strip.memory.facts.map(fact_text)) { <li>{fact}</li> }
       </ul>

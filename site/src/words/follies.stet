@@ -47,7 +47,10 @@ pub fn folly_script(folly: Folly, place: Place) -> List<Line> {
       :reply("For me? Whatever for?"),
     ]
     :too_much_butter(_) => [:caption("He gets butter, again."), :pim("This one can go on my hat.")]
-    :goat_ate_butter => [:caption("On the way, the basket grows lighter."), :reply("Gulp.")]
+    :goat_ate_butter => [
+      :caption("On the way, the goat has butter."),
+      :pim("This basket feels lighter!"),
+    ]
     :kept_butter => [:reply("Well? Give it here!"), :pim("It doesn’t say to.")]
     :stranded(_) => [
       :caption("With no card to go on to, he stays {place.at}. By ten, a bird has moved in."),
