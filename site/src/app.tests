@@ -85,3 +85,11 @@ test "on a phone nothing is cut off, and buttons lead between the comic and the 
     expect not tab.overflows_horizontally(css("html"))
   }
 }
+
+test "clicking about at random breaks nothing" {
+  set_time_limit(120s)
+  tab = open_tab("/")
+  tab.click("Send Pim out")
+  tab.click(slip(4))
+  tab.run_random_steps(80)
+}

@@ -1,5 +1,5 @@
 import test_tabs { css, open_tab }
-import ../helpers { open_morning, pick, scoreboard, shape }
+import ../helpers { open_morning, pick, scoreboard, shape, slip }
 
 with test_tabs
 
@@ -78,4 +78,19 @@ test "a morning's tally has each object once, and only what Pim came across" {
   ]
   expect tab.texts(css(".facts li"))
     == ["He saw that the baker was at the bakery.", "He saw that Mrs. Pell was at the cottage."]
+}
+
+test "the baker's challenge can be met, since waiting makes the knock at the dairy needless" {
+  tab = open_tab("/")
+  tab.resize(1280, 1600)
+  pick(tab, "More", "Copy the baker’s own errand")
+  tab.click("Show me")
+  tab.click(slip(15))
+  tab.click("Remove")
+  tab.click("Account")
+  tab.click("Send Pim out")
+  expect tab.has_text(css(".finale"), "Flawless, and shorter than my own 37 cards.")
+  tab.click("7. Market Day")
+  expect tab.texts(css(".stamp")) == ["Butter at 7:55"]
+  expect tab.is_visible("A note said that Mrs. Pell was on the green.")
 }

@@ -58,3 +58,18 @@ test "a card that's added to a folded group is shown" {
   tab.click(role(:button, "Knock"))
   expect shape(tab) == "1 -2 --3 --4 --5 --8 6 7"
 }
+
+test "the deck runs out at 99 cards, and the deepest errand can still be sent" {
+  set_time_limit(120s)
+  groups = List.filled_by(98, at => {
+    parent: Text = if at == 0 { "null" } else { "{at}" }
+    `{"face":{"group":"do_all"},"id":` + "{at + 1}" + `,"parent":` + parent + "}"
+  })
+
+  tab = open_tab("/")
+  tab.store(:local, "errand", `{"errand":[` + groups.join(",") + "]}")
+  tab.click(role(:button, "Knock"))
+  expect tab.is_visible("The baker has only 99 cards.") and tab.is_disabled(role(:button, "Knock"))
+  tab.click("Send Pim out")
+  expect tab.is_visible("You work here, Pim.")
+}
