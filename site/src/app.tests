@@ -42,6 +42,7 @@ test "a panel draws who and what is there, once each" {
   expect tab.count(css("{third} [data-person=pell]")) == 1
   expect tab.count(css("{third} [data-thing=bowl]")) == 1
   expect tab.count(css("{third} [data-thing=goat]")) == 0
+  expect tab.count(css(".comic li:nth-child(4) [data-thing=butter]")) == 1
   open_morning(tab, 2)
   expect tab.count(css("{third} [data-place=cottage]")) == 1
   expect tab.count(css("{third} [data-person=pell]")) == 0

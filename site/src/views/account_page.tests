@@ -94,3 +94,14 @@ test "the baker's challenge can be met, since waiting makes the knock at the dai
   expect tab.texts(css(".stamp")) == ["Butter at 7:55"]
   expect tab.is_visible("A note said that Mrs. Pell was on the green.")
 }
+
+test "butter every morning isn't a win if there was nonsense too" {
+  tab = open_tab("/")
+  pick(tab, "More", "Copy the baker’s own errand")
+  tab.click("Show me")
+  pick(tab, "Go to…", "the bakery")
+  tab.click("Account")
+  tab.click("Send Pim out")
+  expect tab.texts(css(".totals dd")) == ["10 of 10", "10", "11", "38"]
+  expect tab.has_text(css(".finale"), "If only the neighbors would stop laughing.")
+}

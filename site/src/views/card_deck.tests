@@ -73,3 +73,16 @@ test "the deck runs out at 99 cards, and the deepest errand can still be sent" {
   tab.click("Send Pim out")
   expect tab.is_visible("You work here, Pim.")
 }
+
+test "the card that's highlighted can be an earlier one than he was obeying" {
+  tab = open_tab("/")
+  tab.click(slip(5))
+  pick(tab, "Go to…", "the parsonage")
+  pick(tab, "Borrow…", "the goat")
+  tab.click("Send Pim out")
+  expect tab.texts(css(".absurd .obeying")) == ["Go to the bakery"]
+  expect tab.texts(css(".absurd mark")) == ["Borrow the goat"]
+  expect tab.texts(css(".comic .verdict")).join("") == "✓✓✓✓✓✓✗"
+  expect tab.texts(css(".loans li"))
+    == ["Butter to Mrs. Pell (inside the goat)", "Goat to Parson Quill (with Pim)"]
+}
