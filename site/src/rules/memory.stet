@@ -43,6 +43,13 @@ pub fn Memory.last_request(self) -> Kind? {
     any fact in @facts { fact.news is :wants(_, wanted) and wanted == kind }
   }
 
+  // A request stands until he hears another.
+  claim every at, fact in @facts {
+    if fact.news is :wants(_, wanted) {
+      result == wanted or any later in at + 1..@facts.size { @facts[later].news is :wants(_, _) }
+    }
+  }
+
   fact = try @facts.last_where(known => known.news is :wants(_, _))
   :wants(_, kind) = fact.news else return none
   kind

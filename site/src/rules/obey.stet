@@ -2,10 +2,25 @@
 import ./calling
 import ./dealing
 import ./goods { Loan }
+import ./memory { Memory }
 import ./outing { Outing }
-import ./plan { Instruction, Ware }
+import ./plan { Instruction, Order, Ware }
 import ./searching
-import ./village { Item, Kind }
+import ./village { Item, Kind, Place }
+
+// These say what a card means to him. They're given his memory, and can't see the morning.
+spec fn meant_by(ware: Ware, memory: Memory) -> Kind? {
+  if ware is :named(kind) { kind } else { memory.last_request() }
+}
+
+spec fn destination(order: Order, memory: Memory) -> Place? {
+  match order {
+    :go(place) => place
+    :find(person) => memory.lead_to(:person(person))?.place
+    :fetch(ware) => memory.lead_to(:thing(try meant_by(ware, memory)))?.place
+    else => none
+  }
+}
 
 // Returns whether the card worked.
 pub fn obey(edit outing: Outing, instruction: Instruction) -> Bool {
@@ -21,6 +36,26 @@ pub fn obey(edit outing: Outing, instruction: Instruction) -> Bool {
         or outing.goods.loans.has(Loan { item, lender })
         or (item.kind == :butter and lender == :dunn and instruction.order == :swap(:eggs))
     }
+  }
+
+  // Until someone has asked for something, a card about "what was asked for" fails on the spot.
+  claim if instruction.order is :fetch(:requested) | :hand_over(:requested)
+      and (old outing).memory.last_request() is none {
+    not result and outing.time == (old outing).time and identical(outing.goods, (old outing).goods)
+  }
+
+  // He looks for, or hands over, only the thing that the card names or that he was asked for.
+  claim before searching.fetch(_, kind) {
+    instruction.order is :fetch(ware) and meant_by(ware, (old outing).memory) == kind
+  }
+
+  claim before dealing.hand_over(_, kind) {
+    instruction.order is :hand_over(ware) and meant_by(ware, (old outing).memory) == kind
+  }
+
+  // Where he walks depends on the card and on his memory, and not on how the village really is.
+  claim before Outing.walk_to(_, place, _) {
+    place == (old outing).place or place == destination(instruction.order, (old outing).memory)
   }
 
   outing.card = instruction.card

@@ -1,6 +1,5 @@
 import ./events { Event }
 import ./mornings { mornings }
-import ./plan { Order }
 
 const hand_bowl = Order.hand_over(:named(:bowl))
 
@@ -84,6 +83,20 @@ test "what was asked for means nothing until someone has asked" {
   favor =
     trial(6, [:go(:dairy), :go(:parsonage), :knock, :fetch(:requested), :hand_over(:requested)])
   expect favor.ending() == (true, :returned(:quill, :goat))
+}
+
+test "standing at the parson's door doesn't tell him what the parson wants" {
+  unasked = trial(6, [:go(:dairy), :go(:parsonage), :fetch(:requested)])
+  expect unasked.ending() == (false, :nothing_requested)
+  expect unasked.outing.goods.spot_of(:goat) == :lying(:dairy)
+  with_goat =
+    trial(6, [:go(:dairy), :fetch(:named(:goat)), :go(:parsonage), :hand_over(:requested)])
+  expect with_goat.ending() == (false, :nothing_requested)
+}
+
+test "at the parson's door, what was asked for is still Mrs. Pell's bowl" {
+  expect trial(6, [:go(:cottage), :knock, :go(:parsonage), :hand_over(:requested)]).ending()
+    == (true, :absurd(:gave_away(:quill, :bowl), 3))
 }
 
 test "he takes other cards literally too" {
