@@ -23,23 +23,27 @@ pub fn listener(edit outing: Outing, folly: Folly) -> Person? {
   none
 }
 
-// Has the host say what they're still waiting to be given, if anything.
-pub fn hear_request(edit outing: Outing) -> Kind? {
-  host = try outing.host()
+// What someone is still waiting to be given, if anything.
+pub fn request_of(outing: Outing, host: Person) -> Kind? {
   price = try outing.morning.price_of(host)
   if outing.goods.find(price, :kept_by(host)) is not none { return none }
-  outing.hear(:wants(host, price), :told_by(host))
   price
 }
 
 pub fn greet(edit outing: Outing, host: Person) -> Bool {
+  proved require outing.host() == host
+
   if outing.chore() is some(chore) {
     outing.show(:too_busy(host, chore))
     return false
   }
 
-  request = hear_request(edit outing)
-  outing.show(:greeted(host, request))
+  if request_of(outing, host) is some(price) {
+    outing.hear(:wants(host, price), :told_by(host), :greeted(host, price))
+  } else {
+    outing.show(:greeted(host, none))
+  }
+
   true
 }
 
@@ -54,10 +58,11 @@ pub fn knock(edit outing: Outing) -> Bool {
 
   absence = outing.morning.absence_of(resident) else panic("whoever isn't absent is at home")
   if absence is :over_at(place) {
-    outing.hear(:is_at(:person(resident), place), :note_from(resident))
+    outing.hear(:is_at(:person(resident), place), :note_from(resident), :read_note(absence))
+  } else {
+    outing.show(:read_note(absence))
   }
 
-  outing.show(:read_note(absence))
   false
 }
 
@@ -99,8 +104,11 @@ pub fn help(edit outing: Outing) -> Bool {
 pub fn ask_news(edit outing: Outing) -> Bool {
   host = listener(edit outing, :asked_fixture_for_news) else return false
   if outing.morning.rumors.first_where(told => told.teller == host) is some(rumor) {
-    outing.hear(:is_at(:thing(rumor.kind), rumor.place), :told_by(host))
-    outing.show(:heard_rumor(rumor.kind, rumor.place))
+    outing.hear(
+      :is_at(:thing(rumor.kind), rumor.place),
+      :told_by(host),
+      :heard_rumor(rumor.kind, rumor.place),
+    )
   } else {
     outing.show(:no_news(host))
   }

@@ -1,5 +1,5 @@
 // The cards by which things change hands. Each function returns whether its card worked.
-import ./calling { hear_request, listener }
+import ./calling { listener, request_of }
 import ./events { Event }
 import ./outing { Outing }
 import ./village { Item, Kind, Person }
@@ -16,10 +16,14 @@ pub fn borrow(edit outing: Outing, kind: Kind) -> Bool {
     return false
   }
 
+  if request_of(outing, host) is some(price) {
+    outing.hear(:wants(host, price), :told_by(host), :refused(host, price))
+    return false
+  }
+
   // Farmer Dunn doesn't lend, however many eggs he has been given.
-  price = hear_request(edit outing)
-  if price is not none or host == :dunn {
-    outing.show(:refused(host, price else :eggs))
+  if host == :dunn {
+    outing.show(:refused(host, :eggs))
     return false
   }
 

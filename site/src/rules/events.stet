@@ -1,6 +1,6 @@
 // Everything that can happen in a panel of the comic.
 import ./goods { Goods }
-import ./memory { Source, Subject }
+import ./memory { Fact, Memory, Source, Subject }
 import ./mornings { Absence, Chore }
 import ./village { Item, Kind, Person, Place }
 
@@ -68,4 +68,33 @@ pub data Panel {
 pub fn Panel.culprit(self) -> Int? {
   :absurd(_, culprit) = @event else return none
   culprit
+}
+
+pub spec fn Panel.pictures(self, subject: Subject) -> Bool {
+  match subject {
+    :person(person) => @host == person
+    :thing(kind) => any item: Item { item.kind == kind and @goods.spot_of(item) == :lying(@place) }
+  }
+}
+
+// Whether a reader would see him learn this fact in this panel.
+pub spec fn Panel.teaches(self, fact: Fact) -> Bool {
+  match (fact.source, fact.news) {
+    (:own_eyes, :is_at(subject, place)) => place == @place and @pictures(subject)
+    (:own_eyes, :is_not_at(subject, place)) => place == @place and not @pictures(subject)
+    (:told_by(teller), :is_at(:thing(kind), place)) =>
+      @host == teller and @event == :heard_rumor(kind, place)
+    (:told_by(teller), :wants(person, kind)) => @host == teller
+      and person == teller
+      and (@event == :greeted(teller, kind) or @event == :refused(teller, kind))
+    (:note_from(writer), :is_at(:person(person), place)) =>
+      @place == writer.home and person == writer and @event == :read_note(:over_at(place))
+    else => false
+  }
+}
+
+pub spec fn is_learned_in(memory: Memory, panels: [Panel]) -> Bool {
+  every fact in memory.facts {
+    any panel in panels { panel.teaches(fact) }
+  }
 }

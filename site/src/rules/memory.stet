@@ -75,7 +75,8 @@ const subjects: List<Subject> =
 // Notes whatever surprises him here: something that's in sight, or something that isn't after all.
 pub fn Memory.look(edit self, here: Place, in_sight: [Subject]) {
   claim every fact in @facts {
-    (old @facts).has(fact) or is_plain_to_see(fact.news, here, in_sight)
+    (old @facts).has(fact)
+      or (fact.source == :own_eyes and is_plain_to_see(fact.news, here, in_sight))
   }
 
   for subject in subjects {

@@ -1,7 +1,7 @@
 // A morning in progress, and the few things that the apprentice can do to it.
-import ./events { Event, Folly, Panel }
+import ./events { Event, Folly, Panel, is_learned_in }
 import ./goods { Goods, Spot }
-import ./memory { Memory, News, Source, Subject }
+import ./memory { Fact, Memory, News, Source, Subject }
 import ./mornings { Chore, Morning, start_time }
 import ./village { Item, Kind, Person, Place }
 
@@ -20,6 +20,8 @@ pub type Outing {
   goat_card: Int? = none,
   helped: List<Person> = [],
 }
+  // Whatever he knows, a panel of this morning shows him seeing it or being told it.
+  claim is_learned_in(@memory, @panels)
 
 pub fn Outing.new(morning: Morning) -> Outing {
   var outing = Outing { morning, goods: morning.goods_at_dawn(), memory: Memory() }
@@ -53,16 +55,20 @@ fn Outing.in_sight(self) -> List<Subject> {
   // He can't see anything that's somewhere else.
   claim every subject in result { @is_here(subject) }
 
+  // Nor does he overlook anything.
+  claim every person: Person { result.has(:person(person)) == (@host() == person) }
+  claim every item: Item {
+    if @goods.spot_of(item) == :lying(@place) { result.has(:thing(item.kind)) }
+  }
+
   var subjects = List<Subject>()
   if @host() is some(host) { subjects.push(:person(host)) }
   for item in @goods.items_at(:lying(@place)) { subjects.push(:thing(item.kind)) }
   subjects
 }
 
-// Adds a panel to the strip. He sees what's in the panel just when the reader does.
-pub fn Outing.show(edit self, event: Event) {
-  @memory.look(@place, @in_sight())
-  @panels.push(Panel {
+fn Outing.panel(self, event: Event) -> Panel {
+  Panel {
     event,
     card: @card,
     time: @time,
@@ -70,7 +76,17 @@ pub fn Outing.show(edit self, event: Event) {
     host: @host(),
     chore: @chore(),
     goods: @goods,
-  })
+  }
+}
+
+// Adds a panel to the strip. He sees what's in the panel just when the reader does.
+pub fn Outing.show(edit self, event: Event) {
+  spec panel = @panel(event)
+  in_sight = @in_sight()
+  prove every subject: Subject { in_sight.has(subject) == panel.pictures(subject) }
+  @panels.push(@panel(event))
+  @memory.look(@place, in_sight)
+  prove every fact in @memory.facts { (old @memory).facts.has(fact) or panel.teaches(fact) }
 }
 
 // Shows an absurdity that the card in hand has caused.
@@ -80,7 +96,8 @@ pub fn Outing.blunder(edit self, folly: Folly) {
 
 pub fn Outing.spend(edit self, minutes: Int) { @time += minutes }
 
-pub fn Outing.hear(edit self, news: News, source: Source) {
+// Adds a panel in which he learns some news.
+pub fn Outing.hear(edit self, news: News, source: Source, event: Event) {
   // He is told things only to his face, and reads a note only at the door that it's on.
   proved require match source {
     :told_by(teller) => @host() == teller
@@ -88,6 +105,9 @@ pub fn Outing.hear(edit self, news: News, source: Source) {
     :own_eyes => false
   }
 
+  proved require @panel(event).teaches(Fact { news, source })
+
+  @show(event)
   @memory.hear(news, source)
 }
 

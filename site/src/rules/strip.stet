@@ -1,6 +1,6 @@
 // Sends the apprentice through a whole morning, and keeps the story of it.
 import ./errand { Card, Errand }
-import ./events { Event, Panel }
+import ./events { Event, Panel, is_learned_in }
 import ./goods { Goods }
 import ./memory { Memory }
 import ./mornings { Morning, deadline }
@@ -18,6 +18,9 @@ pub table Grade | label: Str {
 
 pub fn send(errand: Errand, morning: Morning) -> Strip {
   claim never uses obey except [take_turn]
+
+  // All that he ends up knowing, the strip shows him seeing or being told.
+  claim is_learned_in(result.memory, result.panels)
 
   var outing = Outing(morning)
   results = follow(edit outing, errand.plan())
