@@ -50,6 +50,20 @@ pub fn swap(edit outing: Outing, kind: Kind) -> Bool {
 
 // This works whenever he has the thing, since the card doesn't say who is to get it.
 pub fn hand_over(edit outing: Outing, kind: Kind) -> Bool {
+  spec given = (old outing).carried(kind)
+  claim result == (given is not none)
+
+  // It goes to whoever is there. With nobody there it stays on the spot, unless it's eaten.
+  claim every item: Item {
+    outing.goods.spot_of(item) == match outing.host() {
+      _ if item != given => (old outing).goods.spot_of(item)
+      some(host) => :kept_by(host)
+      _ if item.kind is :butter | :eggs and outing.goods.spot_of(:goat) == :lying(outing.place) =>
+        :inside_goat
+      else => :lying((old outing).place)
+    }
+  }
+
   item = take_out(edit outing, kind) else return false
   outing.spend(5)
   if outing.host() is some(host) {
@@ -62,6 +76,8 @@ pub fn hand_over(edit outing: Outing, kind: Kind) -> Bool {
 }
 
 fn give(edit outing: Outing, item: Item, host: Person) {
+  proved require outing.goods.spot_of(item) == :carried and outing.host() == host
+
   outing.move(item, :kept_by(host))
   if item.kind == :butter and host == :baker {
     outing.show(:delivered(item))
@@ -73,6 +89,8 @@ fn give(edit outing: Outing, item: Item, host: Person) {
 }
 
 fn abandon(edit outing: Outing, item: Item) {
+  proved require outing.goods.spot_of(item) == :carried
+
   if outing.goods.spot_of(:goat) == :lying(outing.place) {
     outing.move(item, if item.kind.is_edible { :inside_goat } else { :lying(outing.place) })
     outing.blunder(:gave_to_goat(item))

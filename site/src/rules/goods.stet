@@ -21,6 +21,12 @@ pub fn Goods.new() -> Goods {
 
 pub fn Goods.spot_of(self, item: Item) -> Spot { @spots[Int(item)] }
 
+pub spec fn Goods.has_same_objects(self, other: Goods) -> Bool {
+  every item: Item {
+    (@spot_of(item) == :elsewhere) == (other.spot_of(item) == :elsewhere)
+  }
+}
+
 pub fn Goods.items_at(self, spot: Spot) -> List<Item> {
   claim every item: Item { result.has(item) == (@spot_of(item) == spot) }
 

@@ -8,6 +8,25 @@ test "every morning starts with the bowl owed, and no butter at the bakery" {
   expect goods.find(:butter, :carried) is none and goods.find(:butter, :kept_by(:baker)) is none
 }
 
+// Whatever is `elsewhere` is left out of the tally, so this says just which things may be.
+test "only butter and eggs that a morning has no use for are out of the village" {
+  absent = mornings.map(
+    morning => morning.goods_at_dawn().items_at(:elsewhere).map(item => item.name).join(" ")
+  )
+  expect absent == [
+    "quill_butter quill_eggs",
+    "pell_butter quill_butter quill_eggs",
+    "dunn_butter quill_butter quill_eggs",
+    "pell_butter quill_butter quill_eggs",
+    "pell_butter quill_butter baker_eggs",
+    "pell_butter dunn_butter quill_eggs",
+    "dunn_butter quill_butter quill_eggs",
+    "pell_butter dunn_butter quill_eggs",
+    "dunn_butter quill_butter quill_eggs",
+    "pell_butter quill_butter baker_eggs",
+  ]
+}
+
 // A card speaks to whoever is there, so that has to be one person at most.
 test "no two people are ever in one place" {
   morning = mornings[each(0..10)]

@@ -27,6 +27,8 @@ pub fn obey(edit outing: Outing, instruction: Instruction) -> Bool {
   // No card gets a loan forgotten while its lender is still without the thing.
   claim every loan in (old outing).goods.loans {
     outing.goods.loans.has(loan) or outing.goods.spot_of(loan.item) == :kept_by(loan.lender)
+  } by {
+    cases instruction.order
   }
 
   // Nobody parts with a thing unless it's written down as a loan, or is butter that was swapped.

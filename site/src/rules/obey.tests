@@ -52,6 +52,15 @@ test "with nobody there, he hands things to a door or a goat" {
   expect fed.outing.goods.spot_of(:baker_eggs) == :inside_goat
 }
 
+test "spectacles that are handed to the pump stay on the green, and are still owed" {
+  spectacles = Ware.named(:spectacles)
+  orders: List<Order> = [:go(:parsonage), :borrow(:spectacles), :go(:green), :hand_over(spectacles)]
+  goods = trial(1, orders).outing.goods
+  expect goods.spot_of(:spectacles) == :lying(:green)
+  expect goods.loans.has(Loan { item: :spectacles, lender: :quill })
+  expect trial(1, orders + [:go(:pond), :fetch(spectacles)]).did_work
+}
+
 test "a busy neighbor has time for him once he has helped, and not if he only waits" {
   expect trial(3, [:go(:cottage), :knock]).ending() == (false, :too_busy(:pell, :laundry))
   expect trial(3, [:go(:cottage), :wait]).ending() == (false, :absurd(:watched_chore(:pell), 1))

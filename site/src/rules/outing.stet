@@ -22,6 +22,8 @@ pub type Outing {
 }
   // Whatever he knows, a panel of this morning shows him seeing it or being told it.
   claim is_learned_in(@memory, @panels)
+  // No object leaves the village or turns up in it, even for one panel.
+  claim every panel in @panels { panel.goods.has_same_objects(@goods) }
 
 pub fn Outing.new(morning: Morning) -> Outing {
   var outing = Outing { morning, goods: morning.goods_at_dawn(), memory: Memory() }
@@ -113,12 +115,29 @@ pub fn Outing.hear(edit self, news: News, source: Source, event: Event) {
 
 pub fn Outing.finish_chore(edit self, person: Person) { @helped.push(person) }
 
+spec fn Outing.is_within_reach(self, spot: Spot) -> Bool {
+  match spot {
+    :carried => true
+    :kept_by(person) => @host() == person
+    :lying(place) => place == @place
+    :inside_goat | :elsewhere => false
+  }
+}
+
 pub fn Outing.move(edit self, item: Item, to: Spot) {
+  // Things move only where he is, and only food goes inside the goat.
+  proved require @is_within_reach(@goods.spot_of(item))
+  proved require @is_within_reach(to)
+    or (to == :inside_goat and item.kind.is_edible and @is_within_reach(@goods.spot_of(:goat)))
+
   @goods.move(item, to)
   if item == :goat { @goat_card = @card }
 }
 
 pub fn Outing.borrow(edit self, item: Item, lender: Person) {
+  // A loan is owed to the person who was there, and had the thing.
+  proved require @host() == lender and @goods.spot_of(item) == :kept_by(lender)
+
   @goods.lend(item, lender)
   if item == :goat { @goat_card = @card }
 }

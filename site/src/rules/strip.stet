@@ -22,6 +22,9 @@ pub fn send(errand: Errand, morning: Morning) -> Strip {
   // All that he ends up knowing, the strip shows him seeing or being told.
   claim is_learned_in(result.memory, result.panels)
 
+  // The morning ends with just the objects that each of its panels had.
+  claim every panel in result.panels { panel.goods.has_same_objects(result.goods) }
+
   var outing = Outing(morning)
   results = follow(edit outing, errand.plan())
   finish(edit outing, errand.plan(), results)
