@@ -1,4 +1,14 @@
-import test_tabs { BrowserTab, css, role }
+import json
+import test_tabs { BrowserTab, css, open_tab, role }
+import ./rules/errand { Errand }
+
+// Opens the page with this errand on the desk, and sends Pim out with it.
+pub fn open_and_send(errand: Errand) -> BrowserTab {
+  tab = open_tab("/")
+  tab.store(:local, "errand", `{"errand":` + json.encode(errand) + "}")
+  tab.click("Send Pim out")
+  tab
+}
 
 pub fn open_morning(tab: BrowserTab, number: Int) {
   tab.click(css("[role=tab]:nth-of-type({number + 1})"))

@@ -32,6 +32,7 @@ pub fn request_of(outing: Outing, host: Person) -> Kind? {
 
 pub fn greet(edit outing: Outing, host: Person) -> Bool {
   proved require outing.host() == host
+  claim identical(outing.goods, (old outing).goods)
 
   if outing.chore() is some(chore) {
     outing.show(:too_busy(host, chore))
@@ -48,6 +49,8 @@ pub fn greet(edit outing: Outing, host: Person) -> Bool {
 }
 
 pub fn knock(edit outing: Outing) -> Bool {
+  claim identical(outing.goods, (old outing).goods)
+
   outing.spend(5)
   resident = Person.all.first_where(person => person.home == outing.place) else {
     outing.blunder(:knocked_outdoors)
@@ -67,6 +70,8 @@ pub fn knock(edit outing: Outing) -> Bool {
 }
 
 pub fn wait(edit outing: Outing) -> Bool {
+  claim identical(outing.goods, (old outing).goods)
+
   var minutes = 0
   while minutes < longest_wait and outing.time < deadline and not has_free_host(outing) {
     outing.spend(5)
@@ -90,6 +95,8 @@ pub fn wait(edit outing: Outing) -> Bool {
 fn has_free_host(outing: Outing) -> Bool { outing.host() is not none and outing.chore() is none }
 
 pub fn help(edit outing: Outing) -> Bool {
+  claim identical(outing.goods, (old outing).goods)
+
   (some(host), some(chore)) = (outing.host(), outing.chore()) else {
     outing.show(:no_help_needed)
     return false
@@ -102,6 +109,8 @@ pub fn help(edit outing: Outing) -> Bool {
 }
 
 pub fn ask_news(edit outing: Outing) -> Bool {
+  claim identical(outing.goods, (old outing).goods)
+
   host = listener(edit outing, :asked_fixture_for_news) else return false
   if outing.morning.rumors.first_where(told => told.teller == host) is some(rumor) {
     outing.hear(

@@ -94,6 +94,7 @@ pub spec fn Panel.teaches(self, fact: Fact) -> Bool {
 }
 
 pub spec fn is_learned_in(memory: Memory, panels: [Panel]) -> Bool {
+  opaque
   every fact in memory.facts {
     any panel in panels { panel.teaches(fact) }
   }

@@ -22,8 +22,33 @@ pub fn Goods.new() -> Goods {
 pub fn Goods.spot_of(self, item: Item) -> Spot { @spots[Int(item)] }
 
 pub spec fn Goods.has_same_objects(self, other: Goods) -> Bool {
+  opaque
   every item: Item {
     (@spot_of(item) == :elsewhere) == (other.spot_of(item) == :elsewhere)
+  }
+}
+
+spec fn Goods.has_or_is_owed(self, person: Person, item: Item) -> Bool {
+  @spot_of(item) == :kept_by(person) or @loans.has(Loan { item, lender: person })
+}
+
+// Whoever had a thing earlier, or was owed it, still has it or is owed it. The one exception is
+// butter in Farmer Dunn's hands, which he swaps.
+pub spec fn Goods.accounts_for(self, earlier: Goods) -> Bool {
+  opaque
+  every person: Person {
+    every item: Item {
+      if earlier.has_or_is_owed(person, item) {
+        @has_or_is_owed(person, item) or (person == :dunn and item.kind == :butter)
+      }
+    }
+  }
+}
+
+// Nothing has been lent, returned, or taken from anyone.
+pub spec fn Goods.has_no_dealings_since(self, earlier: Goods) -> Bool {
+  (every loan: Loan { @loans.has(loan) == earlier.loans.has(loan) }) and every item: Item {
+    if earlier.spot_of(item) is :kept_by(_) { @spot_of(item) == earlier.spot_of(item) }
   }
 }
 

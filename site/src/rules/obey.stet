@@ -38,6 +38,15 @@ pub fn obey(edit outing: Outing, instruction: Instruction) -> Bool {
         or outing.goods.loans.has(Loan { item, lender })
         or (item.kind == :butter and lender == :dunn and instruction.order == :swap(:eggs))
     }
+  } by {
+    cases instruction.order
+  }
+
+  // Only a "Borrow" card that works adds a loan, and that's of the thing that it names.
+  claim every loan in outing.goods.loans {
+    (old outing).goods.loans.has(loan) or (result and instruction.order == :borrow(loan.item.kind))
+  } by {
+    cases instruction.order
   }
 
   // Until someone has asked for something, a card about "what was asked for" fails on the spot.

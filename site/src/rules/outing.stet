@@ -24,6 +24,9 @@ pub type Outing {
   claim is_learned_in(@memory, @panels)
   // No object leaves the village or turns up in it, even for one panel.
   claim every panel in @panels { panel.goods.has_same_objects(@goods) }
+  // Nobody is left short of a thing without a loan to show for it, and Farmer Dunn lends nothing.
+  claim every panel in @panels { @goods.accounts_for(panel.goods) }
+  claim every loan in @goods.loans { loan.lender != :dunn }
 
 pub fn Outing.new(morning: Morning) -> Outing {
   var outing = Outing { morning, goods: morning.goods_at_dawn(), memory: Memory() }
@@ -130,13 +133,18 @@ pub fn Outing.move(edit self, item: Item, to: Spot) {
   proved require @is_within_reach(to)
     or (to == :inside_goat and item.kind.is_edible and @is_within_reach(@goods.spot_of(:goat)))
 
+  // Apart from the dairy's swap, what's in a villager's hands has to be borrowed.
+  proved require if @goods.spot_of(item) is :kept_by(keeper) {
+    keeper == :dunn and item.kind == :butter
+  }
+
   @goods.move(item, to)
   if item == :goat { @goat_card = @card }
 }
 
 pub fn Outing.borrow(edit self, item: Item, lender: Person) {
   // A loan is owed to the person who was there, and had the thing.
-  proved require @host() == lender and @goods.spot_of(item) == :kept_by(lender)
+  proved require @host() == lender and @goods.spot_of(item) == :kept_by(lender) and lender != :dunn
 
   @goods.lend(item, lender)
   if item == :goat { @goat_card = @card }

@@ -4,6 +4,8 @@ import ./outing { Outing }
 import ./village { Kind, Person, Place }
 
 pub fn go(edit outing: Outing, place: Place) -> Bool {
+  claim outing.goods.has_no_dealings_since((old outing).goods)
+
   if place == outing.place {
     outing.spend(5)
     outing.blunder(:walked_in_circle)
@@ -16,6 +18,7 @@ pub fn go(edit outing: Outing, place: Place) -> Bool {
 
 // Goes to where he believes that something is, which may not be where it is.
 fn follow_lead(edit outing: Outing, subject: Subject) -> Bool {
+  claim outing.goods.has_no_dealings_since((old outing).goods)
   spec known = (old outing).memory.lead_to(subject)
   claim result == (known is not none)
   claim outing.place == (known?.place else (old outing).place)
@@ -33,6 +36,7 @@ fn follow_lead(edit outing: Outing, subject: Subject) -> Bool {
 }
 
 pub fn find(edit outing: Outing, person: Person) -> Bool {
+  claim outing.goods.has_no_dealings_since((old outing).goods)
   claim if (old outing).memory.lead_to(:person(person)) is none {
     not result and outing.place == (old outing).place
   }
@@ -45,6 +49,7 @@ pub fn find(edit outing: Outing, person: Person) -> Bool {
 
 // He comes back to where he started, with the thing or without it.
 pub fn fetch(edit outing: Outing, kind: Kind) -> Bool {
+  claim outing.goods.has_no_dealings_since((old outing).goods)
   claim outing.place == (old outing).place
 
   // He never gets hold of a thing that he knew nothing about.

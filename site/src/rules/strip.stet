@@ -25,6 +25,10 @@ pub fn send(errand: Errand, morning: Morning) -> Strip {
   // The morning ends with just the objects that each of its panels had.
   claim every panel in result.panels { panel.goods.has_same_objects(result.goods) }
 
+  // The strip's loans are those of its last panel, and none has been dropped on the way there.
+  claim result.panels.last()?.goods == result.goods
+  claim every panel in result.panels { result.goods.accounts_for(panel.goods) }
+
   var outing = Outing(morning)
   results = follow(edit outing, errand.plan())
   finish(edit outing, errand.plan(), results)

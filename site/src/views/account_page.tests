@@ -1,5 +1,6 @@
-import test_tabs { css, open_tab }
-import ../helpers { open_morning, pick, scoreboard, shape, slip }
+import test_tabs { css, in_row, open_tab }
+import ../helpers { open_and_send, open_morning, pick, scoreboard, shape, slip }
+import ../rules/samples { write_out }
 
 with test_tabs
 
@@ -29,6 +30,44 @@ test "the first draft's account has every loan, wherever the thing was left" {
   expect tab.texts(css(".butter-time"))[..2] == ["7:35", "None"]
   expect tab.texts(css(".totals dd")) == ["1 of 10", "17", "6", "7"]
   expect tab.count(css(".finale [data-thing=butter]")) == 1
+}
+
+test "a morning with three loans has all three in its tally and in the account" {
+  tab = open_and_send(write_out([
+    :card(:go(:parsonage)), :card(:borrow(:goat)), :card(:borrow(:spectacles)),
+  ]))
+  owed: List<Text> = [
+    "Bowl to Mrs. Pell (with Pim)",
+    "Goat to Parson Quill (with Pim)",
+    "Spectacles to Parson Quill (with Pim)",
+  ]
+  expect tab.texts(css(".tally .loans li")) == owed
+  tab.click("Account")
+  expect tab.texts(in_row("1. An Ordinary Day", css(".loans li"))) == owed
+
+  // The bowl is always owed. The parson lends on six mornings, when he has both goat and
+  // spectacles.
+  expect tab.count(css(".loans li")) == 22 and tab.texts(css(".totals dd"))[2] == "22"
+}
+
+test "spectacles that were left on the green are in the tally and in the account" {
+  tab = open_and_send(write_out([
+    :card(:go(:parsonage)),
+    :card(:borrow(:spectacles)),
+    :card(:go(:green)),
+    :card(:hand_over(:named(:spectacles))),
+  ]))
+  expect tab.texts(css(".whereabouts li")) == [
+    "Mrs. Pell’s butter with Mrs. Pell",
+    "The dairy’s butter with Farmer Dunn",
+    "The bakery’s eggs with Pim",
+    "The blue bowl with Pim",
+    "The goat with Parson Quill",
+    "The spectacles left on the green",
+  ]
+  tab.click("Account")
+  expect tab.texts(in_row("1. An Ordinary Day", css(".loans li")))
+    == ["Bowl to Mrs. Pell (with Pim)", "Spectacles to Parson Quill (left on the green)"]
 }
 
 test "the baker's errand wins, and its account still has the loans" {
