@@ -18,6 +18,17 @@ pub Face is Json
 pub Card is Json
 
 pub type Errand { pub readonly cards: List<Card> }
+  // No two cards share an id, so a result that's recorded under an id is just one card's.
+  claim every later in 0..@cards.size {
+    every earlier in 0..later { @cards[earlier].id != @cards[later].id }
+  }
+  claim every card in @cards { 1 <= card.id <= max_cards }
+  // No card is inside an order, or a group that has gone, where Pim would never come to it.
+  claim every card in @cards { card.parent is none or has_group(@cards, card.parent) }
+
+fn has_group(cards: [Card], id: Int?) -> Bool {
+  cards.any(card => card.id == id and card.face is :group(_))
+}
 
 pub fn Errand.new() -> Errand { Errand { cards: [] } }
 
@@ -43,11 +54,36 @@ pub fn Errand.begins_fallback(self, card: Card) -> Bool {
   @card(card.parent) is some(group) and @begins_fallback(group)
 }
 
-pub fn Errand.plan(self) -> Step { :group(:do_all, @steps_in(none)) }
+// Whether a step says what's on a card. A group's has a step for each card in it, in their order.
+pub spec fn Errand.reads_as(self, id: Int?, face: Face, step: Step) -> Bool {
+  inside = @cards.filter(card => card.parent == id)
+  match step {
+    :single(instruction) => id == instruction.card and face == :order(instruction.order)
+    :group(mode, steps) => face == :group(mode)
+      and steps.size == inside.size
+      and every at in 0..steps.size { @reads_as(inside[at].id, inside[at].face, steps[at]) }
+  }
+}
 
-fn Errand.steps_in(self, group: Int?) -> List<Step> { @cards_in(group).map(card => @step_of(card)) }
+pub spec fn Errand.has_plan(self, plan: Step) -> Bool { @reads_as(none, :group(:do_all), plan) }
+
+pub fn Errand.plan(self) -> Step {
+  claim @has_plan(result)
+
+  :group(:do_all, @steps_in(none))
+}
+
+fn Errand.steps_in(self, group: Int?) -> List<Step> {
+  spec inside = @cards.filter(card => card.parent == group)
+  claim result.size == inside.size
+  claim every at, card in inside { @reads_as(card.id, card.face, result[at]) }
+
+  @cards_in(group).map(card => @step_of(card))
+}
 
 pub fn Errand.step_of(self, card: Card) -> Step {
+  claim @reads_as(card.id, card.face, result)
+
   match card.face {
     :order(order) => :single(Instruction { card: card.id, order })
     :group(mode) => :group(mode, @steps_in(card.id))
@@ -56,6 +92,10 @@ pub fn Errand.step_of(self, card: Card) -> Step {
 
 // The cards inside a group at any depth, in the order that they're read.
 pub fn Errand.cards_under(self, group: Int?) -> List<Card> {
+  claim every card in @cards {
+    if card.parent == group or any outer in result { outer.id == card.parent } { result.has(card) }
+  }
+
   var found = List<Card>()
   for card in @cards_in(group) {
     found.push(card)
@@ -66,6 +106,10 @@ pub fn Errand.cards_under(self, group: Int?) -> List<Card> {
 }
 
 fn Errand.unused_id(self) -> Int? {
+  claim if result is some(id) {
+    1 <= id <= max_cards and every card in @cards { card.id != id }
+  }
+
   for id in 1..=max_cards {
     if @card(id) is none { return id }
   }
@@ -126,14 +170,21 @@ pub Errand is StandIn {
   fn stand_in(self) -> List<Card> { @cards }
 
   fn from_stand_in(take cards: List<Card>) -> Errand? {
+    if not are_well_numbered(cards) { return none }
     errand = Errand { cards }
     if errand.is_tree() { errand } else { none }
   }
 }
 
-fn Errand.is_tree(self) -> Bool {
-  @cards.all(card => 1 <= card.id <= max_cards)
-    and Set.of(@cards.map(card => card.id)).size == @cards.size
-    and @cards.all(card => card.parent is none or @card(card.parent)?.face is some(:group(_)))
-    and @cards_under(none).size == @cards.size
+fn are_well_numbered(cards: [Card]) -> Bool {
+  for at, card in cards {
+    if card.id < 1 or card.id > max_cards { return false }
+    if cards[..at].any(earlier => earlier.id == card.id) { return false }
+    if card.parent is not none and not has_group(cards, card.parent) { return false }
+  }
+
+  true
 }
+
+// Groups that are inside each other can't be reached from the top.
+fn Errand.is_tree(self) -> Bool { @cards_under(none).size == @cards.size }

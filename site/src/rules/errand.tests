@@ -64,6 +64,10 @@ test "saved cards that aren't a tree aren't loaded" {
   expect Errand.from_stand_in([top, Card { id: 1, parent: 1, face: group }]) is none
   expect Errand.from_stand_in([top, Card { id: 2, parent: 2, face: group }]) is none
   expect Errand.from_stand_in([top, Card { id: 2, parent: 7, face: knock }]) is none
+  expect Errand.from_stand_in([Card { ..top, face: knock }, Card { id: 2, parent: 1, face: knock }])
+    is none
+  expect Errand.from_stand_in([top, top]) is none
+  expect Errand.from_stand_in([Card { ..top, id: each(0, 100) }]) is none
 }
 
 type SmallId = Int where 1 <= it <= 8
@@ -86,6 +90,6 @@ test "no run of edits leaves a card outside the tree" (edits: List<Edit>) {
       :move(id, into) => errand.move(nesting.Move { id: "{id}", parent: "{into}", before: none })
     }
 
-    expect errand.is_tree()
+    expect are_well_numbered(errand.cards) and errand.is_tree()
   }
 }

@@ -19,6 +19,9 @@ pub table Grade | label: Str {
 pub fn send(errand: Errand, morning: Morning) -> Strip {
   claim never uses obey except [take_turn]
 
+  // The plan that decides whose turn it is says just what the player's cards do.
+  claim before take_turn(_, plan, _, _) { errand.has_plan(plan) }
+
   // All that he ends up knowing, the strip shows him seeing or being told.
   claim is_learned_in(result.memory, result.panels)
 
@@ -35,12 +38,24 @@ pub fn send(errand: Errand, morning: Morning) -> Strip {
   Strip { panels: outing.panels, results, goods: outing.goods, memory: outing.memory }
 }
 
+spec fn is_true_record(results: Results) -> Bool {
+  every card, recorded in results {
+    any obey(_, instruction) returned did_work { instruction.card == card and did_work == recorded }
+  }
+}
+
 fn follow(edit outing: Outing, plan: Step) -> Results {
   // He doesn't give up while there's time and something left to try.
   claim has_worked(plan, result) or has_failed(plan, result) or outing.time >= deadline
 
+  // The record that he goes by has only cards that he has obeyed, and says how they really went.
+  claim before take_turn(_, _, record, _) { is_true_record(record) }
+  claim is_true_record(result)
+
   var results = Results()
   while outing.time < deadline and standing(plan, results) is :due(instruction) {
+    invariant is_true_record(results)
+
     take_turn(edit outing, plan, edit results, instruction)
   }
 
@@ -51,6 +66,9 @@ fn take_turn(edit outing: Outing, plan: Step, edit results: Results, instruction
   // A fallback is tried only after the choices before it have failed.
   proved require may_obey(plan, instruction, results)
   claim last obey returned did_work and results.get(instruction.card) == did_work
+  claim every card: Int {
+    card == instruction.card or results.get(card) == (old results).get(card)
+  }
 
   results[instruction.card] = obey(edit outing, instruction)
 }
