@@ -3,6 +3,8 @@ import json { Json }
 import extra/viewers/nesting
 import ./plan { Instruction, Mode, Order, Step }
 
+part proofs/errand
+
 pub const max_cards = 99
 
 pub type Face = order(Order) | group(Mode)

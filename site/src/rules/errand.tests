@@ -77,19 +77,114 @@ type Edit =
   | wrap(SmallId, Mode)
   | remove(SmallId)
   | rewrite(SmallId, Face)
-  | move(SmallId, SmallId)
+  | move(SmallId, into: SmallId?, position: SmallId)
+
+// A move puts the card at that position in the group, or last if there aren't so many.
+fn apply(edit errand: Errand, change: Edit) {
+  match change {
+    :add(face, near) => _ = errand.add(face, near)
+    :wrap(id, mode) => _ = errand.wrap(id, mode)
+    :remove(id) => errand.remove(id)
+    :rewrite(id, face) => errand.rewrite(id, face)
+    :move(id, into, position) => {
+      others = errand.cards_in(into).filter(card => card.id != id)
+      before = others.get(position - 1).map(card => "{card.id}")
+      errand.move(nesting.Move { id: "{id}", parent: into.map(group => "{group}"), before })
+    }
+  }
+}
 
 test "no run of edits leaves a card outside the tree" (edits: List<Edit>) {
   var errand = small_errand()
   for change in edits {
-    match change {
-      :add(face, near) => _ = errand.add(face, near)
-      :wrap(id, mode) => _ = errand.wrap(id, mode)
-      :remove(id) => errand.remove(id)
-      :rewrite(id, face) => errand.rewrite(id, face)
-      :move(id, into) => errand.move(nesting.Move { id: "{id}", parent: "{into}", before: none })
-    }
-
+    apply(edit errand, change)
     expect are_well_numbered(errand.cards) and errand.is_tree()
   }
+}
+
+// The model is the errand as the player sees it: rows, each indented under its group.
+data Row { depth: Int, id: Int, face: Face }
+
+// Where the rows that are indented under this one end.
+fn end_of(rows: [Row], at: Int) -> Int {
+  var end = at + 1
+  while end < rows.size and rows[end].depth > rows[at].depth { end += 1 }
+  end
+}
+
+fn row_of(rows: [Row], id: Int?) -> Int? { rows.find_where(row => row.id == id) }
+
+fn apply_to_rows(edit rows: List<Row>, change: Edit) {
+  var new_id = 1
+  while row_of(rows, new_id) is not none { new_id += 1 }
+  if new_id > 99 and change is :add(_, _) | :wrap(_, _) { return }
+  match change {
+    :add(face, near) => if row_of(rows, near) is some(at) {
+      depth = rows[at].depth + if rows[at].face is :group(_) { 1 } else { 0 }
+      rows.insert(end_of(rows, at), Row { depth, id: new_id, face })
+    } else {
+      rows.push(Row { depth: 0, id: new_id, face })
+    }
+    :wrap(id, mode) => if row_of(rows, id) is some(at) {
+      group = Row { depth: rows[at].depth, id: new_id, face: :group(mode) }
+      for inner in at..end_of(rows, at) { rows[inner].depth += 1 }
+      rows.insert(at, group)
+    }
+    :remove(id) => if row_of(rows, id) is some(at) { rows.remove_range(at, end_of(rows, at)) }
+    :rewrite(id, face) => if row_of(rows, id) is some(at) {
+      if (rows[at].face, face) is (:group(_), :group(_)) | (:order(_), :order(_)) {
+        rows[at].face = face
+      }
+    }
+    :move(id, into, position) => if moved(rows, id, into, position) is some(after) { rows = after }
+  }
+}
+
+fn moved(rows: [Row], id: Int, into: Int?, position: Int) -> List<Row>? {
+  from = try row_of(rows, id)
+  rest = rows[..from] + rows[end_of(rows, from)..]
+  var to = 0, depth = 0
+  if into is not none {
+    group = try row_of(rest, into)
+    if rest[group].face is :order(_) { return none }
+    (to, depth) = (group + 1, rest[group].depth + 1)
+  }
+
+  for _ in 1..position {
+    if rest.get(to)?.depth == depth { to = end_of(rest, to) }
+  }
+
+  shift = depth - rows[from].depth
+  rest[..to]
+    + rows[from..end_of(rows, from)].map(row => Row { ..row, depth: row.depth + shift })
+    + rest[to..]
+}
+
+fn steps_of(rows: [Row]) -> List<Step> {
+  row = rows.first() else return []
+  step: Step = match row.face {
+    :order(order) => :single(Instruction { card: row.id, order })
+    :group(mode) => :group(mode, steps_of(rows[1..end_of(rows, 0)]))
+  }
+
+  [step] + steps_of(rows[end_of(rows, 0)..])
+}
+
+fn rows_of(errand: Errand) -> List<Row> {
+  errand.cards_under(none)
+    .map(card => Row { depth: errand.modes_around(card).size, id: card.id, face: card.face })
+}
+
+test "edits do what they would to indented rows, and the plan reads those rows" (
+  edits: List<Edit>,
+) {
+  var errand = small_errand(), rows = rows_of(errand)
+  for change in edits {
+    apply(edit errand, change)
+    apply_to_rows(edit rows, change)
+    expect rows_of(errand) == rows
+    expect errand.plan() == :group(:do_all, steps_of(rows))
+  }
+
+  expect json.try_decode<Errand>(json.encode(errand)) == errand
 }
