@@ -69,6 +69,11 @@ pub fn obey(edit outing: Outing, instruction: Instruction) -> Bool {
     place == (old outing).place or place == destination(instruction.order, (old outing).memory)
   }
 
+  // An absurdity is blamed on the card that he's obeying, unless it's the goat's doing.
+  claim before Outing.show(_, event) {
+    if event is :absurd(folly, culprit) { culprit == instruction.card or folly == :goat_ate_butter }
+  }
+
   outing.card = instruction.card
   match instruction.order {
     :go(place) => searching.go(edit outing, place)

@@ -34,7 +34,7 @@ pub fn send(errand: Errand, morning: Morning) -> Strip {
 
   var outing = Outing(morning)
   results = follow(edit outing, errand.plan())
-  finish(edit outing, errand.plan(), results)
+  finish(edit outing, errand, results)
   Strip { panels: outing.panels, results, goods: outing.goods, memory: outing.memory }
 }
 
@@ -74,8 +74,10 @@ fn take_turn(edit outing: Outing, plan: Step, edit results: Results, instruction
 }
 
 // When the cards run out, so does he. Nothing says to come home, unless a card does.
-fn finish(edit outing: Outing, plan: Step, results: Results) {
-  last_card = outing.card.take()
+fn finish(edit outing: Outing, errand: Errand, results: Results) {
+  outing.card = none
+  plan = errand.plan()
+  last_card = last_reached(errand, none, plan, results)
   ending = standing(plan, results)
   event: Event = match last_card {
     _ if ending is :due(_) => :out_of_time
@@ -87,6 +89,15 @@ fn finish(edit outing: Outing, plan: Step, results: Results) {
 
   if event is :absurd(_, _) { outing.spend(max(0, deadline - outing.time)) }
   outing.show(event)
+}
+
+// The card at which a step came to its end. An empty group can be that, though it's never obeyed.
+fn last_reached(errand: Errand, id: Int?, step: Step, results: Results) -> Int? {
+  :group(mode, steps) = step else return id
+  if steps.is_empty() { return id }
+  stop = steps.find_where(inner => standing(inner, results) != mode.goes_on_after())
+  at = stop else (steps.size - 1)
+  last_reached(errand, errand.cards_in(id)[at].id, steps[at], results)
 }
 
 pub fn Strip.delivery_time(self) -> Int? {

@@ -27,6 +27,15 @@ test "he stays wherever the cards leave him, and the last of them is to blame" {
   expect send(Errand(), mornings[0]).ending() == :empty_handed
 }
 
+test "an empty group that ends the errand is to blame, and not the card before it" {
+  given_up = write_out([:card(:go(:pond)), :try_each([]), :card(:go(:bakery))])
+  expect send(given_up, mornings[0]).ending() == :absurd(:stranded(true), 2)
+  run_out = write_out([:card(:go(:pond)), :try_each([:card(:help), :all([]), :card(:go(:bakery))])])
+  expect send(run_out, mornings[0]).ending() == :absurd(:stranded(false), 4)
+  kept = write_out(fetch_butter.map(order => Sketch.card(order)) + [:try_each([]), :card(deliver)])
+  expect send(kept, mornings[0]).ending() == :absurd(:kept_butter, 4)
+}
+
 test "butter that arrives at ten is in time, and he starts no card after that" {
   // Each lap of the bakery takes five minutes, and the errand itself takes thirty.
   just_in_time =

@@ -74,6 +74,18 @@ test "the deck runs out at 99 cards, and the deepest errand can still be sent" {
   expect tab.is_visible("You work here, Pim.")
 }
 
+test "a group that was left empty is highlighted, with a reason that agrees with its mark" {
+  tab = open_tab("/")
+  tab.click(slip(3))
+  tab.click(role(:button, "Try these until one works"))
+  tab.click("Send Pim out")
+  expect tab.texts(css(".blame mark")) == ["Try these until one works"]
+  expect tab.texts(css(".blame mark + p"))
+    == ["This failed, and there was nothing left to fall back on."]
+  expect tab.attribute(css(".culprit"), "data-card") == "8"
+  expect tab.texts(css(".culprit .verdict")) == ["✗"]
+}
+
 test "the card that's highlighted can be an earlier one than he was obeying" {
   tab = open_tab("/")
   tab.click(slip(5))
