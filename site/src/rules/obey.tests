@@ -87,6 +87,13 @@ test "he fetches from where he was told to look, rightly or wrongly" {
   expect trial(8, [:go(:dairy), :ask_news, fetch]).outing.carried(:spectacles) is not none
 }
 
+test "a fetch fails if the goat eats the butter on the way back" {
+  butter = Ware.named(:butter)
+  leave_it: List<Order> = [:go(:dairy), :swap(:eggs), :go(:green), :hand_over(butter)]
+  expect trial(1, leave_it + [:go(:parsonage), :borrow(:goat), :fetch(butter)]).ending()
+    == (false, :absurd(:goat_ate_butter, 5))
+}
+
 test "what was asked for means nothing until someone has asked" {
   expect trial(6, [:go(:dairy), :fetch(:requested)]).ending() == (false, :nothing_requested)
   favor =

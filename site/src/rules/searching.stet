@@ -51,6 +51,7 @@ pub fn find(edit outing: Outing, person: Person) -> Bool {
 pub fn fetch(edit outing: Outing, kind: Kind) -> Bool {
   claim outing.goods.has_no_dealings_since((old outing).goods)
   claim outing.place == (old outing).place
+  claim if result { outing.carried(kind) is not none }
 
   // He never gets hold of a thing that he knew nothing about.
   claim if (old outing).memory.lead_to(:thing(kind)) is none {
@@ -64,18 +65,19 @@ pub fn fetch(edit outing: Outing, kind: Kind) -> Bool {
 
   start = outing.place
   if not follow_lead(edit outing, :thing(kind)) { return false }
-  is_found = pick_up(edit outing, kind)
+  pick_up(edit outing, kind)
   if outing.place != start { outing.walk_to(start, :walked_back) }
-  is_found
+
+  // The goat may have eaten it on the way back.
+  outing.carried(kind) is not none
 }
 
-fn pick_up(edit outing: Outing, kind: Kind) -> Bool {
+fn pick_up(edit outing: Outing, kind: Kind) {
   item = outing.goods.find(kind, :lying(outing.place)) else {
     outing.show(:not_there(:thing(kind)))
-    return false
+    return
   }
 
   outing.move(item, :carried)
   outing.show(:picked_up(item))
-  true
 }

@@ -1,0 +1,54 @@
+import ../rules/events { Panel }
+import ../rules/helpers { Draft }
+import ../rules/mornings { mornings }
+import ../rules/plan { Order }
+import ../rules/strip { send }
+
+// A fallback hangs on whether a card fails, so that has to be what the deck tells the player.
+test "a card works just when its pile says that it does" (draft: Draft) {
+  errand = draft.errand()
+  for morning in mornings {
+    strip = send(errand, morning)
+    for id, did_work in strip.results {
+      some(:order(order)) = errand.card(id)?.face else panic("a result isn't any order's")
+      first = strip.panels.find_where(panel => panel.card == id) else panic("a card has no panel")
+      shown = strip.panels.filter(panel => panel.card == id)
+      expect did_work == should_work(order, strip.panels[..first], shown[shown.size - 1])
+    }
+  }
+}
+
+// This judges by the comic alone: the panels before the card, and the card's own last panel.
+fn should_work(order: Order, earlier: [Panel], end: Panel) -> Bool {
+  start = earlier[earlier.size - 1]
+  is_free = end.host is not none and end.chore is none
+  gained = end.goods.items_at(:carried).filter(item => start.goods.spot_of(item) != :carried)
+  match order {
+    :go(_) | :shrug => true
+    :knock => is_free and end.place is not :green | :pond
+    :wait | :ask_news => is_free
+    :find(person) => is_free and end.host == person and end.event is not :no_idea(_)
+    :help => start.chore is not none
+    :borrow(kind) => gained.any(item => item.kind == kind)
+    :swap(_) => gained.any(item => item.kind == :butter)
+    :hand_over(ware) => carries(start, kind_of(ware, earlier))
+    :fetch(ware) => carries(end, kind_of(ware, earlier))
+  }
+}
+
+fn carries(panel: Panel, kind: Kind?) -> Bool {
+  panel.goods.items_at(:carried).any(item => item.kind == kind)
+}
+
+fn kind_of(ware: Ware, earlier: [Panel]) -> Kind? {
+  if ware is :named(kind) { return kind }
+  for panel in reverse earlier {
+    // Farmer Dunn refuses to lend even once he has his eggs, but then he isn't asking for any.
+    if panel.event is :greeted(host, some(price)) | :refused(host, price)
+        and panel.goods.find(price, :kept_by(host)) is none {
+      return price
+    }
+  }
+
+  none
+}
