@@ -33,6 +33,12 @@ pub fn Memory.lead_to(self, subject: Subject) -> Lead? {
     @facts.has(Fact { news: :is_at(subject, lead.place), source: lead.source })
   }
 
+  claim every at, fact in @facts {
+    if fact.is_about(subject) and every later in at + 1..@facts.size { not @facts[later].is_about(subject) } {
+      if fact.news is :is_at(_, place) { result == Lead { place, source: fact.source } } else { result is none }
+    }
+  }
+
   fact = try @facts.last_where(known => known.is_about(subject))
   :is_at(_, place) = fact.news else return none
   Lead { place, source: fact.source }

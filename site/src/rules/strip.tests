@@ -1,7 +1,10 @@
 import ./goods { Loan }
+import ./helpers { Draft }
+import ./memory { Subject }
 import ./mornings { mornings }
-import ./plan { Order }
+import ./plan { Mode, Order }
 import ./samples { Sketch, bakers_errand, first_draft, write_out }
+import ./village { Kind, Person, Place }
 
 const fetch_butter: List<Order> = [:go(:dairy), :swap(:eggs), :go(:bakery)]
 const deliver = Order.hand_over(:named(:butter))
@@ -121,5 +124,107 @@ test "a thing that he never sees or hears of makes no difference to him" (orders
       send(errand, Morning { ..morning, items: morning.items + [(:spectacles, :lying(:pond))] })
     expect hidden.panels.map(panel => panel.event) == absent.panels.map(panel => panel.event)
     expect hidden.memory == absent.memory
+  }
+}
+
+// This reads the cards themselves, and not the plan, and marks each one that he gets through.
+fn mark_plainly(
+  edit outing: Outing,
+  cards: [Card],
+  group: Int?,
+  mode: Mode,
+  edit marks: Map<Int, Bool>,
+) -> Bool? {
+  for card in cards {
+    if card.parent != group { continue }
+    did_work = match card.face {
+      :order(_) if outing.time >= 10 * 60 => return none
+      :order(order) => obey(edit outing, Instruction { card: card.id, order })
+      :group(inner) => try mark_plainly(edit outing, cards, card.id, inner, edit marks)
+    }
+
+    marks[card.id] = did_work
+    if did_work == (mode == :try_each) { return did_work }
+  }
+
+  mode == :do_all
+}
+
+test "every card and group is marked as a plain reading of the cards would mark it" (draft: Draft) {
+  errand = draft.errand()
+  for morning in mornings {
+    var outing = Outing(morning), marks = Map<Int, Bool>()
+    ending = mark_plainly(edit outing, errand.cards, none, :do_all, edit marks)
+    strip = send(errand, morning)
+    expect strip.panels[..strip.panels.size - 1] == outing.panels
+    expect (strip.ending() == :out_of_time) == (ending is none)
+    for card in errand.cards { expect strip.verdict(errand, card) == marks.get(card.id) }
+  }
+}
+
+test "a morning is perfect just when the baker has butter by ten, with no nonsense" (draft: Draft) {
+  errand = draft.errand()
+  for morning in mornings {
+    strip = send(errand, morning)
+    buttered =
+      strip.panels.first_where(panel => panel.goods.find(:butter, :kept_by(:baker)) is not none)
+    expect strip.delivery_time() == buttered?.time
+    expect strip.grade() == match buttered {
+      some(panel) if panel.time <= 10 * 60 => if strip.panels.any(
+        other => other.event is :absurd(_, _)
+      ) {
+        :muddled
+      } else {
+        :perfect
+      }
+      else => :no_butter
+    }
+
+    if strip.ending() is :baked | :empty_handed {
+      expect (strip.ending() == :baked) == (buttered is not none)
+    }
+  }
+}
+
+// Where a reader of these panels would say that he last saw or heard of something.
+fn last_known_place(panels: [Panel], subject: Subject) -> Place? {
+  var known: Place? = none
+  for panel in panels {
+    is_there = match subject {
+      :person(person) => panel.host == person
+      :thing(kind) => panel.goods.find(kind, :lying(panel.place)) is not none
+    }
+
+    if is_there { known = panel.place } else if known == panel.place { known = none }
+    match (panel.event, subject) {
+      (:heard_rumor(rumored, place), :thing(kind)) if rumored == kind => known = place
+      (:read_note(:over_at(place)), :person(person)) if person.home == panel.place => known = place
+      else => {}
+    }
+  }
+
+  known
+}
+
+test "he searches where the comic last put a thing, and forgets nothing that it showed him" (
+  draft: Draft,
+) {
+  errand = draft.errand()
+  subjects =
+    Person.all.map(person => Subject.person(person)) + Kind.all.map(kind => Subject.thing(kind))
+  for morning in mornings {
+    strip = send(errand, morning)
+    for at, panel in strip.panels {
+      earlier = strip.panels[..at]
+      match panel.event {
+        :followed_lead(subject, _) => expect last_known_place(earlier, subject) == panel.place
+        :no_idea(subject) => expect last_known_place(earlier, subject) is none
+        else => {}
+      }
+    }
+
+    for subject in subjects {
+      expect strip.memory.lead_to(subject)?.place == last_known_place(strip.panels, subject)
+    }
   }
 }
