@@ -1,0 +1,109 @@
+// No claim says what a view draws, so these read the page back and compare it with the rules.
+import random
+import test_tabs { BrowserTab, css, in_row }
+import ../helpers { open_and_send, open_morning, shape }
+import ../rules/errand { Errand }
+import ../rules/helpers as drafts { Draft, Part, Trip }
+import ../rules/mornings { mornings }
+import ../rules/plan { Order }
+import ../rules/samples { Sketch, bakers_errand, write_out }
+import ../rules/strip { Strip, send }
+import ../rules/village { Item, Kind }
+import ../words/follies { explanation }
+import ../words/phrases { capitalized, card_text, clock, fact_text, loan_text, spot_text }
+
+with test_tabs
+
+// A run takes seconds in Chromium, so each morning gets one shuffle of these trips.
+test "the page shows all that came of a rambling errand" {
+  set_time_limit(120s)
+  index = each(0..10)
+  var trips: List<Trip> = [
+    :bowl_for_butter,
+    :eggs_for_butter,
+    :borrow_from_parson(:spectacles),
+    :call_at(:pond),
+    :call_at(:parsonage),
+    :leave_at(:green, :spectacles),
+    :fetch_with_goat(:butter),
+    :do_favor,
+    :deliver,
+  ]
+  var rng = random.new(index)
+  rng.shuffle(edit trips)
+  parts = trips.map(trip => Part.trip(trip))
+  check_page(Draft { first: parts[..6], last: parts[6..] }.errand(), index)
+}
+
+test "the page shows all of the baker's longest morning" { check_page(bakers_errand, 9) }
+
+test "the page shows eight loans, where one thing is owed to two people" {
+  var orders: List<Order> = [:go(:cottage), :hand_over(:named(:bowl)), :borrow(:butter)]
+  orders += [:hand_over(:named(:eggs)), :borrow(:eggs), :borrow(:bowl), :go(:parsonage)]
+  for kind in [Kind.bowl, :eggs, :butter] { orders += [:hand_over(:named(kind)), :borrow(kind)] }
+  orders += [:borrow(:goat), :borrow(:spectacles)]
+  errand = write_out(orders.map(order => Sketch.card(order)))
+  expect send(errand, mornings[0]).goods.loans.size == 8
+  check_page(errand, 0)
+}
+
+fn check_page(errand: Errand, index: Int) {
+  strips = mornings.map(morning => send(errand, morning))
+  tab = open_and_send(errand)
+  open_morning(tab, index + 1)
+  check_desk(tab, errand, strips[index])
+  check_comic(tab, errand, strips[index])
+  check_tally(tab, strips[index])
+  tab.click("Account")
+  check_account(tab, strips)
+}
+
+fn check_desk(tab: BrowserTab, errand: Errand, strip: Strip) {
+  cards = errand.cards_under(none)
+  expect shape(tab)
+    == cards.map(card => "-".repeat(errand.modes_around(card).size) + "{card.id}").join(" ")
+  expect tab.texts(css(".slip .words")) == cards.map(card => card_text(card.face))
+  expect tab.texts(css(".slip .verdict"))
+    == cards.filter_map(card => strip.verdict(errand, card)).map(mark)
+  culprits = cards.filter(card => strip.panels.any(panel => panel.culprit() == card.id))
+  expect tab.count(css(".culprit")) == culprits.size
+  expect culprits.all(card => tab.count(css(".culprit[data-card='{card.id}']")) == 1)
+}
+
+fn check_comic(tab: BrowserTab, errand: Errand, strip: Strip) {
+  expect tab.texts(css(".comic time")) == strip.panels.map(panel => clock(panel.time))
+  expect tab.texts(css(".comic .verdict")) == strip.results.values().map(mark)
+  expect tab.count(css(".blame")) == strip.panels.count(panel => panel.event is :absurd(_, _))
+  for at, panel in strip.panels {
+    :absurd(folly, culprit) = panel.event else continue
+    card = errand.card(culprit) else panic("the culprit isn't in the errand")
+    expect tab.texts(css(".comic li:nth-child({at + 1}) :is(mark, mark + p)"))
+      == [card_text(card.face), explanation(folly)]
+  }
+}
+
+fn check_tally(tab: BrowserTab, strip: Strip) {
+  expect tab.texts(css(".tally .loans li")) == loan_lines(strip)
+  at_dawn = Item.all.filter(item => strip.panels[0].goods.spot_of(item) != :elsewhere)
+  expect tab.texts(css(".whereabouts li"))
+    == at_dawn.map(item => "{capitalized(item.label)} {spot_text(strip.goods.spot_of(item))}")
+  expect Set.of(tab.texts(css(".facts li"))) == Set.of(strip.memory.facts.map(fact_text))
+}
+
+fn check_account(tab: BrowserTab, strips: [Strip]) {
+  for at, strip in strips {
+    expect tab.texts(in_row("{at + 1}. {mornings[at].title}", css(".loans li")))
+      == loan_lines(strip)
+  }
+
+  expect tab.texts(css(".totals dd"))[2] == "{strips.sum(strip => Int(strip.goods.loans.size))}"
+}
+
+fn loan_lines(strip: Strip) -> List<Text> {
+  if strip.goods.loans.is_empty() { return ["Nothing"] }
+  strip.goods.loans.map(loan => "{loan_text(loan)} ({spot_text(strip.goods.spot_of(loan.item))})")
+}
+
+fn mark(did_work: Bool) -> Text {
+  if did_work { "✓" } else { "✗" }
+}
