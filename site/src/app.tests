@@ -1,5 +1,8 @@
 import test_tabs { css, open_tab, role }
-import ./helpers { open_morning, scoreboard, slip }
+import ./helpers { open_and_send, open_morning, scoreboard, slip }
+import ./rules/plan { Order }
+import ./rules/samples { Sketch, write_out }
+import ./rules/village { Kind }
 
 with test_tabs
 
@@ -48,6 +51,18 @@ test "a panel draws who and what is there, once each" {
   expect tab.count(css("{third} [data-person=pell]")) == 0
   expect tab.count(css("{third} [data-thing=bowl]")) == 1
   expect tab.count(css("{third} [data-thing=goat]")) == 1
+}
+
+test "each thing is drawn once as it goes from Pim's hands to the ground" {
+  kinds = [Kind.bowl, :eggs, :spectacles, :goat]
+  var orders: List<Order> = [:go(:parsonage), :borrow(:goat), :borrow(:spectacles), :go(:green)]
+  for kind in kinds { orders.push(:hand_over(:named(kind))) }
+  tab = open_and_send(write_out(orders.map(order => Sketch.card(order))))
+  for panel in 4..=10 {
+    for kind in kinds {
+      expect tab.count(css(".comic li:nth-child({panel}) [data-thing={kind.name}]")) == 1
+    }
+  }
 }
 
 test "the errand is marked with how each card went on the open morning" {

@@ -34,8 +34,13 @@ pub fn Memory.lead_to(self, subject: Subject) -> Lead? {
   }
 
   claim every at, fact in @facts {
-    if fact.is_about(subject) and every later in at + 1..@facts.size { not @facts[later].is_about(subject) } {
-      if fact.news is :is_at(_, place) { result == Lead { place, source: fact.source } } else { result is none }
+    if fact.is_about(subject)
+        and every later in at + 1..@facts.size { not @facts[later].is_about(subject) } {
+      if fact.news is :is_at(_, place) {
+        result == Lead { place, source: fact.source }
+      } else {
+        result is none
+      }
     }
   }
 

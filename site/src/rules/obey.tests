@@ -1,5 +1,7 @@
 import ./events { Event }
-import ./mornings { mornings }
+import ./goods { Spot }
+import ./mornings { Morning, mornings }
+import ./village { Person }
 
 const hand_bowl = Order.hand_over(:named(:bowl))
 
@@ -121,4 +123,51 @@ test "he takes other cards literally too" {
   expect trial(1, [:go(:pond), :knock]).event == :absurd(:knocked_outdoors, 1)
   greedy = trial(1, [:go(:cottage), hand_bowl, :borrow(:butter), :go(:dairy), :swap(:eggs)])
   expect greedy.event == :absurd(:too_much_butter(:dunn_butter), 4)
+}
+
+test "a gift is absurd unless it's butter for the baker, or anything else for its owner" {
+  (item, host) = (Item.all[each(0..8)], Person.all[each(0..4)])
+  basket: List<(Item, Spot)> = [(:baker_eggs, :elsewhere), (item, :carried)]
+  var outing = Outing(Morning { ..mornings[0], items: basket })
+  outing.walk_to(host.home, :walked)
+  expect obey(edit outing, Instruction { card: 1, order: :hand_over(:named(item.kind)) })
+  is_welcome = (host, item) is (:baker, :pell_butter | :dunn_butter | :quill_butter | :baker_eggs)
+    | (:pell, :bowl)
+    | (:quill, :quill_eggs | :goat | :spectacles)
+  expect (outing.panels.last()?.culprit() == 1) == not is_welcome
+}
+
+test "the goat eats butter on any walk, and the latest card to take her along is to blame" {
+  goat = Ware.named(:goat)
+  borrow_both: List<Order> = [:go(:parsonage), :borrow(:goat), :go(:dairy), :swap(:eggs)]
+  place: Place = each(:bakery, :cottage, :parsonage, :green, :pond)
+  expect trial(1, borrow_both + [:go(place)]).event == :absurd(:goat_ate_butter, 1)
+  take_twice: List<Order> = [
+    :go(:parsonage),
+    :borrow(:goat),
+    :go(:green),
+    :hand_over(goat),
+    :fetch(goat),
+  ]
+  expect trial(1, take_twice + [:go(:dairy), :swap(:eggs), :go(place)]).event
+    == :absurd(:goat_ate_butter, 4)
+}
+
+test "a rumor is told only by the one who has it" {
+  var told = List<Text>()
+  for number in 1..=10 {
+    for place in Place.all {
+      asked = trial(number, [:go(place), :help, :ask_news])
+      if asked.event is :heard_rumor(kind, rumored) {
+        told.push("{number} {place.at}: {kind.name} {rumored.at}")
+      }
+    }
+  }
+
+  expect told == [
+    "8 at the cottage: spectacles on the green",
+    "8 at the dairy: spectacles by the pond",
+    "9 at the bakery: bowl by the pond",
+    "10 at the dairy: goat on the green",
+  ]
 }

@@ -73,6 +73,8 @@ fn check_desk(tab: BrowserTab, errand: Errand, strip: Strip) {
 fn check_comic(tab: BrowserTab, errand: Errand, strip: Strip) {
   expect tab.texts(css(".comic time")) == strip.panels.map(panel => clock(panel.time))
   expect tab.texts(css(".comic .verdict")) == strip.results.values().map(mark)
+  expect tab.count(css(".obeying b"))
+    == errand.cards.count(card => strip.results.has(card.id) and errand.begins_fallback(card))
   expect tab.count(css(".blame")) == strip.panels.count(panel => panel.event is :absurd(_, _))
   for at, panel in strip.panels {
     :absurd(folly, culprit) = panel.event else continue

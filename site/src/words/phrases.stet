@@ -85,3 +85,12 @@ expect card_text(:order(:knock)) == "Knock"
 
 expect fact_text(Fact { news: :is_at(:thing(:spectacles), :pond), source: :told_by(:dunn) })
   == "Farmer Dunn said that the spectacles were by the pond."
+
+expect fact_text(Fact { news: :is_not_at(:thing(:goat), :green), source: :own_eyes })
+  == "He saw that the goat wasn’t on the green now."
+
+expect fact_text(Fact { news: :wants(:pell, :bowl), source: :told_by(:pell) })
+  == "Mrs. Pell said that she wanted the bowl."
+
+// A thing can be owed to someone who isn't its owner.
+expect loan_text(Loan { item: :bowl, lender: :quill }) == "Bowl to Parson Quill"
