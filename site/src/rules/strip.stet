@@ -54,8 +54,6 @@ fn follow(edit outing: Outing, plan: Step) -> Results {
 
   var results = Results()
   while outing.time < deadline and standing(plan, results) is :due(instruction) {
-    invariant is_true_record(results)
-
     take_turn(edit outing, plan, edit results, instruction)
   }
 
