@@ -20,6 +20,7 @@ pub fn send(errand: Errand, morning: Morning) -> Strip {
   claim never uses obey except [take_turn]
 
   // The plan that decides whose turn it is says just what the player's cards do.
+  claim before follow(_, plan) { errand.has_plan(plan) }
   claim before take_turn(_, plan, _, _) { errand.has_plan(plan) }
 
   // All that he ends up knowing, the strip shows him seeing or being told.
@@ -63,6 +64,7 @@ fn follow(edit outing: Outing, plan: Step) -> Results {
 fn take_turn(edit outing: Outing, plan: Step, edit results: Results, instruction: Instruction) {
   // A fallback is tried only after the choices before it have failed.
   proved require may_obey(plan, instruction, results)
+  claim before obey(_, obeyed) { obeyed == instruction and not obey called }
   claim last obey returned did_work and results.get(instruction.card) == did_work
   claim every card: Int {
     card == instruction.card or results.get(card) == (old results).get(card)
