@@ -67,6 +67,26 @@ test "Delete removes only the selected card, however often it's pressed" {
   expect shape(tab) == first_shape
 }
 
+test "Backspace in a menu doesn't remove the selected card" {
+  tab = open_tab("/")
+  tab.click(slip(2))
+  tab.click(role(:button, "Go to…"))
+  tab.press("t")
+  tab.press("backspace")
+  expect shape(tab) == first_shape
+}
+
+test "Delete doesn't remove a card that the keys have left behind" {
+  tab = open_tab("/")
+  tab.click(slip(1))
+  tab.press("end")
+  tab.press("delete")
+  expect shape(tab) == first_shape
+  tab.press("enter")
+  tab.press("delete")
+  expect shape(tab) == "1 -2 --3 --4 --5 6"
+}
+
 test "the errand survives a reload, and a damaged one gives way to the first draft" {
   tab = open_tab("/")
   tab.click(slip(1))
