@@ -1,5 +1,5 @@
 import test_tabs { css, open_tab, role }
-import ../helpers { shape, slip }
+import ../helpers { pick, shape, slip }
 
 with test_tabs
 
@@ -85,6 +85,55 @@ test "Delete doesn't remove a card that the keys have left behind" {
   tab.press("enter")
   tab.press("delete")
   expect shape(tab) == "1 -2 --3 --4 --5 6"
+}
+
+test "no key in any menu changes the errand behind it" {
+  set_time_limit(120s)
+  tab = open_tab("/")
+  tab.click(role(:button, "Knock"))
+  tab.click(slip(3))
+  labels = ["More", "Wrap in…", "Change…"] + tab.texts(css(".deck [aria-haspopup=menu]"))
+  expect labels.size == tab.count(css("[aria-haspopup=menu]"))
+  for label in labels {
+    tab.click(role(:button, label))
+    for key in ["delete", "backspace", "ctrl+z", "down", "delete", "backspace", "ctrl+z"] {
+      tab.press(key)
+      expect tab.texts(css(".card-count")) == ["8 cards"]
+    }
+
+    tab.press("escape")
+  }
+}
+
+test "in the errand, Delete and Backspace remove the selected card just when the keys are on it" {
+  set_time_limit(120s)
+  key = each("delete", "backspace")
+  tab = open_tab("/")
+  for selected in [1, 4, 7] {
+    for row in 1..=7 {
+      tab.click(slip(selected))
+      tab.press("home")
+      for _ in 1..row { tab.press("down") }
+      tab.press(key)
+      expect tab.is_enabled("Undo") == (row == selected)
+      if row == selected {
+        expect tab.count(slip(row)) == 0
+        tab.click("Undo")
+      }
+    }
+  }
+}
+
+test "Delete removes a card that has just been added or moved by a button" {
+  tab = open_tab("/")
+  pick(tab, "Go to…", "the pond")
+  tab.press("delete")
+  expect shape(tab) == first_shape
+  tab.click(slip(1))
+  tab.press("end")
+  tab.click("Move down")
+  tab.press("delete")
+  expect shape(tab) == "6 7"
 }
 
 test "the errand survives a reload, and a damaged one gives way to the first draft" {
