@@ -21,15 +21,21 @@ fn item_of(card: Card) -> trees.Item {
   }
 }
 
-pub view CardTree() {
-  live selected_id = desk.selected.map(card => "{card.id}")
-  live tree = tree_view.tree(
-    @outline,
-    selected: @selected_id,
-    selects_branches: true,
-    on.select: desk.select(value.to_int()),
-  )
+live selected_id = desk.selected.map(card => "{card.id}")
+live tree = tree_view.tree(
+  @outline,
+  selected: @selected_id,
+  selects_branches: true,
+  on.select: desk.select(value.to_int()),
+)
 
+// The arrow keys go from card to card without selecting any.
+pub fn are_keys_on_unselected_card() -> Bool {
+  has_focus = not Window.find(".card-tree:focus-within", "id").is_empty()
+  has_focus and @tree.row(@tree.shown.current).id != @selected_id
+}
+
+pub view CardTree() {
   <movable.Movable
     tree={@tree}
     label="Cards in the errand"

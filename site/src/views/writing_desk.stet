@@ -69,7 +69,11 @@ action offer_answer() {
 }
 
 fn press(key: KeyEvent) {
+  // An open menu is inside the desk, so its keys come here too.
+  if not Window.find("[role=menu]:focus-within", "id").is_empty() { return }
+
   if key.key is "Delete" | "Backspace" and desk.selected is some(card) {
+    if card_tree.are_keys_on_unselected_card() { return }
     desk.remove(card.id)
   } else if key.key is "z" | "Z" and (key.ctrl or key.meta) {
     if key.shift { desk.redo_change() } else { desk.undo_change() }
