@@ -2,10 +2,12 @@ import json
 import test_tabs { BrowserTab, css, open_tab, role }
 import ./rules/errand { Errand }
 
+pub fn saved_text(errand: Errand) -> Text { `{"errand":` + json.encode(errand) + "}" }
+
 // Opens the page with this errand on the desk, and sends Pim out with it.
 pub fn open_and_send(errand: Errand) -> BrowserTab {
   tab = open_tab("/")
-  tab.store(:local, "errand", `{"errand":` + json.encode(errand) + "}")
+  tab.store(:local, "errand", saved_text(errand))
   tab.click("Send Pim out")
   tab
 }

@@ -1,5 +1,6 @@
-import test_tabs { css, open_tab, role }
-import ../helpers { pick, shape, slip }
+import test_tabs { BrowserTab, css, open_tab, role }
+import ../helpers { pick, saved_text, shape, slip }
+import ../rules/samples { write_out }
 
 with test_tabs
 
@@ -156,4 +157,17 @@ test "two tabs share the errand, and neither can undo the other's work" {
   other.click(slip(6))
   other.click("Remove")
   expect shape(one) == "1 -2 --3 --4 --5" and one.is_disabled("Undo")
+}
+
+// A tab that the browser has frozen isn't told of another tab's saves.
+fn save_unheard(tab: BrowserTab, errand: Errand) {
+  tab.store(:local, "errand", saved_text(errand), is_heard: false)
+}
+
+test "a tab that missed another's save doesn't write its own older errand over it" {
+  tab = open_tab("/")
+  save_unheard(tab, write_out([:all([:card(:help)])]))
+  tab.click(role(:button, "Knock"))
+  tab.reload()
+  expect tab.texts(css(".slip .words")) == ["Do all of these", "Lend a hand"]
 }
