@@ -1,6 +1,6 @@
 import test_tabs { BrowserTab, css, open_tab, role }
 import ../helpers { pick, saved_text, shape, slip }
-import ../rules/samples { write_out }
+import ../rules/samples { Sketch, write_out }
 
 with test_tabs
 
@@ -170,4 +170,51 @@ test "a tab that missed another's save doesn't write its own older errand over i
   tab.click(role(:button, "Knock"))
   tab.reload()
   expect tab.texts(css(".slip .words")) == ["Do all of these", "Lend a hand"]
+}
+
+type Change = add | wrap | rewrite | remove | move | clear | undo | redo
+
+fn make(tab: BrowserTab, change: Change) {
+  match change {
+    :add => tab.click(role(:button, "Knock"))
+    :wrap => pick(tab, "Wrap in…", "Do all of these")
+    :rewrite => pick(tab, "Change…", "the pond")
+    :remove => tab.click("Remove")
+    :move => tab.click("Move down")
+    :clear => pick(tab, "More", "Clear all the cards")
+    :undo => tab.click("Undo")
+    :redo => tab.click("Redo")
+  }
+}
+
+// Leaves the desk so that each kind of change can be made.
+fn open_midway() -> BrowserTab {
+  tab = open_tab("/")
+  for change in [Change.add, :add, :undo] { make(tab, change) }
+  tab.click(slip(3))
+  tab
+}
+
+test "no change is saved over an errand that the player hasn't seen, which is shown instead" {
+  set_time_limit(120s)
+  tab = open_midway()
+  newer = write_out(List.filled(9, Sketch.card(:help)))
+  save_unheard(tab, newer)
+  make(tab, Change.all[each(0..8)])
+  expect tab.stored(:local, "errand") == saved_text(newer)
+  expect shape(tab) == "1 2 3 4 5 6 7 8 9"
+  expect tab.is_disabled("Undo") and tab.is_disabled("Redo") and not tab.is_visible("Remove")
+  make(tab, :add)
+  expect shape(tab) == "1 2 3 4 5 6 7 8 9 10"
+}
+
+test "the errand can still be written while it can't be saved" {
+  tab = open_midway()
+  tab.set_storage_full(true)
+  for change in [Change.add, :add, :add, :undo] { make(tab, change) }
+  expect tab.is_visible("10 cards")
+  tab.set_storage_full(false)
+  make(tab, :redo)
+  tab.reload()
+  expect tab.is_visible("11 cards")
 }
