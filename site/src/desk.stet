@@ -29,10 +29,24 @@ fn start_afresh() {
   @selected_id = none
 }
 
-fn save(changed: Errand) {
-  if changed == @errand { return }
+// A frozen tab misses other tabs' saves. If this one has, it shows the newer errand and returns
+// false, since the change was meant for cards that may have gone.
+fn write(changed: Errand) -> Bool {
+  seen = copy @errand
+  was_written = @store.change(it => {
+    if it.errand != seen { return false }
+    it.errand = changed
+    true
+  })
+
+  if not was_written { start_afresh() }
+  was_written
+}
+
+fn save(changed: Errand) -> ignorable Bool {
+  if changed == @errand { return true }
   @history.record(@errand)
-  @store.set(Saved { errand: changed })
+  write(changed)
 }
 
 pub fn select(id: Int?) { @selected_id = id }
@@ -47,15 +61,13 @@ pub fn point_out(id: Int) {
 pub fn add(face: Face) {
   var changed = copy @errand
   id = changed.add(face, @selected_id) else return
-  save(changed)
-  @selected_id = id
+  if save(changed) { @selected_id = id }
 }
 
 pub fn wrap(id: Int, mode: Mode) {
   var changed = copy @errand
   group = changed.wrap(id, mode) else return
-  save(changed)
-  @selected_id = group
+  if save(changed) { @selected_id = group }
 }
 
 pub fn rewrite(id: Int, face: Face) {
@@ -83,10 +95,10 @@ pub fn replace_errand(other: Errand) {
 
 pub fn undo_change() {
   var earlier = copy @errand
-  if @history.undo(edit earlier) { @store.set(Saved { errand: earlier }) }
+  if @history.undo(edit earlier) { _ = write(earlier) }
 }
 
 pub fn redo_change() {
   var later = copy @errand
-  if @history.redo(edit later) { @store.set(Saved { errand: later }) }
+  if @history.redo(edit later) { _ = write(later) }
 }
