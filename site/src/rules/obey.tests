@@ -89,6 +89,19 @@ test "he fetches from where he was told to look, rightly or wrongly" {
   expect trial(8, [:go(:dairy), :ask_news, fetch]).outing.carried(:spectacles) is not none
 }
 
+test "when one rumor turns out to be false, he tries the other" {
+  fetch = Order.fetch(:named(:spectacles))
+  expect trial(8, [:go(:dairy), :ask_news, :go(:cottage), :ask_news, fetch, fetch]).did_work
+}
+
+test "fetching one pat of butter doesn't make him forget where he left another" {
+  butter = Ware.named(:butter)
+  get_two: List<Order> = [:go(:cottage), hand_bowl, :borrow(:butter), :go(:dairy), :swap(:eggs)]
+  leave_both: List<Order> = [:go(:green), :hand_over(butter), :go(:pond), :hand_over(butter)]
+  bring_one: List<Order> = [:fetch(butter), :go(:bakery), :hand_over(butter)]
+  expect trial(1, get_two + leave_both + bring_one + [:fetch(butter)]).did_work
+}
+
 test "a fetch fails if the goat eats the butter on the way back" {
   butter = Ware.named(:butter)
   leave_it: List<Order> = [:go(:dairy), :swap(:eggs), :go(:green), :hand_over(butter)]

@@ -1,5 +1,5 @@
 import ../rules/mornings { mornings }
-import ../rules/samples { bakers_errand, first_draft }
+import ../rules/samples { Sketch, bakers_errand, first_draft, write_out }
 import ../rules/strip { send }
 
 test "the second morning is told as it happened" {
@@ -18,4 +18,11 @@ test "the reader is told the rumor, the note and the request that Pim goes by" {
   expect lines.has(:pim("Parson Quill? By the pond! The note said so."))
   expect lines.has(:reply("Ask me nothing until my goat is found."))
   expect lines.has(:pim("The goat? On the green! Farmer Dunn said so."))
+}
+
+test "with no place left to look, he doesn't deny having heard of one" {
+  fetch = Sketch.card(:fetch(:named(:spectacles)))
+  errand = write_out([:card(:go(:cottage)), :card(:ask_news), :try_each([fetch, fetch])])
+  lines = send(errand, mornings[7]).panels.flat_map(script_of)
+  expect lines.has(:pim("I’ve no idea where to look for the spectacles."))
 }
