@@ -27,10 +27,25 @@ fn Fact.is_about(self, subject: Subject) -> Bool {
   }
 }
 
+// He has learned that it's at this place, and hasn't since found that it isn't.
+spec fn Memory.has_reason_to_try(self, subject: Subject, place: Place) -> Bool {
+  any at in 0..@facts.size {
+    @facts[at].news == :is_at(subject, place)
+      and every later in at + 1..@facts.size { @facts[later].news != :is_not_at(subject, place) }
+  }
+}
+
 // He believes whatever he learned last, even if it's wrong.
 pub fn Memory.lead_to(self, subject: Subject) -> Lead? {
   claim if result is some(lead) {
     @facts.has(Fact { news: :is_at(subject, lead.place), source: lead.source })
+  }
+
+  // He's never at a loss while there's a place left to try, and never tries one that he has ruled
+  // out.
+  claim if result is some(lead) { @has_reason_to_try(subject, lead.place) }
+  claim every place: Place {
+    if @has_reason_to_try(subject, place) { result is not none }
   }
 
   claim every at, fact in @facts {
@@ -89,6 +104,10 @@ pub fn Memory.look(edit self, here: Place, in_sight: [Subject]) {
     (old @facts).has(fact)
       or (fact.source == :own_eyes and is_plain_to_see(fact.news, here, in_sight))
   }
+
+  // He forgets nothing, and knows afterward just what's here.
+  claim (old @facts).is_prefix_of(@facts)
+  claim every subject: Subject { @has_reason_to_try(subject, here) == in_sight.has(subject) }
 
   for subject in subjects {
     is_expected = @lead_to(subject)?.place == here

@@ -35,3 +35,23 @@ test "the latest request is the one that he has in mind" {
   memory.look(:green, [:thing(:spectacles)])
   expect memory.last_request() == Kind.goat
 }
+
+type Lesson = sees(Place) | misses(Place) | hears(Place)
+
+test "he tries the latest place that he hasn't since found empty" (lessons: List<Lesson>) {
+  var memory = Memory(), untried = List<Place>()
+  for lesson in lessons {
+    match lesson {
+      :sees(place) => memory.look(place, [goat])
+      :misses(place) => memory.look(place, [])
+      :hears(place) => memory.hear(:is_at(goat, place), :told_by(:dunn))
+    }
+
+    match lesson {
+      :sees(place) | :hears(place) => untried.push(place)
+      :misses(place) => untried.retain(other => other != place)
+    }
+
+    expect memory.lead_to(goat)?.place == untried.last()
+  }
+}

@@ -186,24 +186,25 @@ test "a morning is perfect just when the baker has butter by ten, with no nonsen
   }
 }
 
-// Where a reader of these panels would say that he last saw or heard of something.
+// The latest place where these panels show him seeing or hearing of something, leaving out those
+// that he has since found empty.
 fn last_known_place(panels: [Panel], subject: Subject) -> Place? {
-  var known: Place? = none
+  var known = List<Place>()
   for panel in panels {
     is_there = match subject {
       :person(person) => panel.host == person
       :thing(kind) => panel.goods.find(kind, :lying(panel.place)) is not none
     }
 
-    if is_there { known = panel.place } else if known == panel.place { known = none }
+    if is_there { known.push(panel.place) } else { known.retain(place => place != panel.place) }
     match (panel.event, subject) {
-      (:heard_rumor(rumored, place), :thing(kind)) if rumored == kind => known = place
-      (:read_note(:over_at(place)), :person(person)) if person.home == panel.place => known = place
+      (:heard_rumor(rumored, place), :thing(kind)) if rumored == kind => known.push(place)
+      (:read_note(:over_at(place)), :person(person)) if person.home == panel.place => known.push(place)
       else => {}
     }
   }
 
-  known
+  known.last()
 }
 
 test "he searches where the comic last put a thing, and forgets nothing that it showed him" (
