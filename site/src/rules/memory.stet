@@ -20,48 +20,52 @@ pub fn Memory.new() -> Memory {
   Memory { facts: [] }
 }
 
-fn Fact.is_about(self, subject: Subject) -> Bool {
-  match @news {
-    :is_at(other, _) | :is_not_at(other, _) => other == subject
-    :wants(_, _) => false
-  }
-}
-
 // He has learned that it's at this place, and hasn't since found that it isn't.
 spec fn Memory.has_reason_to_try(self, subject: Subject, place: Place) -> Bool {
+  opaque
   any at in 0..@facts.size {
     @facts[at].news == :is_at(subject, place)
       and every later in at + 1..@facts.size { @facts[later].news != :is_not_at(subject, place) }
   }
 }
 
-// He believes whatever he learned last, even if it's wrong.
+fn Memory.expects(self, subject: Subject, place: Place) -> Bool {
+  claim result == @has_reason_to_try(subject, place)
+
+  latest = @facts.last_where(
+    fact => fact.news == :is_at(subject, place) or fact.news == :is_not_at(subject, place)
+  )
+  latest?.news == :is_at(subject, place)
+}
+
+// He believes whatever he learned last, even if it's wrong, until he has found that place empty.
 pub fn Memory.lead_to(self, subject: Subject) -> Lead? {
   claim if result is some(lead) {
     @facts.has(Fact { news: :is_at(subject, lead.place), source: lead.source })
   }
 
-  // He's never at a loss while there's a place left to try, and never tries one that he has ruled
-  // out.
+  // He never tries a place that he has ruled out, and isn't at a loss while there's one left.
   claim if result is some(lead) { @has_reason_to_try(subject, lead.place) }
   claim every place: Place {
     if @has_reason_to_try(subject, place) { result is not none }
   }
 
+  // The newest lead comes first.
   claim every at, fact in @facts {
-    if fact.is_about(subject)
-        and every later in at + 1..@facts.size { not @facts[later].is_about(subject) } {
-      if fact.news is :is_at(_, place) {
-        result == Lead { place, source: fact.source }
-      } else {
-        result is none
+    if fact.news is :is_at(about, place) and about == subject and @has_reason_to_try(about, place) {
+      result is some(lead) and any later in at..@facts.size {
+        @facts[later] == Fact { news: :is_at(subject, lead.place), source: lead.source }
       }
     }
   }
 
-  fact = try @facts.last_where(known => known.is_about(subject))
-  :is_at(_, place) = fact.news else return none
-  Lead { place, source: fact.source }
+  for fact in reverse @facts {
+    if fact.news is :is_at(about, place) and about == subject and @expects(subject, place) {
+      return Lead { place, source: fact.source }
+    }
+  }
+
+  none
 }
 
 pub fn Memory.last_request(self) -> Kind? {
@@ -109,10 +113,22 @@ pub fn Memory.look(edit self, here: Place, in_sight: [Subject]) {
   claim (old @facts).is_prefix_of(@facts)
   claim every subject: Subject { @has_reason_to_try(subject, here) == in_sight.has(subject) }
 
-  for subject in subjects {
-    is_expected = @lead_to(subject)?.place == here
-    if in_sight.has(subject) == is_expected { continue }
-    news: News = if is_expected { :is_not_at(subject, here) } else { :is_at(subject, here) }
-    @facts.push(Fact { news, source: :own_eyes })
+  for at, subject in subjects {
+    invariant every done in subjects[..at] { @has_reason_to_try(done, here) == in_sight.has(done) }
+
+    @look_for(subject, here, in_sight.has(subject))
+  }
+}
+
+fn Memory.look_for(edit self, subject: Subject, here: Place, is_here: Bool) {
+  claim @has_reason_to_try(subject, here) == is_here
+  claim every other: Subject {
+    other == subject or @has_reason_to_try(other, here) == (old self).has_reason_to_try(other, here)
+  }
+
+  if is_here and @lead_to(subject)?.place != here {
+    @facts.push(Fact { news: :is_at(subject, here), source: :own_eyes })
+  } else if not is_here and @expects(subject, here) {
+    @facts.push(Fact { news: :is_not_at(subject, here), source: :own_eyes })
   }
 }

@@ -199,7 +199,8 @@ fn last_known_place(panels: [Panel], subject: Subject) -> Place? {
     if is_there { known.push(panel.place) } else { known.retain(place => place != panel.place) }
     match (panel.event, subject) {
       (:heard_rumor(rumored, place), :thing(kind)) if rumored == kind => known.push(place)
-      (:read_note(:over_at(place)), :person(person)) if person.home == panel.place => known.push(place)
+      (:read_note(:over_at(place)), :person(person)) if person.home == panel.place =>
+        known.push(place)
       else => {}
     }
   }

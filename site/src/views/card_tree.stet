@@ -22,6 +22,7 @@ fn item_of(card: Card) -> trees.Item {
 }
 
 live selected_id = desk.selected.map(card => "{card.id}")
+
 live tree = tree_view.tree(
   @outline,
   selected: @selected_id,

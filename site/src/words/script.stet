@@ -19,9 +19,7 @@ pub fn script_of(panel: Panel) -> List<Line> {
     :picked_up(:goat) => [:pim("Come along, madam."), :reply("Meh.")]
     :picked_up(item) => [:caption("Sure enough: {item.label}."), :pim("Aha!")]
     :not_there(subject) => [:caption("No sign of {subject_label(subject)}."), :pim("Oh.")]
-    :no_idea(subject) => [
-      :pim("I haven’t seen or heard where to look for {subject_label(subject)}."),
-    ]
+    :no_idea(subject) => [:pim("I’ve no idea where to look for {subject_label(subject)}.")]
     :nothing_requested => [:pim("But nobody has asked for anything.")]
     :has_already(item) => [:pim("I have {item.kind.label} right here.")]
     :has_none(kind) => [:caption("He searches the basket twice."), :pim("No {kind.name}.")]
