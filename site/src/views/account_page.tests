@@ -1,5 +1,6 @@
 import test_tabs { css, in_row, open_tab }
 import ../helpers { open_and_send, open_morning, pick, scoreboard, shape, slip }
+import ../rules/plan { Ware }
 import ../rules/samples { write_out }
 
 with test_tabs
@@ -117,6 +118,17 @@ test "a morning's tally has each object once, and only what Pim came across" {
   ]
   expect tab.texts(css(".facts li"))
     == ["He saw that the baker was at the bakery.", "He saw that Mrs. Pell was at the cottage."]
+}
+
+test "a tally doesn't end by saying that the goat has gone, once he has put her back" {
+  goat = Ware.named(:goat)
+  tab = open_and_send(write_out([
+    :card(:go(:cottage)),
+    :card(:fetch(goat)),
+    :card(:hand_over(goat)),
+  ]))
+  open_morning(tab, 2)
+  expect tab.texts(css(".facts li")).last() == "He saw that the goat was at the cottage."
 }
 
 test "the baker's challenge can be met, since waiting makes the knock at the dairy needless" {
