@@ -85,6 +85,16 @@ pub fn Memory.last_request(self) -> Kind? {
   kind
 }
 
+// What he knows, with each fact listed once.
+pub fn Memory.digest(self) -> List<Fact> {
+  var facts = List<Fact>()
+  for fact in @facts {
+    if not facts.has(fact) { facts.push(fact) }
+  }
+
+  facts
+}
+
 pub fn Memory.hear(edit self, news: News, source: Source) {
   claim @facts == old @facts + [Fact { news, source }]
 

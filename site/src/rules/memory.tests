@@ -55,3 +55,15 @@ test "he tries the latest place that he hasn't since found empty" (lessons: List
     expect memory.lead_to(goat)?.place == untried.last()
   }
 }
+
+test "a digest has each fact once, and a reader of it would act just as he does" (
+  learned: List<Fact>,
+  repeats: List<u8>,
+) {
+  facts = learned + repeats.filter_map(at => learned.get(Int(at) % 4))
+  memory = Memory { facts }
+  reader = Memory { facts: memory.digest() }
+  expect Set.of(reader.facts) == Set.of(facts) and reader.facts.size == Set.of(facts).size
+  expect reader.last_request() == memory.last_request()
+  for subject in subjects { expect reader.lead_to(subject) == memory.lead_to(subject) }
+}

@@ -89,7 +89,7 @@ fn check_tally(tab: BrowserTab, strip: Strip) {
   at_dawn = Item.all.filter(item => strip.panels[0].goods.spot_of(item) != :elsewhere)
   expect tab.texts(css(".whereabouts li"))
     == at_dawn.map(item => "{capitalized(item.label)} {spot_text(strip.goods.spot_of(item))}")
-  expect Set.of(tab.texts(css(".facts li"))) == Set.of(strip.memory.facts.map(fact_text))
+  expect tab.texts(css(".facts li")) == strip.memory.digest().map(fact_text)
 }
 
 fn check_account(tab: BrowserTab, strips: [Strip]) {

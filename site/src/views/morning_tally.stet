@@ -21,7 +21,7 @@ pub view MorningTally(strip: Strip) {
     <section>
       <h3>"What Pim had to go on"</h3>
       <ul class="facts">
-        for fact in Set.of(strip.memory.facts.map(fact_text)) { <li>{fact}</li> }
+        for at, fact in strip.memory.digest() key at { <li>{fact_text(fact)}</li> }
       </ul>
     </section>
   </div>
