@@ -85,11 +85,12 @@ pub fn Memory.last_request(self) -> Kind? {
   kind
 }
 
-// What he knows, with each fact listed once.
+// What he knows, with each fact listed once. That's where he last learned it, since order matters.
 pub fn Memory.digest(self) -> List<Fact> {
   var facts = List<Fact>()
   for fact in @facts {
-    if not facts.has(fact) { facts.push(fact) }
+    facts.retain(earlier => earlier != fact)
+    facts.push(fact)
   }
 
   facts
