@@ -89,6 +89,18 @@ test "a culprit leads to its card, and the strip stays as it was until he's sent
   expect tab.count(css(".absurd")) == 2 and not tab.is_visible("Send him again")
 }
 
+test "a culprit that's selected already is found again, after its group has been folded" {
+  tab = open_tab("/")
+  open_morning(tab, 2)
+  tab.click("Send Pim out")
+  tab.click(slip(4))
+  tab.press("left")
+  tab.press("left")
+  expect tab.count(slip(4)) == 0
+  tab.click(css(".comic li:nth-child(3) button"))
+  expect tab.count(slip(4)) == 1
+}
+
 test "on a phone nothing is cut off, and buttons lead between the comic and the desk" {
   tab = open_tab("/")
   tab.resize(360, 740)
