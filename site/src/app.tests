@@ -101,6 +101,23 @@ test "a culprit that's selected already is found again, after its group has been
   expect tab.count(slip(4)) == 1
 }
 
+test "however the desk was left, a culprit's button brings its card into view, under the keys" {
+  set_time_limit(120s)
+  shrugs = List.filled(40, Sketch.card(:shrug))
+  tab = open_and_send(write_out([:all(shrugs + [Sketch.card(:go(:pond))])]))
+  tab.resize(each(1280, 390), 800)
+  if each(false, true) { tab.click("Find this card") }
+  tab.press_in(css(".card-tree"), "home")
+  if each(false, true) { tab.press("left") }
+
+  tab.press_in("Find this card", "enter")
+  (card, tree) = (tab.bounding_box(slip(42)), tab.bounding_box(css(".card-tree")))
+  expect tree.y <= card.y and card.y + card.height <= tree.y + tree.height
+  expect 0.0 <= card.y and card.y + card.height <= 800.0
+  tab.press("delete")
+  expect tab.is_visible("41 cards") and tab.count(slip(42)) == 0
+}
+
 test "on a phone nothing is cut off, and buttons lead between the comic and the desk" {
   tab = open_tab("/")
   tab.resize(360, 740)
