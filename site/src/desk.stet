@@ -51,12 +51,6 @@ fn save(changed: Errand) -> ignorable Bool {
 
 pub fn select(id: Int?) { @selected_id = id }
 
-// On a narrow screen, the desk may be a long way from the comic.
-pub fn point_out(id: Int) {
-  @selected_id = id
-  Window.scroll_into_view("desk")
-}
-
 // The new card is selected, so that the next one follows it, or goes into it if it's a group.
 pub fn add(face: Face) {
   var changed = copy @errand

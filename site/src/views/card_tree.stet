@@ -36,6 +36,15 @@ pub fn are_keys_on_unselected_card() -> Bool {
   has_focus and @tree.row(@tree.shown.current).id != @selected_id
 }
 
+// The tree goes to a card by itself only when the selection changes. On a narrow screen, the desk
+// may be a long way from the comic.
+pub fn point_out(id: Int) {
+  desk.select(id)
+  @tree.go_to(trees.find(@tree.shown, "{id}") else panic("the card is on the desk"))
+  Window.focus(@tree.id)
+  Window.scroll_into_view("desk")
+}
+
 pub view CardTree() {
   <movable.Movable
     tree={@tree}

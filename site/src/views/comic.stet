@@ -8,6 +8,7 @@ import ../rules/strip { Strip }
 import ../words/follies { explanation }
 import ../words/phrases { card_text, clock }
 import ../words/script { script_of }
+import ./card_tree
 
 pub view Comic(strip: Strip, errand: Errand, weather: Weather) {
   <ol class="comic" aria-label="Comic strip">
@@ -71,7 +72,7 @@ view Blame(card: Card, reason: Str) {
     <mark>{card_text(card.face)}</mark>
     <p>{reason}</p>
     if desk.errand.card(card.id)?.face == card.face {
-      <button class="link" on.click={desk.point_out(card.id)}>"Find this card"</button>
+      <button class="link" on.click={card_tree.point_out(card.id)}>"Find this card"</button>
     }
   </div>
 }
