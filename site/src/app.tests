@@ -118,6 +118,15 @@ test "however the desk was left, a culprit's button brings its card into view, u
   expect tab.is_visible("41 cards") and tab.count(slip(42)) == 0
 }
 
+test "Ctrl+Z still undoes after the player has looked at a morning" {
+  tab = open_tab("/")
+  tab.click(slip(6))
+  tab.press("delete")
+  open_morning(tab, 2)
+  tab.press("ctrl+z")
+  expect tab.is_visible("7 cards")
+}
+
 test "on a phone nothing is cut off, and buttons lead between the comic and the desk" {
   tab = open_tab("/")
   tab.resize(360, 740)
