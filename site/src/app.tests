@@ -127,6 +127,25 @@ test "Ctrl+Z still undoes after the player has looked at a morning" {
   expect tab.is_visible("7 cards")
 }
 
+test "undo and redo take one step from any part of the page, but Delete stays on the desk" {
+  set_time_limit(120s)
+  tab = open_tab("/")
+  tab.click("Send Pim out")
+  tab.click(role(:button, "Knock"))
+  tab.click(role(:button, "Knock"))
+  in_book: List<Text> = [
+    css("h1"), css("summary"), "Next morning", "Account", css(".totals"), "Village",
+  ]
+  for target in in_book + [css(".card-count"), slip(3), "Send Pim out"] {
+    tab.click(target)
+    if in_book.has(target) { tab.press("delete") }
+    tab.press("ctrl+z")
+    expect tab.is_visible("8 cards")
+    tab.press("ctrl+shift+z")
+    expect tab.is_visible("9 cards")
+  }
+}
+
 test "on a phone nothing is cut off, and buttons lead between the comic and the desk" {
   tab = open_tab("/")
   tab.resize(360, 740)
