@@ -4,9 +4,10 @@ import widgets/tooltips
 import ./art/things { Thing }
 import ./views/writing_desk { WritingDesk }
 import ./views/book_pages { BookPages }
+import ./views/keys
 
 view Page() {
-  <main class="light">
+  <main class="light" on.keydown={keys.undo_or_redo(event)}>
     <header class="masthead">
       <svg class="ink" viewBox="-18 -21 36 24" aria-hidden="true"><Thing kind={:butter}/></svg>
       <h1>"Go and Borrow Butter"</h1>

@@ -9,9 +9,10 @@ import ../desk
 import ./card_deck { CardDeck }
 import ./card_tools { CardTools }
 import ./card_tree { CardTree }
+import ./keys
 
 pub view WritingDesk() {
-  <section id="desk" class="desk" aria-label="The errand" on.keydown={press(event)}>
+  <section id="desk" class="desk" aria-label="The errand" on.keydown={keys.remove_card(event)}>
     <header>
       <h2>"The errand"</h2>
       <span class="card-count">{desk.errand.cards.size.with_noun("card", "cards")}</span>
@@ -66,20 +67,4 @@ action offer_answer() {
   if await dialog.confirm("See the answer?", detail: detail, accept: "Show me") {
     desk.replace_errand(bakers_errand)
   }
-}
-
-fn press(key: KeyEvent) {
-  // An open menu is inside the desk, so its keys come here too.
-  if not Window.find("[role=menu]:focus-within", "id").is_empty() { return }
-
-  if key.key is "Delete" | "Backspace" and desk.selected is some(card) {
-    if card_tree.are_keys_on_unselected_card() { return }
-    desk.remove(card.id)
-  } else if key.key is "z" | "Z" and (key.ctrl or key.meta) {
-    if key.shift { desk.redo_change() } else { desk.undo_change() }
-  } else {
-    return
-  }
-
-  key.prevent_default()
 }
