@@ -89,6 +89,16 @@ test "a culprit leads to its card, and the strip stays as it was until he's sent
   expect tab.count(css(".absurd")) == 2 and not tab.is_visible("Send him again")
 }
 
+test "a card that's moved and moved back leaves the strip up to date" {
+  tab = open_tab("/")
+  tab.click("Send Pim out")
+  tab.click(slip(2))
+  tab.click("Move out of its group")
+  expect tab.is_visible("Send him again")
+  tab.click("Move into the group above")
+  expect not tab.is_visible("Send him again") and tab.count(css(".slip .verdict")) == 7
+}
+
 test "a culprit that's selected already is found again, after its group has been folded" {
   tab = open_tab("/")
   open_morning(tab, 2)
