@@ -18,7 +18,7 @@ pub live strips: List<Strip> = if @sent is some(errand) {
   []
 }
 
-pub live is_out_of_date = @sent is some(errand) and errand != desk.errand
+pub live is_out_of_date = @sent is some(errand) and not errand.is_same_as(desk.errand)
 
 // The open strip, for as long as the cards on the desk are the ones that it came from.
 pub live marked_strip: Strip? = if @leaf is :morning(index) and not @is_out_of_date {

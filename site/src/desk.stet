@@ -44,7 +44,7 @@ fn write(changed: Errand) -> Bool {
 }
 
 fn save(changed: Errand) -> ignorable Bool {
-  if changed == @errand { return true }
+  if changed.is_same_as(@errand) { return true }
   @history.record(@errand)
   write(changed)
 }

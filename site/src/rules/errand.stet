@@ -107,6 +107,9 @@ pub fn Errand.cards_under(self, group: Int?) -> List<Card> {
   found
 }
 
+// Whether the player would see the same cards, in the same places.
+pub fn Errand.is_same_as(self, other: Errand) -> Bool { self == other }
+
 fn Errand.unused_id(self) -> Int? {
   claim if result is some(id) {
     1 <= id <= max_cards and every card in @cards { card.id != id }

@@ -188,3 +188,14 @@ test "edits do what they would to indented rows, and the plan reads those rows" 
 
   expect json.try_decode<Errand>(json.encode(errand)) == errand
 }
+
+test "two errands are the same just when their rows are" (edits: List<Edit>) {
+  var errand = small_errand(), rows = rows_of(errand)
+  var earlier: List<(Errand, List<Row>)> = []
+  for change in edits {
+    earlier.push((errand, rows))
+    apply(edit errand, change)
+    apply_to_rows(edit rows, change)
+    for (other, other_rows) in earlier { expect errand.is_same_as(other) == (rows == other_rows) }
+  }
+}
