@@ -107,8 +107,10 @@ pub fn Errand.cards_under(self, group: Int?) -> List<Card> {
   found
 }
 
-// Whether the player would see the same cards, in the same places.
-pub fn Errand.is_same_as(self, other: Errand) -> Bool { self == other }
+// Whether the player would see the same cards in the same places, whatever order they're stored in.
+pub fn Errand.is_same_as(self, other: Errand) -> Bool {
+  @cards_under(none) == other.cards_under(none)
+}
 
 fn Errand.unused_id(self) -> Int? {
   claim if result is some(id) {
