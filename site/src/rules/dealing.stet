@@ -34,6 +34,13 @@ pub fn borrow(edit outing: Outing, kind: Kind) -> Bool {
 }
 
 pub fn swap(edit outing: Outing, kind: Kind) -> Bool {
+  // Farmer Dunn parts with butter only for eggs out of Pim's basket.
+  claim if result {
+    (old outing).carried(:eggs) is some(eggs) and outing.goods.spot_of(eggs) == :kept_by(:dunn)
+  }
+
+  claim result or identical(outing.goods, (old outing).goods)
+
   offer = take_out(edit outing, kind) else return false
   host = listener(edit outing, :haggled_with_fixture(offer)) else return false
   if host != :dunn or kind != :eggs {

@@ -146,6 +146,9 @@ pub fn Outing.borrow(edit self, item: Item, lender: Person) {
   // A loan is owed to the person who was there, and had the thing.
   proved require @host() == lender and @goods.spot_of(item) == :kept_by(lender) and lender != :dunn
 
+  // Whichever card is asking, Mrs. Pell lends nothing until she has her bowl.
+  proved require lender != :pell or @goods.spot_of(:bowl) == :kept_by(:pell)
+
   @goods.lend(item, lender)
   if item == :goat { @goat_card = @card }
 }

@@ -23,6 +23,9 @@ pub fn send(errand: Errand, morning: Morning) -> Strip {
   claim before follow(_, plan) { errand.has_plan(plan) }
   claim before take_turn(_, plan, _, _) { errand.has_plan(plan) }
 
+  // The strip is marked from the same record that decided the fallbacks.
+  claim last follow returned record and identical(result.results, record)
+
   // All that he ends up knowing, the strip shows him seeing or being told.
   claim is_learned_in(result.memory, result.panels)
 
