@@ -1,4 +1,4 @@
-import test_tabs { BrowserTab, css, open_tab, role }
+import test_tabs { BrowserTab, css, open_blank_tab, open_tab, role, wait }
 import ../helpers { pick, saved_text, shape, slip }
 import ../rules/samples { Sketch, write_out }
 
@@ -40,6 +40,19 @@ test "a card can be dragged into a group, and Escape calls a drag off" {
   if is_called_off { tab.press("escape") }
   tab.pointer_up()
   expect shape(tab) == if is_called_off { first_shape } else { "1 -2 --3 --4 --5 -6 7" }
+}
+
+test "a card can be dragged by a finger, on a phone" {
+  tab = open_blank_tab()
+  tab.add_touch_screen()
+  tab.resize(390, 800)
+  tab.visit("/")
+  tab.tap("Write the errand")
+  tab.finger_down(slip(6), 60.0, 14.0)
+  wait(1s)
+  tab.finger_move(slip(1), 60.0, 14.0)
+  tab.finger_up()
+  expect shape(tab) == "1 -2 --3 --4 --5 -6 7"
 }
 
 test "wrapping and removing can be undone and redone" {
