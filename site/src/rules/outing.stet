@@ -153,7 +153,7 @@ pub fn Outing.borrow(edit self, item: Item, lender: Person) {
   if item == :goat { @goat_card = @card }
 }
 
-// Shows the journey as `event`. Butter doesn't survive a walk with the goat.
+// Shows the journey as `event`. If the goat comes too, she eats a pat of his butter.
 pub fn Outing.walk_to(edit self, place: Place, event: Event) {
   @place = place
   @time += walking_minutes
