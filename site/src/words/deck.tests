@@ -1,12 +1,23 @@
+import ../rules/errand { Errand }
 import ../rules/events { Panel }
 import ../rules/helpers { Draft }
 import ../rules/mornings { mornings }
 import ../rules/plan { Order }
+import ../rules/samples { write_out }
 import ../rules/strip { send }
 
 // A fallback hangs on whether a card fails, so that has to be what the deck tells the player.
 test "a card works just when its pile says that it does" (draft: Draft) {
-  errand = draft.errand()
+  check_results(draft.errand())
+}
+
+test "a second hand isn't needed once the chore is done" {
+  errand = write_out([:card(:go(:cottage)), :card(:help), :card(:help)])
+  expect send(errand, mornings[2]).results.values() == [true, true, false]
+  check_results(errand)
+}
+
+fn check_results(errand: Errand) {
   for morning in mornings {
     strip = send(errand, morning)
     for id, did_work in strip.results {
@@ -28,7 +39,8 @@ fn should_work(order: Order, earlier: [Panel], end: Panel) -> Bool {
     :knock => is_free and end.place is not :green | :pond
     :wait | :ask_news => is_free
     :find(person) => is_free and end.host == person and end.event is not :no_idea(_)
-    :help => start.chore is not none
+    // The panel in which he finishes a chore still pictures it.
+    :help => start.chore is not none and start.event is not :helped(_)
     :borrow(kind) => gained.any(item => item.kind == kind)
     :swap(_) => gained.any(item => item.kind == :butter)
     :hand_over(ware) => carries(start, kind_of(ware, earlier))
