@@ -1,9 +1,12 @@
-// Generates errands that get somewhere. Cards picked at random would seldom reach any butter.
+// Writes errands for the tests.
 import ./errand { Errand }
 import ./plan { Order }
 import ./samples { Sketch, write_out }
 import ./village { Kind, Place }
 
+pub fn in_order(orders: [Order]) -> Errand { write_out(orders.map(order => Sketch.card(order))) }
+
+// These make errands that get somewhere. Cards picked at random would seldom reach any butter.
 pub type Trip =
   | bowl_for_butter
   | eggs_for_butter

@@ -1,5 +1,5 @@
 import ./goods { Loan }
-import ./helpers { Draft }
+import ./helpers { Draft, in_order }
 import ./memory { Subject }
 import ./mornings { mornings }
 import ./plan { Mode, Order }
@@ -8,8 +8,6 @@ import ./village { Kind, Person, Place }
 
 const fetch_butter: List<Order> = [:go(:dairy), :swap(:eggs), :go(:bakery)]
 const deliver = Order.hand_over(:named(:butter))
-
-fn in_order(orders: [Order]) -> Errand { write_out(orders.map(order => Sketch.card(order))) }
 
 fn Strip.ending(self) -> Event { @panels[@panels.size - 1].event }
 

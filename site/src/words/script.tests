@@ -1,6 +1,20 @@
+import ../rules/helpers { in_order }
 import ../rules/mornings { mornings }
+import ../rules/plan { Order }
 import ../rules/samples { Sketch, bakers_errand, first_draft, write_out }
-import ../rules/strip { send }
+import ../rules/strip { Strip, send }
+
+const hand_bowl = Order.hand_over(:named(:bowl))
+const hand_butter = Order.hand_over(:named(:butter))
+
+// The lines under a clock that says this time.
+fn lines_at(strip: Strip, time: Str) -> List<Line> {
+  strip.panels.filter(panel => clock(panel.time) == time).flat_map(script_of)
+}
+
+fn absurd_times(strip: Strip) -> List<Text> {
+  strip.panels.filter(panel => panel.culprit() is not none).map(panel => clock(panel.time))
+}
 
 test "the second morning is told as it happened" {
   scripts = send(first_draft, mornings[1]).panels.map(script_of)
@@ -25,4 +39,22 @@ test "with no place left to look, he doesn't deny having heard of one" {
   errand = write_out([:card(:go(:cottage)), :card(:ask_news), :try_each([fetch, fetch])])
   lines = send(errand, mornings[7]).panels.flat_map(script_of)
   expect lines.has(:pim("I’ve no idea where to look for the spectacles."))
+}
+
+test "Mrs. Pell thanks him for the butter that she has just lent" {
+  give_back: List<Order> = [:go(:cottage), hand_bowl, :borrow(:butter), hand_butter]
+  errand = in_order(give_back + [:go(:dairy), :swap(:eggs), :go(:bakery), hand_butter])
+  strip = send(errand, mornings[0])
+  expect lines_at(strip, "7:25")
+    == [Line.caption("He hands over Mrs. Pell’s butter."), :reply("Back so soon? Thank you.")]
+  expect strip.delivery_time() == 7 * 60 + 55 and strip.grade() == :perfect
+  expect strip.goods.loans.is_empty()
+}
+
+test "butter that Mrs. Pell didn't lend is still an absurd gift" {
+  errand =
+    in_order([:go(:dairy), :swap(:eggs), :go(:cottage), hand_bowl, hand_butter, :go(:bakery)])
+  strip = send(errand, mornings[0])
+  expect absurd_times(strip) == ["7:35"]
+  expect lines_at(strip, "7:35").has(:reply("For me? Whatever for?"))
 }
