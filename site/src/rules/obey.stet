@@ -31,6 +31,16 @@ pub fn obey(edit outing: Outing, instruction: Instruction) -> Bool {
     cases instruction.order
   }
 
+  // A card that gets a loan back to its lender shows it being returned, and nothing absurd.
+  claim every loan in (old outing).goods.loans {
+    if outing.goods.spot_of(loan.item) == :kept_by(loan.lender) {
+      outing.panels.size == (old outing).panels.size + 1
+        and outing.panels.last()?.event == :returned(loan.lender, loan.item)
+    }
+  } by {
+    cases instruction.order
+  }
+
   // Nobody parts with a thing unless it's written down as a loan, or is butter that was swapped.
   claim every item: Item {
     if (old outing).goods.spot_of(item) is :kept_by(lender) {

@@ -103,8 +103,7 @@ test "what's owed is just what the comic shows being borrowed and not given back
         :absurd(:too_much_butter(item), _) => if panel.host is some(lender) and lender != :dunn {
           owed.push(Loan { item, lender })
         }
-        :returned(lender, item) | :absurd(:gave_away(lender, item), _) =>
-          owed.retain(loan => loan != Loan { item, lender })
+        :returned(lender, item) => owed.retain(loan => loan != Loan { item, lender })
         else => {}
       }
     }

@@ -1,8 +1,12 @@
+import ../rules/goods { Spot }
 import ../rules/helpers { in_order }
-import ../rules/mornings { mornings }
-import ../rules/plan { Order }
+import ../rules/mornings { Morning, mornings }
+import ../rules/obey { obey }
+import ../rules/outing { Outing }
+import ../rules/plan { Instruction, Order }
 import ../rules/samples { Sketch, bakers_errand, first_draft, write_out }
 import ../rules/strip { Strip, send }
+import ../rules/village { Item }
 
 const hand_bowl = Order.hand_over(:named(:bowl))
 const hand_butter = Order.hand_over(:named(:butter))
@@ -57,4 +61,28 @@ test "butter that Mrs. Pell didn't lend is still an absurd gift" {
   strip = send(errand, mornings[0])
   expect absurd_times(strip) == ["7:35"]
   expect lines_at(strip, "7:35").has(:reply("For me? Whatever for?"))
+}
+
+test "whoever lends a thing thanks him for it, and only its owner greets it as their own" {
+  (item, lender) = (Item.all[each(0..8)], each(Person.baker, :pell, :quill))
+  spots: List<(Item, Spot)> = [
+    (:baker_eggs, :elsewhere),
+    (:bowl, :kept_by(:pell)),
+    (item, :kept_by(lender)),
+  ]
+  var outing = Outing(Morning { ..mornings[0], items: spots })
+  outing.walk_to(lender.home, :walked)
+  outing.borrow(item, lender)
+  expect obey(edit outing, Instruction { card: 1, order: :hand_over(:named(item.kind)) })
+
+  reply: Text = match (lender, item) {
+    (:pell, :bowl) => "My bowl! And only a year late."
+    (:quill, :goat) => "Bathsheba! You wicked girl."
+    (:quill, :spectacles) => "Why, it’s Pim! I took you for the bishop."
+    (:quill, :quill_eggs) | (:baker, :baker_eggs) => "Back so soon?"
+    else => "Back so soon? Thank you."
+  }
+
+  expect outing.panels.last().map(script_of)?.last() == Line.reply(reply)
+  expect outing.panels.all(panel => panel.culprit() is none) and outing.goods.loans.is_empty()
 }
