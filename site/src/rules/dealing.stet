@@ -1,6 +1,7 @@
 // The cards by which things change hands. Each function returns whether its card worked.
 import ./calling { listener, request_of }
 import ./events { Event }
+import ./goods { Loan }
 import ./outing { Outing }
 import ./village { Item, Kind, Person }
 
@@ -85,11 +86,12 @@ pub fn hand_over(edit outing: Outing, kind: Kind) -> Bool {
 fn give(edit outing: Outing, item: Item, host: Person) {
   proved require outing.goods.spot_of(item) == :carried and outing.host() == host
 
+  is_owed = outing.goods.loans.has(Loan { item, lender: host })
   outing.move(item, :kept_by(host))
-  if item.kind == :butter and host == :baker {
-    outing.show(:delivered(item))
-  } else if item.kind != :butter and item.owner == host {
+  if is_owed or (item.kind != :butter and item.owner == host) {
     outing.show(:returned(host, item))
+  } else if item.kind == :butter and host == :baker {
+    outing.show(:delivered(item))
   } else {
     outing.blunder(:gave_away(host, item))
   }

@@ -51,7 +51,10 @@ pub fn script_of(panel: Panel) -> List<Line> {
     ]
     :borrowed(_, item) => [:caption("He borrows {item.label}."), :reply("It’s a loan, mind.")]
     :swapped(_) => [:pim("Eggs for butter?"), :reply("Done!")]
-    :returned(_, item) => [:caption("He hands over {item.label}."), :reply(thanks(item.kind))]
+    :returned(person, item) => [
+      :caption("He hands over {item.label}."),
+      :reply(thanks(item.kind, item.owner == person)),
+    ]
     :delivered(_) => [:pim("Butter!"), :reply("Good lad!")]
     :shrugged => [:pim("Never mind.")]
     :baked => [:caption("And there were buns for the whole village.")]
@@ -101,9 +104,10 @@ table small_talk(person: Person) -> Str {
   :quill => "Only the Good News, I’m afraid."
 }
 
-table thanks(kind: Kind) -> Str {
-  :bowl            => "My bowl! And only a year late."
-  :goat            => "Bathsheba! You wicked girl."
-  :spectacles      => "Why, it’s Pim! I took you for the bishop."
-  :eggs or :butter => "Back so soon?"
+table thanks(kind: Kind, is_owner: Bool) -> Str {
+  :bowl       | true => "My bowl! And only a year late."
+  :goat       | true => "Bathsheba! You wicked girl."
+  :spectacles | true => "Why, it’s Pim! I took you for the bishop."
+  :eggs       | true => "Back so soon?"
+  _           | _    => "Back so soon? Thank you."
 }
