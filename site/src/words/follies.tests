@@ -1,9 +1,11 @@
 import ../rules/errand { Card, Errand }
-import ../rules/helpers { Draft }
+import ../rules/helpers { Draft, in_order }
 import ../rules/mornings { mornings }
+import ../rules/plan { Ware }
 import ../rules/samples { Sketch, write_out }
 import ../rules/strip { Strip, send }
-import ../rules/village { Person }
+import ../rules/village { Item, Person }
+import ./script { script_of }
 
 test "the reason beside each blamed card is true of that card, and of how it went" (draft: Draft) {
   check_blame(draft.errand())
@@ -14,6 +16,18 @@ test "the blame is right in a full errand, whose last group had no card left to 
   errand = write_out([knocks, :card(:go(:pond)), :try_each([:card(:shrug)])])
   expect errand.cards.size == 99
   check_blame(errand)
+}
+
+test "Farmer Dunn pockets eggs that are handed to him, and the reason points to a swap" {
+  ware: Ware = each(:requested, :named(:eggs))
+  strip = send(in_order([:go(:dairy), :knock, :hand_over(ware), :go(:bakery)]), mornings[0])
+  [panel] = strip.panels.filter(it => it.culprit() is not none) else panic("not one absurdity")
+  :absurd(folly, culprit) = panel.event else panic("only an absurdity has a culprit")
+  expect panel.time == 7 * 60 + 20 and culprit == 3 and strip.results.get(3) == true
+  expect explanation(folly) == "The card said to hand them over, not to swap them."
+  expect script_of(panel)
+    == [Line.caption("Farmer Dunn pockets the bakery’s eggs."), :reply("Free eggs! Much obliged.")]
+  expect strip.goods.items_at(:kept_by(:dunn)) == [Item.dunn_butter, :baker_eggs]
 }
 
 fn check_blame(errand: Errand) {
