@@ -1,6 +1,8 @@
+import ../art/staging { staging_of }
 import ../rules/errand { Card, Errand }
+import ../rules/goods { Spot }
 import ../rules/helpers { Draft, in_order }
-import ../rules/mornings { mornings }
+import ../rules/mornings { Morning, deadline, mornings }
 import ../rules/plan { Ware }
 import ../rules/samples { Sketch, write_out }
 import ../rules/strip { Strip, send }
@@ -30,19 +32,40 @@ test "Farmer Dunn pockets eggs that are handed to him, and the reason points to 
   expect strip.goods.items_at(:kept_by(:dunn)) == [Item.dunn_butter, :baker_eggs]
 }
 
+test "whoever is handed the thing that they want is glad of it" {
+  morning = mornings[each(0..10)]
+  for host in Person.all {
+    place = morning.place_of(host, deadline) else continue
+    for item in Item.all.filter(it => it.kind == morning.price_of(host)) {
+      basket: List<(Item, Spot)> = [(:baker_eggs, :elsewhere), (item, :carried)]
+      errand = write_out([
+        :card(:go(place)),
+        :try_each([:card(:help), :card(:wait)]),
+        :card(:hand_over(:named(item.kind))),
+      ])
+      strip = send(errand, Morning { ..morning, items: morning.items + basket })
+      gift = strip.panels[strip.panels.size - 2]
+      expect gift.goods.spot_of(item) == :kept_by(host)
+      expect not script_of(gift).has(:reply("For me? Whatever for?"))
+      expect staging_of(gift.event).host_mood == :glad
+      check_blame(errand)
+    }
+  }
+}
+
 fn check_blame(errand: Errand) {
   for morning in mornings {
     strip = send(errand, morning)
     for at, panel in strip.panels {
       :absurd(folly, culprit) = panel.event else continue
       card = errand.card(culprit) else panic("the blame is on a card that isn't in the errand")
-      check_reason(explanation(folly), card, errand, strip, at)
+      check_reason(explanation(folly), card, errand, morning, strip, at)
     }
   }
 }
 
 // This goes by the words that the player reads, so a reason under the wrong folly is caught too.
-fn check_reason(reason: Str, card: Card, errand: Errand, strip: Strip, at: Int) {
+fn check_reason(reason: Str, card: Card, errand: Errand, morning: Morning, strip: Strip, at: Int) {
   panel = strip.panels[at]
   did_work = strip.verdict(errand, card) else panic("the blame is on a card that he never reached")
   is_last = at == strip.panels.size - 1
@@ -51,6 +74,8 @@ fn check_reason(reason: Str, card: Card, errand: Errand, strip: Strip, at: Int) 
   has_given_up = is_last and errand.cards_in(none).any(top => strip.verdict(errand, top) == false)
   pats = panel.goods.items_at(:carried).count(item => item.kind == :butter)
   obeying = if panel.card == card.id and card.face is :order(order) { some(order) } else { none }
+  basket = strip.panels[at - 1].goods.items_at(:carried)
+  given = basket.filter(item => panel.goods.spot_of(item) != :carried)
 
   match reason {
     "He was there already, but the card said to go." => {
@@ -73,10 +98,14 @@ fn check_reason(reason: Str, card: Card, errand: Errand, strip: Strip, at: Int) 
     }
     "The card didn’t say who to." => {
       expect obeying is some(:hand_over(_)) and did_work
-      basket = strip.panels[at - 1].goods.items_at(:carried)
-      given = basket.filter(item => panel.goods.spot_of(item) != :carried)
-      expect given is [item]
-        and panel.host != if item.kind == :butter { Person.baker } else { item.owner }
+      [item] = given else panic("he hands over one thing at a time")
+      expect panel.host != if item.kind == :butter { Person.baker } else { item.owner }
+      if panel.host is some(host) { expect morning.price_of(host) != item.kind }
+    }
+    "The card said to hand them over, not to swap them." => {
+      expect obeying is some(:hand_over(_)) and did_work and panel.host == :dunn
+      expect given is [item] and item.kind == :eggs
+      expect panel.goods.items_at(:carried) == basket.filter(item => item.kind != :eggs)
     }
     "He had butter already, but this card came up anyway." => {
       expect obeying is some(:borrow(:butter) | :swap(:eggs)) and did_work and pats > 1
