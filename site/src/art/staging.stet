@@ -67,6 +67,7 @@ fn folly_staging(folly: Folly) -> Staging {
       prop: item,
     }
     :gave_away(_, item) => Staging { host_pose: :offering, host_mood: :puzzled, prop: item }
+    :gave_instead_of_swapping(item) => Staging { host_pose: :offering, prop: item }
     :too_much_butter(item) => Staging { pose: :shrugging, host_mood: :puzzled, prop: item }
     :goat_ate_butter => Staging { pose: :walking, host_mood: :puzzled }
     :stranded(_) => Staging { mood: :blank, host_pose: :shrugging, host_mood: :puzzled }

@@ -92,6 +92,8 @@ fn give(edit outing: Outing, item: Item, host: Person) {
     outing.show(:returned(host, item))
   } else if item.kind == :butter and host == :baker {
     outing.show(:delivered(item))
+  } else if item.kind == :eggs and host == :dunn {
+    outing.blunder(:gave_instead_of_swapping(item))
   } else {
     outing.blunder(:gave_away(host, item))
   }

@@ -48,6 +48,7 @@ pub type Folly =
   | gave_to_fixture(Item)
   | gave_to_goat(Item)
   | gave_away(Person, Item)
+  | gave_instead_of_swapping(Item)
   | too_much_butter(Item)
   | goat_ate_butter
   | kept_butter

@@ -46,6 +46,10 @@ pub fn folly_script(folly: Folly, place: Place) -> List<Line> {
       :caption("He presses {item.label} on {person.label}."),
       :reply("For me? Whatever for?"),
     ]
+    :gave_instead_of_swapping(item) => [
+      :caption("Farmer Dunn pockets {item.label}."),
+      :reply("Free eggs! Much obliged."),
+    ]
     :too_much_butter(_) => [:caption("He gets butter, again."), :pim("This one can go on my hat.")]
     :goat_ate_butter => [
       :caption("On the way, the goat has butter."),
@@ -73,6 +77,7 @@ pub table explanation(folly: Folly) -> Str {
   :haggled_with_fixture(_)                         => "The card didn’t say who to swap with."
   :asked_baker_for_butter                          => "The card didn’t say to leave the bakery first."
   :gave_to_fixture(_) or :gave_to_goat(_) or :gave_away(_, _) => "The card didn’t say who to."
+  :gave_instead_of_swapping(_)                     => "The card said to hand them over, not to swap them."
   :too_much_butter(_)                              => "He had butter already, but this card came up anyway."
   :goat_ate_butter                                 => "This gave him the goat, and nothing kept her from the butter."
   :kept_butter                                     => "This was the last card that he reached, and the butter was still in his hands."
