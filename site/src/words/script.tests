@@ -1,4 +1,4 @@
-import ../rules/goods { Spot }
+import ../rules/goods { Loan, Spot }
 import ../rules/helpers { in_order }
 import ../rules/mornings { Morning, mornings }
 import ../rules/obey { obey }
@@ -7,6 +7,7 @@ import ../rules/plan { Instruction, Order }
 import ../rules/samples { Sketch, bakers_errand, first_draft, write_out }
 import ../rules/strip { Strip, send }
 import ../rules/village { Item }
+import ./phrases { fact_text }
 
 const hand_bowl = Order.hand_over(:named(:bowl))
 const hand_butter = Order.hand_over(:named(:butter))
@@ -85,4 +86,34 @@ test "whoever lends a thing thanks him for it, and only its owner greets it as t
 
   expect outing.panels.last().map(script_of)?.last() == Line.reply(reply)
   expect outing.panels.all(panel => panel.culprit() is none) and outing.goods.loans.is_empty()
+}
+
+test "Farmer Dunn's “I swap, for eggs” is a request even once he has some" {
+  call_on_both: List<Order> = [:go(:dairy), :swap(:eggs), :go(:cottage), :knock, :go(:dairy)]
+  errand = write_out(
+    call_on_both.map(order => Sketch.card(order)) + [
+      :try_each([:card(:borrow(:butter)), :card(:hand_over(:requested)), :card(:shrug)]),
+      :card(:go(:bakery)),
+      :card(hand_butter),
+    ]
+  )
+  strip = send(errand, mornings[0])
+  expect lines_at(strip, "7:45") == [
+    Line.pim("Please may I borrow—"),
+    :reply("I don’t lend. I swap, for eggs."),
+    :caption("He searches the basket twice."),
+    :pim("No eggs."),
+    :pim("Never mind."),
+  ]
+  expect strip.delivery_time() == 8 * 60 and strip.grade() == :perfect
+  expect strip.goods.spot_of(:bowl) == :carried
+  expect strip.goods.loans == [Loan { item: :bowl, lender: :pell }]
+  expect strip.memory.digest().last().map(fact_text) == "Farmer Dunn said that he wanted the eggs."
+}
+
+test "once Farmer Dunn has eggs, his greeting asks for nothing" {
+  errand = in_order([:go(:dairy), :swap(:eggs), :knock])
+  strip = send(errand, mornings[0])
+  expect lines_at(strip, "7:20") == [Line.pim("Good morning!"), :reply("Morning, lad.")]
+  expect strip.memory.last_request() is none
 }
