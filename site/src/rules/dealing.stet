@@ -126,6 +126,8 @@ fn spare(edit outing: Outing, host: Person, kind: Kind) -> Item? {
 }
 
 fn show_gain(edit outing: Outing, item: Item, event: Event) {
+  proved require event is :borrowed(_, _) | :swapped(_)
+
   butter_count = outing.goods.items_at(:carried).count(other => other.kind == :butter)
   if item.kind == :butter and butter_count > 1 {
     outing.blunder(:too_much_butter(item))

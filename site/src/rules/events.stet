@@ -54,6 +54,11 @@ pub type Folly =
   | kept_butter
   | stranded(after_failure: Bool)
 
+// A rumor, a request, or a note that says where to find someone.
+pub spec fn Event.tells_news(self) -> Bool {
+  self is :heard_rumor(_, _) | :greeted(_, some(_)) | :refused(_, _) | :read_note(:over_at(_))
+}
+
 // One moment of a morning, as it stood when the event was over.
 pub data Panel {
   event: Event,

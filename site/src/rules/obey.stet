@@ -80,7 +80,7 @@ pub fn obey(edit outing: Outing, instruction: Instruction) -> Bool {
   }
 
   // An absurdity is blamed on the card that he's obeying, unless it's the goat's doing.
-  claim before Outing.show(_, event) {
+  claim before Outing.add_panel(_, event) {
     if event is :absurd(folly, culprit) { culprit == instruction.card or folly == :goat_ate_butter }
   }
 

@@ -84,14 +84,21 @@ fn Outing.panel(self, event: Event) -> Panel {
   }
 }
 
-// Adds a panel to the strip. He sees what's in the panel just when the reader does.
-pub fn Outing.show(edit self, event: Event) {
+// He sees what's in the panel just when the reader does.
+fn Outing.add_panel(edit self, event: Event) {
   spec panel = @panel(event)
   in_sight = @in_sight()
   prove every subject: Subject { in_sight.has(subject) == panel.pictures(subject) }
   @panels.push(@panel(event))
   @memory.look(@place, in_sight)
   prove every fact in @memory.facts { (old @memory).facts.has(fact) or panel.teaches(fact) }
+}
+
+pub fn Outing.show(edit self, event: Event) {
+  // News has to go through `hear`, so that the reader is never told what Pim isn't.
+  proved require not event.tells_news()
+
+  @add_panel(event)
 }
 
 // Shows an absurdity that the card in hand has caused.
@@ -112,7 +119,10 @@ pub fn Outing.hear(edit self, news: News, source: Source, event: Event) {
 
   proved require @panel(event).teaches(Fact { news, source })
 
-  @show(event)
+  // What the panel says is now the latest thing that he knows.
+  claim @memory.facts.last() == Fact { news, source }
+
+  @add_panel(event)
   @memory.hear(news, source)
 }
 
@@ -155,6 +165,8 @@ pub fn Outing.borrow(edit self, item: Item, lender: Person) {
 
 // Shows the journey as `event`. If the goat comes too, she eats a pat of his butter.
 pub fn Outing.walk_to(edit self, place: Place, event: Event) {
+  proved require not event.tells_news()
+
   @place = place
   @time += walking_minutes
   @show(event)

@@ -55,11 +55,7 @@ fn carries(panel: Panel, kind: Kind?) -> Bool {
 fn kind_of(ware: Ware, earlier: [Panel]) -> Kind? {
   if ware is :named(kind) { return kind }
   for panel in reverse earlier {
-    // Farmer Dunn refuses to lend even once he has his eggs, but then he isn't asking for any.
-    if panel.event is :greeted(host, some(price)) | :refused(host, price)
-        and panel.goods.find(price, :kept_by(host)) is none {
-      return price
-    }
+    if panel.event is :greeted(_, some(price)) | :refused(_, price) { return price }
   }
 
   none
