@@ -24,7 +24,7 @@ pub fn borrow(edit outing: Outing, kind: Kind) -> Bool {
 
   // Farmer Dunn doesn't lend, however many eggs he has been given.
   if host == :dunn {
-    outing.show(:refused(host, :eggs))
+    outing.hear(:wants(host, :eggs), :told_by(host), :refused(host, :eggs))
     return false
   }
 
