@@ -11,6 +11,7 @@ import ../rules/strip { Strip, send }
 import ../rules/village { Item, Kind }
 import ../words/follies { explanation }
 import ../words/phrases { capitalized, card_text, clock, fact_text, loan_text, spot_text }
+import ../words/script { Line, script_of }
 
 with test_tabs
 
@@ -72,6 +73,7 @@ fn check_desk(tab: BrowserTab, errand: Errand, strip: Strip) {
 
 fn check_comic(tab: BrowserTab, errand: Errand, strip: Strip) {
   expect tab.texts(css(".comic time")) == strip.panels.map(panel => clock(panel.time))
+  expect tab.texts(css(".comic .frame p")) == strip.panels.flat_map(script_of).map(words_of)
   expect tab.texts(css(".comic .verdict")) == strip.results.values().map(mark)
   expect tab.count(css(".obeying b"))
     == errand.cards.count(card => strip.results.has(card.id) and errand.begins_fallback(card))
@@ -104,6 +106,13 @@ fn check_account(tab: BrowserTab, strips: [Strip]) {
 fn loan_lines(strip: Strip) -> List<Text> {
   if strip.goods.loans.is_empty() { return ["Nothing"] }
   strip.goods.loans.map(loan => "{loan_text(loan)} ({spot_text(strip.goods.spot_of(loan.item))})")
+}
+
+fn words_of(line: Line) -> Text {
+  match line {
+    :caption(text) | :reply(text) => text
+    :pim(text) => "Pim: {text}"
+  }
 }
 
 fn mark(did_work: Bool) -> Text {

@@ -1,6 +1,8 @@
+import ../rules/errand { Errand }
 import ../rules/goods { Loan, Spot }
-import ../rules/helpers { in_order }
-import ../rules/mornings { Morning, mornings }
+import ../rules/helpers { Draft, in_order }
+import ../rules/memory { Fact }
+import ../rules/mornings { Morning, Rumor, deadline, mornings, start_time }
 import ../rules/obey { obey }
 import ../rules/outing { Outing }
 import ../rules/plan { Instruction, Order }
@@ -16,6 +18,8 @@ const hand_butter = Order.hand_over(:named(:butter))
 fn lines_at(strip: Strip, time: Str) -> List<Line> {
   strip.panels.filter(panel => clock(panel.time) == time).flat_map(script_of)
 }
+
+fn one_of(orders: [Order]) -> Sketch { :try_each(orders.map(order => Sketch.card(order))) }
 
 fn absurd_times(strip: Strip) -> List<Text> {
   strip.panels.filter(panel => panel.culprit() is not none).map(panel => clock(panel.time))
@@ -92,7 +96,7 @@ test "Farmer Dunn's “I swap, for eggs” is a request even once he has some" {
   call_on_both: List<Order> = [:go(:dairy), :swap(:eggs), :go(:cottage), :knock, :go(:dairy)]
   errand = write_out(
     call_on_both.map(order => Sketch.card(order)) + [
-      :try_each([:card(:borrow(:butter)), :card(:hand_over(:requested)), :card(:shrug)]),
+      one_of([:borrow(:butter), :hand_over(:requested), :shrug]),
       :card(:go(:bakery)),
       :card(hand_butter),
     ]
@@ -116,4 +120,158 @@ test "once Farmer Dunn has eggs, his greeting asks for nothing" {
   strip = send(errand, mornings[0])
   expect lines_at(strip, "7:20") == [Line.pim("Good morning!"), :reply("Morning, lad.")]
   expect strip.memory.last_request() is none
+}
+
+test "on the eighth morning, the rumor is of the pond and the request is for spectacles" {
+  errand = in_order([:go(:dairy), :ask_news, :go(:parsonage), :knock, :go(:bakery)])
+  strip = send(errand, mornings[7])
+  expect lines_at(strip, "7:15").has(:reply("I’m sure I saw the spectacles by the pond."))
+  expect lines_at(strip, "7:30")
+    .has(:reply("Who’s there? Find my spectacles first, whoever you are."))
+}
+
+test "on the fourth morning, Farmer Dunn is back when his note says" {
+  errand = write_out([:card(:go(:dairy)), one_of([:knock, :wait]), :card(:go(:bakery))])
+  strip = send(errand, mornings[3])
+  expect lines_at(strip, "7:15").has(:pim("“Back at 8:00.”"))
+  expect lines_at(strip, "8:00").has(:caption("45 minutes later, Farmer Dunn appears."))
+}
+
+test "the words say just what Pim goes by, on any errand" (draft: Draft) {
+  for morning in mornings { _ = check_words(draft.errand(), morning) }
+}
+
+test "the words say just what Pim goes by, at each place on each morning" {
+  for morning in mornings {
+    for place in Place.all { _ = check_words(inquiry_at(place), morning) }
+  }
+}
+
+test "a rumor of any thing at any place is told as Pim takes it" {
+  rumor = Rumor { teller: :pell, kind: Kind.all[each(0..5)], place: Place.all[each(0..6)] }
+  told = check_words(inquiry_at(:cottage), Morning { ..mornings[0], rumors: [rumor] })
+  expect told.any(fact => fact.news == :is_at(:thing(rumor.kind), rumor.place))
+}
+
+test "a request for any thing is made as Pim takes it" {
+  kind = Kind.all[each(0..5)]
+  lost: List<(Item, Spot)> = [(:goat, :lying(:green)), (:spectacles, :lying(:pond))]
+  morning = Morning { ..mornings[0], items: lost, parson_lost: kind }
+  expect check_words(inquiry_at(:parsonage), morning).any(fact => fact.news == :wants(:quill, kind))
+}
+
+test "any note on any door says where its writer is, or when they'll be back" {
+  writer = each(Person.pell, :dunn, :quill)
+  absences = [Absence.in_town]
+    + Place.all.filter(place => place != writer.home).map(place => Absence.over_at(place))
+    + List.filled_by(33, at => Absence.back_at(deadline - 5 * at))
+  for absence in absences {
+    morning = Morning { ..mornings[0], absences: [(writer, absence)] }
+    expect send(inquiry_at(writer.home), morning).panels[2].event == :read_note(absence)
+    _ = check_words(inquiry_at(writer.home), morning)
+  }
+}
+
+// He goes there, hears all that there is to hear, and follows it up.
+fn inquiry_at(place: Place) -> Errand {
+  orders = [Order.go(place), :knock, :help, :knock, :borrow(:goat), :ask_news]
+    + Person.all.map(person => Order.find(person))
+    + Kind.all.map(kind => Order.fetch(:named(kind)))
+  write_out(orders.map(order => one_of([order, :shrug])))
+}
+
+// Reads the strip as a player would, by its words and pictures, and never by its events. What that
+// teaches has to be all that Pim was told, in the same order. Returns those facts.
+fn check_words(errand: Errand, morning: Morning) -> List<Fact> {
+  strip = send(errand, morning)
+  var told = List<Fact>()
+  for panel in strip.panels {
+    for line in script_of(panel) {
+      match line {
+        :reply(text) => if read_reply(text, panel) is some(fact) { told.push(fact) }
+        :pim(text) if text.starts_with("“") => if read_note(text, panel, morning) is some(fact) {
+          told.push(fact)
+        }
+        :pim(text) if text.ends_with(" said so.") => expect told.has(read_recollection(text, panel))
+        else => {}
+      }
+    }
+  }
+
+  expect told == strip.memory.facts.filter(fact => fact.source != :own_eyes)
+  told
+}
+
+// These look for a case's own name, so that they share no wording with the script.
+fn things_in(text: Str) -> List<Kind> {
+  Kind.all.filter(kind => text.lower_ascii().contains(kind.name))
+}
+
+fn place_in(text: Str) -> Place {
+  [place] = Place.all.filter(it => text.contains(it.name)) else panic("not one place in {text}")
+  place
+}
+
+fn person_in(text: Str) -> Person {
+  [person] = Person.all.filter(it => text.lower_ascii().contains(it.name))
+    else panic("not one person in {text}")
+  person
+}
+
+// Any other reply that names a thing is taken for a rumor or a request.
+const remarks: List<Text> = [
+  "Go and borrow butter. Do just what the cards say!",
+  "Yes. We need butter.",
+  "And the butter?",
+  "Eggs, lad. Only eggs.",
+  "Free eggs! Much obliged.",
+  "My bowl! And only a year late.",
+]
+
+fn read_reply(text: Str, panel: Panel) -> Fact? {
+  if things_in(text).is_empty() or remarks.has(text) or text.starts_with("I’ve no ") { return none }
+  [kind] = things_in(text) else panic("more than one thing in {text}")
+  speaker = panel.host else panic("nobody is there to say {text}")
+  if text.starts_with("I’m sure I saw ") {
+    Fact { news: :is_at(:thing(kind), place_in(text)), source: :told_by(speaker) }
+  } else {
+    Fact { news: :wants(speaker, kind), source: :told_by(speaker) }
+  }
+}
+
+// Whatever a note says has to come true, whether or not Pim can use it.
+fn read_note(text: Str, panel: Panel, morning: Morning) -> Fact? {
+  writer = Person.all.first_where(person => person.home == panel.place) else panic("no door")
+  if text.starts_with("“Find me ") {
+    for time in start_time..=deadline { expect morning.place_of(writer, time) == place_in(text) }
+    return Fact { news: :is_at(:person(writer), place_in(text)), source: :note_from(writer) }
+  }
+
+  back = if text == "“Gone to town all day.”" { deadline + 1 } else { time_in(text) }
+  for time in start_time..=deadline {
+    expect morning.place_of(writer, time) == if time >= back { some(panel.place) } else { none }
+  }
+
+  none
+}
+
+fn time_in(note: Str) -> Int {
+  time = note.strip_prefix("“Back at ")?.strip_suffix(".”") else panic("no time in {note}")
+  [hours, minutes] =
+    time.split(':').list().filter_map(digits => digits.to_int()) else panic("no time in {note}")
+  hours * 60 + minutes
+}
+
+// Reads a line such as "The goat? On the green! Farmer Dunn said so.", which he says on arriving.
+fn read_recollection(text: Str, panel: Panel) -> Fact {
+  (question, some(answer)) = text.cut('?') else panic("no question in {text}")
+  (place, some(teller)) = answer.cut('!') else panic("no answer in {text}")
+  expect place_in(place) == panel.place
+  if things_in(question) is [kind] {
+    Fact { news: :is_at(:thing(kind), panel.place), source: :told_by(person_in(teller)) }
+  } else {
+    expect teller == " The note said so."
+    writer = person_in(question)
+    Fact { news: :is_at(:person(writer), panel.place), source: :note_from(writer) }
+  }
 }
