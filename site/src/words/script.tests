@@ -137,6 +137,17 @@ test "on the fourth morning, Farmer Dunn is back when his note says" {
   expect lines_at(strip, "8:00").has(:caption("45 minutes later, Farmer Dunn appears."))
 }
 
+test "the bird doesn't move in by ten if he's stranded after it" {
+  help_first: List<Order> = [:knock, :go(:cottage), :help, :go(:pond)]
+  errand =
+    write_out(help_first.map(order => Sketch.card(order)) + [one_of([:wait, :wait, :go(:green)])])
+  strip = send(errand, mornings[2])
+  expect lines_at(strip, "10:05").last() == Line.caption(
+    "With no card to go on to, he stays on the green. By 10:05, a bird has moved in."
+  )
+  expect errand.card(strip.panels.last()?.culprit())?.face == :order(:go(:green))
+}
+
 test "the words say just what Pim goes by, on any errand" (draft: Draft) {
   for morning in mornings { _ = check_words(draft.errand(), morning) }
 }
