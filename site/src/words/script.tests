@@ -148,6 +148,45 @@ test "the bird doesn't move in by ten if he's stranded after it" {
   expect errand.card(strip.panels.last()?.culprit())?.face == :order(:go(:green))
 }
 
+test "no caption contradicts the clock, on any errand" (draft: Draft) {
+  for morning in mornings { check_clocks(send(draft.errand(), morning)) }
+}
+
+test "no caption contradicts the clock, whenever two cards are started" {
+  orders: List<Order> = [:go(:green), :knock, :wait, :help, :ask_news, :borrow(:butter)]
+  (morning, place) = each((mornings[2], Place.cottage), (mornings[3], Place.dairy))
+
+  // Each lap of the bakery takes five minutes.
+  for laps in 0..36 {
+    arrive = (List.filled(laps, Order.go(:bakery)) + [:go(place)]).map(order => Sketch.card(order))
+    for first in orders {
+      for second in orders {
+        check_clocks(send(write_out(arrive + [one_of([first, :shrug]), :card(second)]), morning))
+      }
+    }
+  }
+}
+
+// A reader measures a stretch of time from the clock under the panel before.
+fn check_clocks(strip: Strip) {
+  for at, panel in strip.panels {
+    for line in script_of(panel) {
+      :caption(text) = line else continue
+      passed = panel.time - strip.panels[at - 1].time
+      words = text.replace(",", "").replace(".", "").words().list()
+      match words {
+        [minutes, "minutes", ..] => expect minutes == "{passed}"
+        ["Half", "an", "hour", ..] => expect passed == 30
+        _ if text.contains("has struck ten") => expect panel.time >= 10 * 60
+        _ if text.contains("By ten") => expect panel.time == 10 * 60
+        _ if text.contains("By ") => expect text.contains("By {clock(panel.time)},")
+        else =>
+          expect not words.any(word => word is "ten" | "hour" | "minutes" or word[0].is_digit())
+      }
+    }
+  }
+}
+
 test "the words say just what Pim goes by, on any errand" (draft: Draft) {
   for morning in mornings { _ = check_words(draft.errand(), morning) }
 }
