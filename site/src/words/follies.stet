@@ -1,10 +1,11 @@
 // How each absurdity is told, and how its card brought it about.
 import ../rules/events { Folly }
+import ../rules/mornings { deadline }
 import ../rules/village { Place }
-import ./phrases { capitalized }
+import ./phrases { capitalized, clock }
 import ./script { Line }
 
-pub fn folly_script(folly: Folly, place: Place) -> List<Line> {
+pub fn folly_script(folly: Folly, place: Place, time: Int) -> List<Line> {
   fixture = place.fixture
   answer = Line.reply(answer_at(place))
   match folly {
@@ -56,9 +57,10 @@ pub fn folly_script(folly: Folly, place: Place) -> List<Line> {
       :pim("This basket feels lighter!"),
     ]
     :kept_butter => [:reply("Well? Give it here!"), :pim("It doesn’t say to.")]
-    :stranded(_) => [
-      :caption("With no card to go on to, he stays {place.at}. By ten, a bird has moved in."),
-    ]
+    :stranded(_) => {
+      hour: Text = if time == deadline { "ten" } else { clock(time) }
+      [:caption("With no card to go on to, he stays {place.at}. By {hour}, a bird has moved in.")]
+    }
   }
 }
 

@@ -60,7 +60,7 @@ pub fn script_of(panel: Panel) -> List<Line> {
     :baked => [:caption("And there were buns for the whole village.")]
     :empty_handed => [:reply("And the butter?"), :pim("That’s as far as the cards went.")]
     :out_of_time => [:caption("The clock has struck ten, with cards still to go.")]
-    :absurd(folly, _) => folly_script(folly, place)
+    :absurd(folly, _) => folly_script(folly, place, panel.time)
   }
 }
 
