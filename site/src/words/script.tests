@@ -148,6 +148,12 @@ test "the bird doesn't move in by ten if he's stranded after it" {
   expect errand.card(strip.panels.last()?.culprit())?.face == :order(:go(:green))
 }
 
+test "a wait that follows a question to the cow is as long as the clocks say" {
+  strip = send(write_out([:card(:go(:dairy)), one_of([:borrow(:butter), :wait])]), mornings[3])
+  expect strip.panels[2..4].map(panel => clock(panel.time)) == ["7:15", "8:00"]
+  expect script_of(strip.panels[3]) == [Line.caption("45 minutes later, Farmer Dunn appears.")]
+}
+
 test "no caption contradicts the clock, on any errand" (draft: Draft) {
   for morning in mornings { check_clocks(send(draft.errand(), morning)) }
 }
