@@ -167,7 +167,9 @@ test "no caption contradicts the clock, whenever two cards are started" {
     arrive = (List.filled(laps, Order.go(:bakery)) + [:go(place)]).map(order => Sketch.card(order))
     for first in orders {
       for second in orders {
-        check_clocks(send(write_out(arrive + [one_of([first, :shrug]), :card(second)]), morning))
+        // The second card is a fallback if the first fails, and comes next if it works.
+        both = [one_of([first, second]), :card(second)]
+        check_clocks(send(write_out(arrive + both), morning))
       }
     }
   }
