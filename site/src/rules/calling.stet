@@ -78,8 +78,10 @@ pub fn wait(edit outing: Outing) -> Bool {
     minutes += 5
   }
 
+  // The reader counts from the last panel, since when he may also have waited for a cow's answer.
+  passed = outing.time - (outing.panels.last()?.time else panic("a morning starts with a panel"))
   host = outing.host() else {
-    outing.show(:waited(minutes, none))
+    outing.show(:waited(passed, none))
     return false
   }
 
@@ -88,7 +90,7 @@ pub fn wait(edit outing: Outing) -> Bool {
     return false
   }
 
-  if minutes > 0 { outing.show(:waited(minutes, host)) }
+  if minutes > 0 { outing.show(:waited(passed, host)) }
   greet(edit outing, host)
 }
 
