@@ -1,6 +1,6 @@
 import test_tabs { BrowserTab, css, open_blank_tab, open_tab, role, wait }
 import ../helpers { pick, saved_text, shape, slip }
-import ../rules/samples { Sketch, write_out }
+import ../rules/samples { Sketch, bakers_errand, write_out }
 
 with test_tabs
 
@@ -159,6 +159,26 @@ test "the errand survives a reload, and a damaged one gives way to the first dra
   tab.store(:local, "errand", `{"errand":[{"id":1,"parent":1,"face":{"group":"do_all"}}]}`)
   tab.reload()
   expect shape(tab) == first_shape
+}
+
+test "the cards aren't cleared or replaced until the player agrees" {
+  (item, accept, left) = each(
+    ("Clear all the cards", "Clear them", "0 cards"),
+    ("Go back to the first draft", "Go back", "7 cards"),
+  )
+  tab = open_tab("/")
+  tab.store(:local, "errand", saved_text(bakers_errand))
+  pick(tab, "More", item)
+  expect tab.is_visible("37 cards")
+  tab.click("Cancel")
+  tab.reload()
+  expect tab.is_visible("37 cards")
+
+  pick(tab, "More", item)
+  tab.click(accept)
+  expect tab.is_visible(left)
+  tab.click("Undo")
+  expect tab.is_visible("37 cards")
 }
 
 test "two tabs share the errand, and neither can undo the other's work" {
