@@ -2,9 +2,15 @@
 import widgets/dialog
 import widgets/tooltips
 import ./art/things { Thing }
+import ./desk
 import ./views/writing_desk { WritingDesk }
 import ./views/book_pages { BookPages }
 import ./views/keys
+
+// The player's own cards are never swept away unasked.
+claim before desk.replace_errand(_) {
+  dialog.confirm returned true or desk.has_nothing_to_lose returned true
+}
 
 view Page() {
   <main class="light" on.keydown={keys.undo_or_redo(event)}>

@@ -73,7 +73,8 @@ pub fn rewrite(id: Int, face: Face) {
 pub fn remove(id: Int) {
   var changed = copy @errand
   changed.remove(id)
-  replace_errand(changed)
+  save(changed)
+  @selected_id = none
 }
 
 pub fn move(wanted: nesting.Move) {
@@ -81,6 +82,8 @@ pub fn move(wanted: nesting.Move) {
   changed.move(wanted)
   save(changed)
 }
+
+pub fn has_nothing_to_lose() -> Bool { @errand.cards.is_empty() or @errand.reads_like(first_draft) }
 
 pub fn replace_errand(other: Errand) {
   save(other)

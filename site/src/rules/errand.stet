@@ -112,6 +112,16 @@ pub fn Errand.is_same_as(self, other: Errand) -> Bool {
   @cards_under(none) == other.cards_under(none)
 }
 
+// Whether the cards say the same things in the same places, even if they aren't the very same
+// cards.
+pub fn Errand.reads_like(self, other: Errand) -> Bool {
+  @indented_faces() == other.indented_faces()
+}
+
+fn Errand.indented_faces(self) -> List<(Size, Face)> {
+  @cards_under(none).map(card => (@modes_around(card).size, card.face))
+}
+
 fn Errand.unused_id(self) -> Int? {
   claim if result is some(id) {
     1 <= id <= max_cards and every card in @cards { card.id != id }

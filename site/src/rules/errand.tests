@@ -51,6 +51,17 @@ test "a card moves into a group, but not into an order or itself" {
   expect outline(errand) == "1(2 4 3)"
 }
 
+test "errands read alike whatever their ids, but not with a card reworded, regrouped or gone" {
+  var errand = small_errand()
+  errand.move(nesting.Move { id: "3", parent: "1", before: "2" })
+  expect errand.reads_like(small_errand()) and not errand.is_same_as(small_errand())
+  apply(
+    edit errand,
+    each(Edit.rewrite(4, :order(:wait)), :move(4, 1, 3), :remove(4), :add(knock, 4)),
+  )
+  expect not errand.reads_like(small_errand())
+}
+
 test "a full errand takes no more cards" {
   var errand = Errand()
   for id in 1..=99 { expect errand.add(:group(:do_all), id - 1) == id }
