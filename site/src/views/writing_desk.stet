@@ -52,12 +52,24 @@ pub view WritingDesk() {
 view MoreMenu() {
   <menus.Menu class="ghost icon" aria-label="More">
     view label() { <Icon name={icons.ellipsis}/> }
-    <menus.MenuItem on.click={desk.replace_errand(first_draft)}>
+    <menus.MenuItem on.click={start_over(first_draft, "Go back to the first draft?", "Go back")}>
       "Go back to the first draft"
     </menus.MenuItem>
-    <menus.MenuItem on.click={desk.replace_errand(Errand())}>"Clear all the cards"</menus.MenuItem>
+    <menus.MenuItem on.click={start_over(Errand(), "Clear all the cards?", "Clear them")}>
+      "Clear all the cards"
+    </menus.MenuItem>
     <menus.MenuItem on.click={offer_answer()}>"Copy the baker’s own errand"</menus.MenuItem>
   </menus.Menu>
+}
+
+action start_over(errand: Errand, question: Text, accept: Text) {
+  skip if running
+
+  detail = "Your errand will be gone, though Undo brings it back until you leave the page."
+  if desk.has_nothing_to_lose()
+      or await dialog.confirm(question, detail: detail, accept: accept, is_destructive: true) {
+    desk.replace_errand(errand)
+  }
 }
 
 action offer_answer() {

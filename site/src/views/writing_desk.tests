@@ -181,6 +181,38 @@ test "the cards aren't cleared or replaced until the player agrees" {
   expect tab.is_visible("37 cards")
 }
 
+test "nothing is asked of a desk that's empty or holds just the first draft" {
+  tab = open_tab("/")
+
+  // This writes the last card anew, under another id.
+  pick(tab, "Hand over…", "the butter")
+  tab.click(slip(7))
+  tab.click("Remove")
+  expect shape(tab) == "1 -2 --3 --4 --5 6 8"
+  for (item, left) in [
+    ("Clear all the cards", "0 cards"),
+    ("Clear all the cards", "0 cards"),
+    ("Go back to the first draft", "7 cards"),
+    ("Go back to the first draft", "7 cards"),
+    ("Clear all the cards", "0 cards"),
+  ] {
+    pick(tab, "More", item)
+    expect tab.count(css("dialog")) == 0 and tab.is_visible(left)
+  }
+}
+
+test "one moved card is worth asking about, and Escape leaves the desk just as it was" {
+  tab = open_tab("/")
+  tab.click(slip(5))
+  tab.click("Move out of its group")
+  pick(tab, "More", each("Clear all the cards", "Go back to the first draft"))
+  expect tab.count(css("dialog")) == 1
+  tab.press("escape")
+  expect shape(tab) == "1 -2 --3 --4 -5 6 7" and tab.is_visible("Add after “Borrow the butter”")
+  tab.click("Undo")
+  expect shape(tab) == first_shape and tab.is_disabled("Undo")
+}
+
 test "two tabs share the errand, and neither can undo the other's work" {
   (one, other) = (open_tab("/"), open_tab("/"))
   one.click(slip(7))
@@ -214,7 +246,10 @@ fn make(tab: BrowserTab, change: Change) {
     :rewrite => pick(tab, "Change…", "the pond")
     :remove => tab.click("Remove")
     :move => tab.click("Move down")
-    :clear => pick(tab, "More", "Clear all the cards")
+    :clear => {
+      pick(tab, "More", "Clear all the cards")
+      tab.click("Clear them")
+    }
     :undo => tab.click("Undo")
     :redo => tab.click("Redo")
   }
