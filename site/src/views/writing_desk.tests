@@ -5,6 +5,7 @@ import ../rules/samples { Sketch, bakers_errand, write_out }
 with test_tabs
 
 const first_shape = "1 -2 --3 --4 --5 6 7"
+const unreadable_notice = "The saved errand couldn’t be read, so this is the first draft."
 
 test "the first draft is laid out in its groups" {
   tab = open_tab("/")
@@ -159,6 +160,20 @@ test "the errand survives a reload, and a damaged one gives way to the first dra
   tab.store(:local, "errand", `{"errand":[{"id":1,"parent":1,"face":{"group":"do_all"}}]}`)
   tab.reload()
   expect shape(tab) == first_shape
+}
+
+test "the desk says that a save couldn't be read, until the next edit" {
+  tab = open_tab("/")
+  expect not tab.has_text(css("#desk"), unreadable_notice)
+  tab.click(role(:button, "Knock"))
+  saved = tab.stored(:local, "errand") else panic("nothing was saved")
+  tab.store(:local, "errand", saved[..saved.size / 2], is_heard: false)
+  tab.reload()
+  expect shape(tab) == first_shape and tab.has_text(css("#desk"), unreadable_notice)
+  tab.click(role(:button, "Knock"))
+  expect not tab.has_text(css("#desk"), unreadable_notice)
+  tab.reload()
+  expect tab.is_visible("8 cards") and not tab.has_text(css("#desk"), unreadable_notice)
 }
 
 test "the cards aren't cleared or replaced until the player agrees" {
