@@ -1,6 +1,6 @@
 import test_tabs { BrowserTab, css, open_blank_tab, open_tab, role, wait }
 import ../helpers { pick, saved_text, shape, slip }
-import ../rules/samples { Sketch, bakers_errand, write_out }
+import ../rules/samples { Sketch, bakers_errand, first_draft, write_out }
 
 with test_tabs
 
@@ -174,6 +174,67 @@ test "the desk says that a save couldn't be read, until the next edit" {
   expect not tab.has_text(css("#desk"), unreadable_notice)
   tab.reload()
   expect tab.is_visible("8 cards") and not tab.has_text(css("#desk"), unreadable_notice)
+}
+
+test "a save is either opened or said to be unreadable, whatever it holds" {
+  set_time_limit(120s)
+  good = saved_text(write_out([:all([:card(:help)])]))
+  damaged: List<Text> = [
+    "",
+    "null",
+    `{}`,
+    good[..good.size - 1],
+    good.replace("help", "yodel"),
+    good.replace(`"id":2`, `"id":1`),
+    good.replace("null", "1"),
+  ]
+  readable = [
+    (good, "1 -2"),
+    (saved_text(write_out([])), ""),
+    (saved_text(first_draft), first_shape),
+  ]
+  tab = open_tab("/")
+  is_reloaded = each(false, true)
+  for at, text in damaged {
+    tab.store(:local, "errand", text)
+    if is_reloaded { tab.reload() }
+    expect shape(tab) == first_shape and tab.has_text(css("#desk"), unreadable_notice)
+
+    (saved, cards) = readable[at % readable.size]
+    tab.store(:local, "errand", saved)
+    if is_reloaded { tab.reload() }
+    expect shape(tab) == cards and not tab.has_text(css("#desk"), unreadable_notice)
+  }
+}
+
+test "the notice outlasts all but an edit, and any edit ends it, even one that can't be saved" {
+  set_time_limit(120s)
+  tab = open_tab("/")
+  tab.store(:local, "errand", "damaged")
+  tab.reload()
+  tab.click("Send Pim out")
+  tab.click(slip(3))
+  expect tab.has_text(css("#desk"), unreadable_notice)
+
+  (change, is_full) = each(
+    (Change.add, true),
+    (Change.wrap, false),
+    (Change.rewrite, false),
+    (Change.remove, false),
+    (Change.move, false),
+  )
+  tab.set_storage_full(is_full)
+  make(tab, change)
+  expect not tab.has_text(css("#desk"), unreadable_notice)
+  make(tab, :undo)
+  expect shape(tab) == first_shape and not tab.has_text(css("#desk"), unreadable_notice)
+}
+
+test "a tab that finds the save damaged at its next edit says so too" {
+  tab = open_midway()
+  tab.store(:local, "errand", "damaged", is_heard: false)
+  make(tab, :add)
+  expect shape(tab) == first_shape and tab.has_text(css("#desk"), unreadable_notice)
 }
 
 test "the cards aren't cleared or replaced until the player agrees" {
