@@ -24,6 +24,9 @@ pub live is_full = @errand.cards.size >= max_cards
 pub live can_undo = @history.can_undo()
 pub live can_redo = @history.can_redo()
 
+// The next edit ends this, even if there's no room to save it over the damaged text.
+pub live is_save_unreadable = @store.is_unreadable and not @store.has_failed
+
 fn start_afresh() {
   @history.clear()
   @selected_id = none

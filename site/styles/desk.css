@@ -23,6 +23,8 @@
   background: var(--table);
 }
 
+.unreadable { margin: 0; padding: 0.4rem 0.8rem; border: 2px dashed var(--ink); background: var(--pale-butter); }
+
 .no-cards { display: grid; place-items: center; padding-inline: 3rem; font-style: italic; text-align: center; }
 
 .card-tree {

@@ -36,6 +36,9 @@ pub view WritingDesk() {
       </button>
       <MoreMenu/>
     </header>
+    if desk.is_save_unreadable {
+      <p class="unreadable" role="status">"The saved errand couldn’t be read."</p>
+    }
     if desk.errand.cards.is_empty() {
       <p class="no-cards">
         "There are no cards yet, and Pim will do exactly that. Pick one below."

@@ -5,7 +5,7 @@ import ../rules/samples { Sketch, bakers_errand, first_draft, write_out }
 with test_tabs
 
 const first_shape = "1 -2 --3 --4 --5 6 7"
-const unreadable_notice = "The saved errand couldn’t be read, so this is the first draft."
+const unreadable_notice = "The saved errand couldn’t be read."
 
 test "the first draft is laid out in its groups" {
   tab = open_tab("/")
@@ -186,7 +186,7 @@ test "a save is either opened or said to be unreadable, whatever it holds" {
     good[..good.size - 1],
     good.replace("help", "yodel"),
     good.replace(`"id":2`, `"id":1`),
-    good.replace("null", "1"),
+    good.replace(`"parent":1`, `"parent":2`),
   ]
   readable = [
     (good, "1 -2"),
@@ -195,15 +195,18 @@ test "a save is either opened or said to be unreadable, whatever it holds" {
   ]
   tab = open_tab("/")
   is_reloaded = each(false, true)
+  var last_read: Text = first_shape
   for at, text in damaged {
     tab.store(:local, "errand", text)
     if is_reloaded { tab.reload() }
-    expect shape(tab) == first_shape and tab.has_text(css("#desk"), unreadable_notice)
+    expect tab.has_text(css("#desk"), unreadable_notice)
+    expect shape(tab) == if is_reloaded { first_shape } else { last_read }
 
     (saved, cards) = readable[at % readable.size]
     tab.store(:local, "errand", saved)
     if is_reloaded { tab.reload() }
     expect shape(tab) == cards and not tab.has_text(css("#desk"), unreadable_notice)
+    last_read = cards
   }
 }
 
@@ -230,11 +233,13 @@ test "the notice outlasts all but an edit, and any edit ends it, even one that c
   expect shape(tab) == first_shape and not tab.has_text(css("#desk"), unreadable_notice)
 }
 
-test "a tab that finds the save damaged at its next edit says so too" {
+test "a tab that finds the save damaged at its next edit mends it, and loses nothing" {
   tab = open_midway()
   tab.store(:local, "errand", "damaged", is_heard: false)
   make(tab, :add)
-  expect shape(tab) == first_shape and tab.has_text(css("#desk"), unreadable_notice)
+  expect tab.is_visible("9 cards") and not tab.has_text(css("#desk"), unreadable_notice)
+  tab.reload()
+  expect tab.is_visible("9 cards") and not tab.has_text(css("#desk"), unreadable_notice)
 }
 
 test "the cards aren't cleared or replaced until the player agrees" {
