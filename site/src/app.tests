@@ -1,5 +1,5 @@
 import test_tabs { css, open_tab, role }
-import ./helpers { open_and_send, open_morning, scoreboard, slip }
+import ./helpers { open_and_send, open_morning, pick, scoreboard, slip }
 import ./rules/plan { Order }
 import ./rules/samples { Sketch, write_out }
 import ./rules/village { Kind }
@@ -87,6 +87,19 @@ test "a culprit leads to its card, and the strip stays as it was until he's sent
   expect tab.count(css(".slip .verdict")) == 0
   tab.click("Send him again")
   expect tab.count(css(".absurd")) == 2 and not tab.is_visible("Send him again")
+}
+
+test "a culprit's button doesn't lead to a new card with the same words" {
+  tab = open_and_send(write_out([:card(:shrug), :card(:go(:pond))]))
+  tab.click(slip(2))
+  tab.click("Remove")
+  pick(tab, "Go to…", "the pond")
+  tab.click("Move up")
+  expect not tab.is_visible("Find this card")
+
+  for _ in 0..3 { tab.click("Undo") }
+  tab.click("Find this card")
+  expect tab.texts(css("[aria-selected=true] .culprit .words")) == ["Go to the pond"]
 }
 
 test "a card that's moved and moved back leaves the strip up to date" {
