@@ -1,7 +1,8 @@
-import test_tabs { css, open_tab, role }
-import ./helpers { open_and_send, open_morning, pick, scoreboard, slip }
+import random
+import test_tabs { BrowserTab, css, open_tab, role }
+import ./helpers { open_and_send, open_morning, pick, saved_text, scoreboard, slip }
 import ./rules/plan { Order }
-import ./rules/samples { Sketch, write_out }
+import ./rules/samples { Sketch, first_draft, write_out }
 import ./rules/village { Kind }
 
 with test_tabs
@@ -100,6 +101,87 @@ test "a culprit's button doesn't lead to a new card with the same words" {
   for _ in 0..3 { tab.click("Undo") }
   tab.click("Find this card")
   expect tab.texts(css("[aria-selected=true] .culprit .words")) == ["Go to the pond"]
+}
+
+// All these cards have the same words, and each is a culprit, since he's at the bakery already.
+// The model tells them apart by giving each a number that no other has had.
+test "after any edits, each culprit's button leads to that very card, if it's on the desk" {
+  set_time_limit(120s)
+  var rng = random.new(each(0..4))
+  tab = open_and_send(write_out(List.filled(3, Sketch.card(:go(:bakery)))))
+  var versions: List<List<Int>> = [[-1, -2, -3]], now = 0, sent = versions[0]
+  for number in 0..24 {
+    var cards = copy versions[now]
+    at = rng.below(cards.size)
+    match rng.below(7) {
+      0 if now > 0 => {
+        tab.click("Undo")
+        now -= 1
+      }
+      1 if now + 1 < versions.size => {
+        tab.click("Redo")
+        now += 1
+      }
+      2 if number % 2 == 0 => {
+        tab.click("Send Pim out")
+        sent = cards
+      }
+      else => {
+        tab.click(row(at))
+        match rng.below(3) {
+          0 if at > 0 => {
+            tab.click("Move up")
+            cards.swap(at - 1, at)
+          }
+          _ if cards.size > 2 => {
+            tab.click("Remove")
+            _ = cards.remove(at)
+          }
+          else => {
+            pick(tab, "Go to…", "the bakery")
+            cards.insert(at + 1, number)
+          }
+        }
+
+        now += 1
+        versions = versions[..now] + [cards]
+      }
+    }
+
+    // A desk that's just as it was sent is marked afresh, whichever cards it has.
+    check_buttons(tab, sent, if tab.is_visible("Send him again") { versions[now] } else { sent })
+  }
+}
+
+fn row(at: Int) -> Text { css(":nth-child({at + 1} of [role=treeitem]) .slip") }
+
+fn check_buttons(tab: BrowserTab, sent: [Int], on_desk: [Int]) {
+  for panel, card in sent {
+    button = css(".comic li:nth-child({panel + 2}) button")
+    expect (tab.count(button) == 1) == on_desk.has(card)
+    at = on_desk.find(card) else continue
+    tab.click(button)
+    expect tab.attribute(css("[aria-selected=true] .slip"), "data-card")
+      == tab.attribute(row(at), "data-card")
+  }
+}
+
+test "a culprit isn't found among cards that replaced the errand, or came from another tab" {
+  tab = open_tab("/")
+  open_morning(tab, 2)
+  tab.click("Send Pim out")
+  tab.click(slip(1))
+  tab.click("Remove")
+  if each(false, true) {
+    pick(tab, "More", "Go back to the first draft")
+    tab.click("Go back")
+  } else {
+    tab.store(:local, "errand", saved_text(first_draft))
+  }
+
+  expect tab.count(css(".absurd button")) == 3 and not tab.is_visible("Send him again")
+  tab.click(role(:button, "Knock"))
+  expect tab.count(css(".absurd button")) == 0
 }
 
 test "a card that's moved and moved back leaves the strip up to date" {
