@@ -1,13 +1,13 @@
 // The comic book: the errand that Pim was last sent with, what came of it, and the open page.
-import ./desk
-import ./rules/errand { Errand }
+import ./desk { Version }
 import ./rules/mornings { mornings }
 import ./rules/strip { Strip, send }
 
 pub type Leaf = village | morning(Int) | account
 
 pub var leaf = Leaf.village
-pub var sent: Errand? = none
+var sent_version: Version? = none
+pub live sent = @sent_version?.errand
 
 // This changes with each sending, so that the strip is dealt out afresh even if it's the same.
 pub var edition = 0
@@ -27,6 +27,12 @@ pub live marked_strip: Strip? = if @leaf is :morning(index) and not @is_out_of_d
   none
 }
 
+// Whether the card that Pim had under this id is on the desk. An errand that has been written
+// again just as it was counts as the same cards, as it does for the marks.
+pub fn can_find(id: Int) -> Bool {
+  @sent_version is some(version) and (not @is_out_of_date or desk.still_has(version, id))
+}
+
 pub fn turn_to(wanted: Leaf) { @leaf = wanted }
 
 // Turns to a page from somewhere that may be far from its top.
@@ -36,7 +42,7 @@ pub fn jump_to(wanted: Leaf) {
 }
 
 pub fn send_out() {
-  @sent = desk.errand
+  @sent_version = desk.version
   @edition += 1
   jump_to(if @leaf == :village { :morning(0) } else { @leaf })
 }

@@ -1,6 +1,6 @@
 // One morning's comic strip.
 import ../art/scene { Scene }
-import ../desk
+import ../book
 import ../rules/errand { Card, Errand }
 import ../rules/events { Panel }
 import ../rules/mornings { Weather }
@@ -71,7 +71,7 @@ view Blame(card: Card, reason: Str) {
     <p>"Precisely as told:"</p>
     <mark>{card_text(card.face)}</mark>
     <p>{reason}</p>
-    if desk.errand.card(card.id)?.face == card.face {
+    if book.can_find(card.id) {
       <button class="link" on.click={card_tree.point_out(card.id)}>"Find this card"</button>
     }
   </div>
