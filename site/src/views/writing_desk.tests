@@ -1,5 +1,5 @@
 import test_tabs { BrowserTab, css, open_blank_tab, open_tab, role, wait }
-import ../helpers { pick, saved_text, shape, slip }
+import ../helpers { open_and_send, pick, saved_text, shape, slip }
 import ../rules/samples { Sketch, bakers_errand, first_draft, write_out }
 
 with test_tabs
@@ -366,4 +366,31 @@ test "the errand can still be written while it can't be saved" {
   make(tab, :redo)
   tab.reload()
   expect tab.is_visible("11 cards")
+}
+
+// This many groups, each inside the one before, and these cards in the last.
+fn nested(depth: Int, cards: [Sketch]) -> Errand {
+  var sketches: List<Sketch> = cards
+  for _ in 0..depth { sketches = [:all(sketches)] }
+  write_out(sketches)
+}
+
+// The card's words and its mark are inside the tree's box, and inside the window.
+fn check_in_view(tab: BrowserTab, id: Int, width: Int) {
+  tree = tab.bounding_box(css(".card-tree"))
+  for box in tab.bounding_boxes(css("[data-card='{id}'] :is(.words, .verdict)")) {
+    expect max(tree.x, 0.0) <= box.x and box.x + box.width <= min(tree.x + tree.width, F64(width))
+    expect max(tree.y, 0.0) <= box.y and box.y + box.height <= min(tree.y + tree.height, 800.0)
+  }
+}
+
+test "the arrow keys bring a card inside 98 groups into view, with its tick" {
+  set_time_limit(120s)
+  width = each(1366, 390)
+  tab = open_and_send(nested(98, [:card(:knock)]))
+  tab.resize(width, 800)
+  tab.press_in(css(".card-tree"), "home")
+  for _ in 0..98 { tab.press("down") }
+  expect tab.texts(css("[data-card='99'] :is(.words, .verdict)")) == ["Knock", "✓"]
+  check_in_view(tab, 99, width)
 }
