@@ -394,3 +394,49 @@ test "the arrow keys bring a card inside 98 groups into view, with its tick" {
   expect tab.texts(css("[data-card='99'] :is(.words, .verdict)")) == ["Knock", "✓"]
   check_in_view(tab, 99, width)
 }
+
+// Checks whichever card the tree says that the keys are on.
+fn check_current(tab: BrowserTab, width: Int) {
+  row = tab.attribute(css(".card-tree"), "aria-activedescendant") else panic("no current row")
+  id = tab.attribute(css("[id='{row}'] .slip"), "data-card")?.to_int() else panic("no card there")
+  check_in_view(tab, id, width)
+}
+
+test "wherever the keys go, at any depth, that card's words and mark are in view" {
+  set_time_limit(120s)
+  (width, depth) = (each(1366, 390), each(9, 30, 94))
+  widest: List<Sketch> = [
+    :card(:swap(:spectacles)),
+    :card(:swap(:spectacles)),
+    :card(:hand_over(:requested)),
+    :try_each([]),
+  ]
+  tab = open_and_send(nested(depth, [:try_each(widest)]))
+  tab.resize(width, 800)
+  tab.focus(css(".card-tree"))
+  keys = [
+    "end", "up", "up", "up", "left", "left", "right", "pageup", "pageup", "home", "down",
+    "pagedown", "s", "enter", "alt+shift+left", "ctrl+z",
+  ]
+  for key in keys {
+    tab.press(key)
+    check_current(tab, width)
+  }
+}
+
+test "a deep card is in view when the keys come back to it, by Tab or from the comic" {
+  set_time_limit(120s)
+  width = each(1366, 390)
+  tab = open_tab("/")
+  tab.resize(width, 800)
+  tab.store(:local, "errand", saved_text(nested(40, [:card(:go(:pond))])))
+  tab.press_in(css(".card-tree"), "end")
+
+  // The card gets wider when it's marked.
+  tab.press_in("Send Pim out", "enter")
+  tab.press_in("More", "tab")
+  check_in_view(tab, 41, width)
+  tab.press("home")
+  tab.click("Find this card")
+  check_in_view(tab, 41, width)
+}
