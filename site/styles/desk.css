@@ -61,6 +61,7 @@
   font-size: 1rem;
   white-space: nowrap;
   cursor: grab;
+  scroll-margin-inline: 26px 8px;
 
   i { color: var(--soft-ink); font-size: 0.9rem; }
   .in-try_each { color: var(--try-ink); font-weight: 700; }

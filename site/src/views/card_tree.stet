@@ -43,7 +43,11 @@ pub fn point_out(id: Int) {
   @tree.go_to(trees.find(@tree.shown, "{id}") else panic("the card is on the desk"))
   Window.focus(@tree.id)
   Window.scroll_into_view("desk")
+  show_current_card()
 }
+
+// The tree scrolls only up and down to follow the keys, and a deep card is off to the side.
+fn show_current_card() { Window.scroll_into_view("current-card") }
 
 pub view CardTree() {
   <movable.Movable
@@ -51,9 +55,15 @@ pub view CardTree() {
     label="Cards in the errand"
     class="card-tree"
     on.move={desk.move(value)}
+    on.keydown={
+      if event.key is not "Tab" | "Shift" | "Control" | "Alt" | "Meta" { show_current_card() }
+    }
+    on.keyup={if event.key == "Tab" { show_current_card() }}
   >
     view text(row) {
-      if desk.errand.card(row.id.to_int()) is some(card) { <CardFace card={card}/> }
+      if desk.errand.card(row.id.to_int()) is some(card) {
+        <CardFace card={card} is_current={row.is_current}/>
+      }
     }
   </movable.Movable>
 }
@@ -64,7 +74,7 @@ table lead_in(mode: Mode, is_first: Bool) -> Str {
   :try_each | false => "or else"
 }
 
-view CardFace(card: Card) {
+view CardFace(card: Card, is_current: Bool) {
   live wording = wording_of(card.face)
   live within = desk.errand.mode_of(card.parent)
   live verdict = book.marked_strip?.verdict(desk.errand, card)
@@ -77,6 +87,7 @@ view CardFace(card: Card) {
     }
   </span>
   <span
+    id={if is_current { "current-card" } else { none }}
     class="slip"
     class.culprit={@is_culprit}
     class.untried={book.marked_strip is not none and @verdict is none}
