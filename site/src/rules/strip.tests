@@ -46,6 +46,26 @@ test "butter that arrives at ten is in time, and he starts no card after that" {
   expect late.ending() == :out_of_time and late.grade() == :no_butter
 }
 
+test "the clock may stop him away from home, and a wait that it cuts short has failed" {
+  stroll = List.filled_by(14, at => Order.go(if at % 2 == 0 { :green } else { :pond }))
+  errand = write_out(
+    (fetch_butter + [deliver] + stroll).map(order => Sketch.card(order))
+      + [:try_each([:card(:wait), :card(:go(:bakery))])]
+  )
+  strip = send(errand, mornings[0])
+  expect strip.panels[strip.panels.size - 2].event == :waited(10, none)
+  expect strip.results.values().last() == false
+  expect strip.ending() == :out_of_time and strip.grade() == :perfect
+}
+
+test "only the borrowed pat ends a loan of butter" {
+  borrow: List<Order> = [:go(:cottage), :hand_over(:named(:bowl)), :borrow(:butter)]
+  repay: List<Order> = [:go(:bakery), deliver, :go(:dairy), :swap(:eggs), :go(:cottage), deliver]
+  goods = send(in_order(borrow + repay), mornings[0]).goods
+  expect goods.spot_of(:dunn_butter) == :kept_by(:pell)
+  expect goods.loans == [Loan { item: :pell_butter, lender: :pell }]
+}
+
 // This reads the groups in the obvious way, and returns none once time is up.
 fn follow_plainly(edit outing: Outing, step: Step) -> Bool? {
   match step {
