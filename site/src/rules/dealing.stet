@@ -1,7 +1,7 @@
 // The cards by which things change hands. Each function returns whether its card worked.
 import ./calling { listener, request_of }
 import ./events { Event }
-import ./goods { Loan }
+import ./goods { Goods, Loan }
 import ./outing { Outing }
 import ./village { Item, Kind, Person }
 
@@ -56,15 +56,38 @@ pub fn swap(edit outing: Outing, kind: Kind) -> Bool {
   true
 }
 
+// He gives the first thing of that kind in his basket, unless there's a pat that the host is owed.
+spec fn due(goods: Goods, kind: Kind, host: Person?) -> Item? {
+  if kind == :butter and host is some(lender) {
+    for_host = [Item.pell_butter, :dunn_butter, :quill_butter].first_where(
+      item => goods.spot_of(item) == :carried and goods.loans.has(Loan { item, lender })
+    )
+    if for_host is not none { return for_host }
+  }
+
+  goods.find(kind, :carried)
+}
+
 // This works whenever he has the thing, since the card doesn't say who is to get it.
 pub fn hand_over(edit outing: Outing, kind: Kind) -> Bool {
-  spec given = (old outing).carried(kind)
-  claim result == (given is not none)
+  claim result == ((old outing).carried(kind) is not none)
+
+  // Butter is never an absurd gift to someone who is owed a pat that he has with him.
+  claim every loan in (old outing).goods.loans {
+    if kind == :butter
+        and loan.item.kind == :butter
+        and loan.lender == outing.host()
+        and (old outing).goods.spot_of(loan.item) == :carried {
+      outing.panels.last()?.event is some(:returned(lender, pat))
+        and lender == loan.lender
+        and (old outing).goods.loans.has(Loan { item: pat, lender })
+    }
+  }
 
   // It goes to whoever is there. With nobody there it stays on the spot, unless it's eaten.
   claim every item: Item {
     outing.goods.spot_of(item) == match outing.host() {
-      _ if item != given => (old outing).goods.spot_of(item)
+      _ if item != due((old outing).goods, kind, outing.host()) => (old outing).goods.spot_of(item)
       some(host) => :kept_by(host)
       _ if item.kind is :butter | :eggs and outing.goods.spot_of(:goat) == :lying(outing.place) =>
         :inside_goat
@@ -75,12 +98,21 @@ pub fn hand_over(edit outing: Outing, kind: Kind) -> Bool {
   item = take_out(edit outing, kind) else return false
   outing.spend(5)
   if outing.host() is some(host) {
-    give(edit outing, item, host)
+    owed = if kind == :butter { owed_pat(outing.goods, host) } else { none }
+    give(edit outing, owed else item, host)
   } else {
     abandon(edit outing, item)
   }
 
   true
+}
+
+fn owed_pat(goods: Goods, lender: Person) -> Item? {
+  Item.all.first_where(
+    item => item.kind == :butter
+      and goods.spot_of(item) == :carried
+      and goods.loans.has(Loan { item, lender })
+  )
 }
 
 fn give(edit outing: Outing, item: Item, host: Person) {
