@@ -41,6 +41,9 @@ pub fn Morning.place_of(self, person: Person, time: Int) -> Place? {
   }
 }
 
+// Where someone is to be met, once they're back. It's none if they're in town.
+pub fn Morning.haunt_of(self, person: Person) -> Place? { @place_of(person, deadline) }
+
 // What someone has to be given before they'll part with anything.
 pub fn Morning.price_of(self, person: Person) -> Kind? {
   match person {
@@ -63,6 +66,11 @@ pub fn Morning.goods_at_dawn(self) -> Goods {
   goods.lend(:bowl, :pell)
   for (item, spot) in usual_spots + @items { goods.move(item, spot) }
   goods
+}
+
+pub fn Morning.lying_place_of(self, item: Item) -> Place? {
+  :lying(place) = @goods_at_dawn().spot_of(item) else return none
+  place
 }
 
 const pell_has_butter = (Item.pell_butter, Spot.kept_by(:pell))

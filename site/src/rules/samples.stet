@@ -61,3 +61,35 @@ pub const bakers_errand = write_out([
   :card(:go(:bakery)),
   :card(:hand_over(:named(:butter))),
 ])
+
+const swap_with_dunn = Sketch.all([
+  :card(:go(:dairy)),
+  :try_each([:card(:knock), :card(:find(:dunn)), :card(:help)]),
+  :card(:swap(:eggs)),
+])
+
+const borrow_from_quill = Sketch.try_each([:card(:borrow(:butter)), :card(:borrow(:eggs))])
+
+// This is the answer to every dealt round. He walks round the village first, so he needs no rumors,
+// and he calls a second time on whoever was out, which is quicker than waiting at the wrong door.
+pub const roving_errand = write_out([
+  :card(:go(:green)),
+  :card(:go(:pond)),
+  :try_each([
+    swap_with_dunn,
+    :all([:card(:go(:parsonage)), call_on_pell]),
+    :all([
+      :card(:go(:parsonage)),
+      :try_each([:card(:knock), :card(:find(:quill))]),
+      :try_each([
+        borrow_from_quill,
+        :all([:card(:fetch(:requested)), :card(:hand_over(:requested)), borrow_from_quill]),
+      ]),
+      :try_each([:card(:fetch(:named(:butter))), swap_with_dunn]),
+    ]),
+    call_on_pell,
+    swap_with_dunn,
+  ]),
+  :card(:go(:bakery)),
+  :card(:hand_over(:named(:butter))),
+])

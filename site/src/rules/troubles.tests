@@ -1,0 +1,60 @@
+import random
+import ./goods { Loan }
+import ./mornings { deadline, start_time }
+import ./samples { roving_errand }
+import ./strip { send }
+
+fn drawn(seed: Int, only_butter: Person? = none) -> Morning {
+  var rng = random.new(seed)
+  draw(edit rng, only_butter)
+}
+
+fn keepers_of_butter(morning: Morning) -> List<Person> {
+  Person.all.filter(person => morning.goods_at_dawn().find(:butter, :kept_by(person)) is not none)
+}
+
+test "some neighbor has butter, and the only butter if that's asked for" (seed: Int) {
+  keepers = keepers_of_butter(drawn(seed))
+  expect not keepers.is_empty() and not keepers.has(:baker)
+  for person in neighbors {
+    expect keepers_of_butter(drawn(seed, only_butter: person)) == [person]
+  }
+}
+
+test "the bowl is owed, and the bakery has only the baker in it" (seed: Int) {
+  morning = drawn(seed)
+  goods = morning.goods_at_dawn()
+  expect goods.loans == [Loan { item: :bowl, lender: :pell }]
+  expect goods.items_at(:lying(:bakery)).is_empty()
+  expect goods.items_at(:elsewhere).all(item => item.kind.is_edible)
+  for time in start_time..=deadline {
+    expect Person.all.filter(person => morning.place_of(person, time) == :bakery) == [Person.baker]
+  }
+}
+
+test "no two people are ever in one place" (seed: Int) {
+  morning = drawn(seed)
+  for time in start_time..=deadline {
+    places = Person.all.filter_map(person => morning.place_of(person, time))
+    expect Set.of(places).size == places.size
+  }
+}
+
+// Back at eight, Farmer Dunn is missed at the first call, and the parson's eggs are needed too.
+test "the roving errand gets butter past troubles that round 1 doesn't mix" {
+  morning = Morning {
+    ..drawn(0),
+    items: [
+      (:dunn_butter, :kept_by(:dunn)),
+      (:baker_eggs, :elsewhere),
+      (:quill_eggs, :kept_by(:quill)),
+      (:goat, :lying(:pond)),
+    ],
+    absences: [(:pell, :in_town), (:dunn, :back_at(8 * 60))],
+    chores: [],
+    rumors: [Rumor { teller: :baker, kind: :goat, place: :green }],
+    parson_lost: :goat,
+  }
+
+  expect send(roving_errand, morning).grade() == :perfect
+}
