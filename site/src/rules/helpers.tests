@@ -1,8 +1,10 @@
 // Writes errands for the tests.
 import ./errand { Errand }
+import ./mornings { Morning }
 import ./plan { Order }
+import ./rounds { Round, RoundNumber, last_round }
 import ./samples { Sketch, write_out }
-import ./village { Kind, Place }
+import ./village { Kind, Person, Place }
 
 pub fn in_order(orders: [Order]) -> Errand { write_out(orders.map(order => Sketch.card(order))) }
 
@@ -50,4 +52,16 @@ fn orders_for(trip: Trip) -> List<Order> {
     :do_favor => [:fetch(:requested), :hand_over(:requested)]
     :deliver => [:go(:bakery), :hand_over(:named(:butter))]
   }
+}
+
+// Every morning of rounds 2 to `last`.
+pub fn dealt_mornings(last: RoundNumber = last_round) -> List<Morning> {
+  var dealt = List<Morning>()
+  for number in 2..=last { dealt.append(Round.of(number).mornings) }
+  dealt
+}
+
+pub fn keepers_of(kind: Kind, morning: Morning) -> List<Person> {
+  goods = morning.goods_at_dawn()
+  Person.all.filter(person => goods.find(kind, :kept_by(person)) is not none)
 }

@@ -1,5 +1,6 @@
 import random
 import ./goods { Loan }
+import ./helpers { keepers_of }
 import ./mornings { deadline, start_time }
 import ./samples { roving_errand }
 import ./strip { send }
@@ -9,15 +10,11 @@ fn drawn(seed: Int, only_butter: Person? = none) -> Morning {
   draw(edit rng, only_butter)
 }
 
-fn keepers_of_butter(morning: Morning) -> List<Person> {
-  Person.all.filter(person => morning.goods_at_dawn().find(:butter, :kept_by(person)) is not none)
-}
-
 test "some neighbor has butter, and the only butter if that's asked for" (seed: Int) {
-  keepers = keepers_of_butter(drawn(seed))
+  keepers = keepers_of(:butter, drawn(seed))
   expect not keepers.is_empty() and not keepers.has(:baker)
   for person in neighbors {
-    expect keepers_of_butter(drawn(seed, only_butter: person)) == [person]
+    expect keepers_of(:butter, drawn(seed, only_butter: person)) == [person]
   }
 }
 

@@ -1,0 +1,62 @@
+// A round is ten mornings, and an errand that wins them all. It follows from its number alone.
+import random { Rng }
+import ./errand { Errand }
+import ./mornings { Morning, mornings }
+import ./samples { bakers_errand, roving_errand }
+import ./strip { send }
+import ./troubles { draw, neighbors }
+import ./village { Person }
+
+pub const last_round = 999
+
+pub type RoundNumber = Int where 1 <= it <= last_round
+pub data Round { mornings: List<Morning>, answer: Errand }
+
+pub fn Round.of(number: RoundNumber) -> Round {
+  // A dealt round is won by its answer. Round 1 is only tested.
+  claim number == 1 or every morning in result.mornings { earns_star(result.answer, morning) }
+
+  if number == 1 { return Round { mornings, answer: bakers_errand } }
+  Round { mornings: deal(number, roving_errand), answer: roving_errand }
+}
+
+fn earns_star(errand: Errand, morning: Morning) -> Bool {
+  send(errand, morning).grade() == :perfect
+}
+
+// What one of a round's mornings has to be like.
+data Slot { only_butter: Person?, foils_baker: Bool }
+
+const least_foils = 3
+
+fn lay_out_slots(edit rng: Rng) -> List<Slot> {
+  var keepers = List.filled_by(mornings.size, at => neighbors.get(at))
+  var foils = List.filled_by(mornings.size, at => at < least_foils)
+  rng.shuffle(edit keepers)
+  rng.shuffle(edit foils)
+  List.filled_by(mornings.size, at => Slot { only_butter: keepers[at], foils_baker: foils[at] })
+}
+
+// Draws mornings until each slot has one that fits. The tests deal every round, so this ends.
+fn deal(number: RoundNumber, answer: Errand) -> List<Morning> {
+  claim every morning in result { earns_star(answer, morning) }
+
+  var rng = random.new(number), dealt = List<Morning>()
+  slots = lay_out_slots(edit rng)
+  while slots.get(dealt.size) is some(slot) {
+    morning = draw(edit rng, slot.only_butter)
+    if dealt.any(other => have_same_troubles(other, morning)) { continue }
+    if slot.foils_baker and earns_star(bakers_errand, morning) { continue }
+    if earns_star(answer, morning) { dealt.push(morning) }
+  }
+
+  dealt
+}
+
+fn have_same_troubles(one: Morning, other: Morning) -> Bool {
+  one.items == other.items
+    and one.absences == other.absences
+    and one.chores == other.chores
+    and one.rumors == other.rumors
+    and one.parson_lost == other.parson_lost
+}

@@ -1,0 +1,133 @@
+// There are only 999 rounds, so most of these tests try them all.
+import ./goods { Loan }
+import ./helpers { dealt_mornings, keepers_of }
+import ./account { Account }
+import ./mornings { deadline, start_time }
+import ./plan { Order }
+import ./samples { Sketch, write_out }
+import ./village { Item, Kind, Place }
+
+fn stars(errand: Errand, round: Round) -> Int {
+  round.mornings.count(morning => send(errand, morning).grade() == :perfect)
+}
+
+// All that a strip could show of a morning, apart from its words and weather.
+fn troubles_of(morning: Morning) -> Text {
+  goods = morning.goods_at_dawn()
+  spots = Item.all.map(item => match goods.spot_of(item) {
+    :lying(place) => place.name
+    :elsewhere => "-"
+    else => "+"
+  })
+
+  people = Person.all.map(person => {
+    home_from = (List.filled_by(37, at => start_time + 5 * at)).first_where(
+      time => morning.place_of(person, time) is not none
+    )
+    time = home_from else return "town"
+    rumor = morning.rumors.first_where(it => it.teller == person)
+    "{time} {morning.place_of(person, time)?.name else ""} {morning.chore_of(person)?.name else ""}"
+      + " {morning.price_of(person)?.name else ""} {rumor?.kind.name else ""} {rumor?.place.name else ""}"
+  })
+
+  "{spots.join(" ")}: {people.join(", ")}"
+}
+
+test "round 1 is the mornings that were written by hand, and the baker's errand answers it" {
+  expect Round.of(1) == Round { mornings, answer: bakers_errand }
+  expect bakers_errand.cards.size == 37
+}
+
+test "every round is won by its answer, which has at most 90 cards" {
+  set_time_limit(120s)
+  for number in 1..=999 {
+    round = Round.of(number)
+    expect stars(round.answer, round) == 10 and round.mornings.size == 10
+    expect round.answer.cards.size <= 90
+  }
+}
+
+test "the baker's 37 cards miss at least three stars in every dealt round" {
+  set_time_limit(120s)
+  for number in 2..=999 { expect stars(bakers_errand, Round.of(number)) <= 7 }
+}
+
+test "no two mornings of a round have the same troubles, and no two rounds the same mornings" {
+  set_time_limit(120s)
+  var rounds = Set<List<Text>>()
+  for number in 1..=999 {
+    troubles = Round.of(number).mornings.map(troubles_of).sorted()
+    expect Set.of(troubles).size == 10
+    rounds.add(troubles)
+  }
+
+  expect rounds.size == 999
+}
+
+test "in every dealt round, each neighbor has the only butter at least once" {
+  set_time_limit(120s)
+  for number in 2..=999 {
+    keepers = Round.of(number).mornings.map(morning => keepers_of(:butter, morning))
+    for person in [Person.pell, :dunn, :quill] { expect keepers.has([person]) }
+  }
+}
+
+test "each possibility turns up in rounds 2 to 50" {
+  dealt = dealt_mornings(last: 50)
+  for person in [Person.pell, :dunn, :quill] {
+    expect dealt.any(it => it.absence_of(person) == :in_town)
+    expect dealt.any(it => it.absence_of(person) is some(:back_at(_)))
+    expect dealt.any(it => it.absence_of(person) == :over_at(:green))
+    expect dealt.any(it => it.absence_of(person) == :over_at(:pond))
+    expect dealt.any(it => it.chore_of(person) is not none) == (person != :quill)
+  }
+
+  for count in 1..=3 {
+    expect dealt.any(it => keepers_of(:butter, it).size == count)
+  }
+
+  for parson_has_eggs in [false, true] {
+    expect dealt.any(
+      it => it.goods_at_dawn().find(:eggs, :carried) is none
+        and keepers_of(:eggs, it).has(:quill) == parson_has_eggs
+    )
+  }
+
+  for item in [Item.bowl, :goat, :spectacles] {
+    for place in Place.all {
+      expect dealt.any(it => it.goods_at_dawn().spot_of(item) == :lying(place))
+        == (place != :bakery)
+    }
+  }
+
+  for teller in Person.all {
+    for is_true in [false, true] {
+      expect dealt.any(
+        it => it.rumors.any(
+          rumor => rumor.teller == teller
+            and (it.goods_at_dawn().find(rumor.kind, :lying(rumor.place)) is not none) == is_true
+        )
+      )
+    }
+  }
+}
+
+test "at seven he knows of nothing to fetch, nobody to find and no request, in any dealt round" {
+  set_time_limit(120s)
+  orders: List<Order> = [
+    :fetch(:named(:goat)), :fetch(:named(:spectacles)), :find(:pell), :find(:dunn), :find(:quill),
+    :hand_over(:requested), :shrug,
+  ]
+  errand = write_out([:try_each(orders.map(order => Sketch.card(order)))])
+  for number in 2..=999 {
+    strips = Round.of(number).mornings.map(morning => send(errand, morning))
+    for strip in strips {
+      expect strip.results.values() == [false, false, false, false, false, false, true]
+      expect strip.panels.all(panel => panel.time == 7 * 60 and panel.place == :bakery)
+      expect strip.goods.loans == [Loan { item: :bowl, lender: :pell }]
+    }
+
+    account = Account.of(strips)
+    expect (account.buttered(), account.absurdities(), account.loans()) == (0, 0, 10)
+  }
+}
