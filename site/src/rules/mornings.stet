@@ -73,6 +73,16 @@ pub fn Morning.lying_place_of(self, item: Item) -> Place? {
   place
 }
 
+pub fn Morning.has_at_dawn(self, person: Person, kind: Kind) -> Bool {
+  @goods_at_dawn().find(kind, :kept_by(person)) is not none
+}
+
+pub fn Morning.bakery_has_eggs(self) -> Bool { @goods_at_dawn().spot_of(:baker_eggs) == :carried }
+
+pub fn Morning.bears_out(self, rumor: Rumor) -> Bool {
+  @goods_at_dawn().find(rumor.kind, :lying(rumor.place)) is not none
+}
+
 const pell_has_butter = (Item.pell_butter, Spot.kept_by(:pell))
 const dunn_has_butter = (Item.dunn_butter, Spot.kept_by(:dunn))
 const quill_has_butter = (Item.quill_butter, Spot.kept_by(:quill))

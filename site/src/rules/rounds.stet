@@ -1,10 +1,11 @@
 // A round is ten mornings, and an errand that wins them all. It follows from its number alone.
 import random { Rng }
+import ../words/forecasts { forecast_for, titles_for }
 import ./errand { Errand }
 import ./mornings { Morning, mornings }
 import ./samples { bakers_errand, roving_errand }
 import ./strip { send }
-import ./troubles { draw, neighbors }
+import ./troubles { draw, neighbors, pick }
 import ./village { Person }
 
 pub const last_round = 999
@@ -44,8 +45,12 @@ fn deal(number: RoundNumber, answer: Errand) -> List<Morning> {
   var rng = random.new(number), dealt = List<Morning>()
   slots = lay_out_slots(edit rng)
   while slots.get(dealt.size) is some(slot) {
-    morning = draw(edit rng, slot.only_butter)
-    if dealt.any(other => have_same_troubles(other, morning)) { continue }
+    drawn = draw(edit rng, slot.only_butter)
+    if dealt.any(other => have_same_troubles(other, drawn)) { continue }
+    titles = titles_for(drawn).filter(title => dealt.all(other => other.title != title))
+    if titles.is_empty() { continue }
+
+    morning = Morning { ..drawn, title: pick(edit rng, titles), forecast: forecast_for(drawn) }
     if slot.foils_baker and earns_star(bakers_errand, morning) { continue }
     if earns_star(answer, morning) { dealt.push(morning) }
   }
