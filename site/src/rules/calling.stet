@@ -5,7 +5,7 @@ import ./outing { Outing }
 import ./village { Kind, Person }
 
 pub const helping_minutes = 30
-const longest_wait = 60
+pub const longest_wait = 60
 
 // Returns the person who is here and free to talk. With nobody there, he talks anyway, as `folly`.
 pub fn listener(edit outing: Outing, folly: Folly) -> Person? {

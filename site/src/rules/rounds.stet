@@ -1,6 +1,7 @@
 // A round is ten mornings, and an errand that wins them all. It follows from its number alone.
 import random { Rng }
 import ../words/forecasts { forecast_for, titles_for }
+import ../words/hints { hint_for }
 import ./errand { Errand }
 import ./mornings { Morning, mornings }
 import ./samples { bakers_errand, roving_errand }
@@ -49,8 +50,10 @@ fn deal(number: RoundNumber, answer: Errand) -> List<Morning> {
     if dealt.any(other => have_same_troubles(other, drawn)) { continue }
     titles = titles_for(drawn).filter(title => dealt.all(other => other.title != title))
     if titles.is_empty() { continue }
+    hint = hint_for(drawn) else continue
 
-    morning = Morning { ..drawn, title: pick(edit rng, titles), forecast: forecast_for(drawn) }
+    title = pick(edit rng, titles)
+    morning = Morning { ..drawn, title, forecast: forecast_for(drawn), hint }
     if slot.foils_baker and earns_star(bakers_errand, morning) { continue }
     if earns_star(answer, morning) { dealt.push(morning) }
   }

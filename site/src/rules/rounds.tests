@@ -1,6 +1,6 @@
 // There are only 999 rounds, so most of these tests try them all.
 import ./goods { Loan }
-import ./helpers { dealt_mornings, keepers_of }
+import ./helpers { Draft, dealt_mornings, keepers_of }
 import ./account { Account }
 import ./mornings { deadline, start_time }
 import ./plan { Order }
@@ -129,5 +129,15 @@ test "at seven he knows of nothing to fetch, nobody to find and no request, in a
 
     account = Account.of(strips)
     expect (account.buttered(), account.absurdities(), account.loans()) == (0, 0, 10)
+  }
+}
+
+test "Pim knows nothing of a title, a forecast or a hint" (number: RoundNumber, draft: Draft) {
+  round = Round.of(number)
+  for morning in round.mornings {
+    unsaid = Morning { ..morning, title: "", forecast: "", hint: "" }
+    for errand in [draft.errand(), round.answer] {
+      expect send(errand, morning) == send(errand, unsaid)
+    }
   }
 }

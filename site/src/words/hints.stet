@@ -1,0 +1,87 @@
+// The baker's hint for a dealt morning: whose butter to go for, and how to get past each obstacle.
+import ../rules/calling { longest_wait }
+import ../rules/mornings { Morning, start_time }
+import ../rules/outing { walking_minutes }
+import ../rules/troubles { neighbors }
+import ../rules/village { Item, Kind, Person }
+import ./phrases { capitalized, clock }
+
+// This takes the way that needs least explaining. It's none if nobody's butter can be had.
+pub fn hint_for(morning: Morning) -> Text? {
+  ways = neighbors.filter_map(person => way_to_butter(person, morning))
+  (try ways.min_by(way => way.size)).join(" ")
+}
+
+// Each way is a list of sentences, in the order that Pim would need them.
+fn way_to_butter(person: Person, morning: Morning) -> List<Text>? {
+  if person != :dunn { return way_to_borrow(:butter, person, morning) }
+  if not morning.has_at_dawn(:dunn, :butter) { return none }
+
+  var way: List<Text> = ["Farmer Dunn has butter to swap for eggs."]
+  if not morning.bakery_has_eggs() {
+    way.push("The bakery has none.")
+    way.append(try way_to_borrow(:eggs, :quill, morning))
+  }
+
+  way.append(try way_to_meet(:dunn, morning, was_just_named: way.size == 1))
+  way.push("Then swap the eggs.")
+  way
+}
+
+fn way_to_borrow(kind: Kind, lender: Person, morning: Morning) -> List<Text>? {
+  if not morning.has_at_dawn(lender, kind) { return none }
+  price = Item.all.first_where(item => item.kind == morning.price_of(lender))
+  (terms, deal): (Text, Text) = match price?.kind.label {
+    some(thing) => (", but wants {thing} first", "Hand over {thing}, and then")
+    none => ("", "Then")
+  }
+
+  var way: List<Text> = ["{lender.label} has {kind.name} to lend{terms}."]
+  if price is some(item) { way.append(way_to_fetch(item, morning)) }
+  way.append(try way_to_meet(lender, morning, was_just_named: way.size == 1))
+  way.push("{deal} borrow {kind.label}.")
+  way
+}
+
+// It's empty if the thing is in Pim's basket.
+fn way_to_fetch(item: Item, morning: Morning) -> List<Text> {
+  place = morning.lying_place_of(item) else return []
+  var way: List<Text> = ["Go and look {place.at}, and fetch {item.kind.label} from there."]
+  for rumor in morning.rumors {
+    if rumor.kind != item.kind { continue }
+    way.push(
+      if morning.bears_out(rumor) {
+        "{capitalized(rumor.teller.label)}’s news is sound."
+      } else {
+        "Don’t trust {rumor.teller.label}’s news."
+      }
+    )
+  }
+
+  way
+}
+
+// It's none if they're in town.
+fn way_to_meet(person: Person, morning: Morning, was_just_named: Bool = false) -> List<Text>? {
+  (they, them): (Str, Str) = if person == :pell { ("She", "her") } else { ("He", "him") }
+  (name, door) = (if was_just_named { they } else { person.label }, person.home.at)
+  absence = morning.absence_of(person) else {
+    if morning.chore_of(person) is none { return ["{name} is in, so call {door}."] }
+    return ["{name} is busy, so lend a hand {door}."]
+  }
+
+  match absence {
+    :in_town => none
+    :over_at(place) => [
+      "{name} is {place.at}, so knock {door} to read the note, and go and find {them}.",
+    ]
+    :back_at(time) => {
+      var way: List<Text> = ["{name} is out until {clock(time)}, so wait {door}."]
+      if time > start_time + walking_minutes + longest_wait {
+        way.push("A wait lasts only an hour, so have a second to fall back on.")
+      }
+
+      way
+    }
+  }
+}

@@ -1,0 +1,134 @@
+// These read a hint as a player would, check what it says, and write the errand that it describes.
+import ../rules/errand { Errand }
+import ../rules/helpers { dealt_mornings, keepers_of }
+import ../rules/mornings { Rumor, deadline, mornings }
+import ../rules/plan { Order }
+import ../rules/samples { Sketch, write_out }
+import ../rules/strip { send }
+import ../rules/village { Place }
+
+test "every hint is true, and doing just what it says earns a star with that neighbor's butter" {
+  set_time_limit(120s)
+  for morning in dealt_mornings() {
+    strip = send(errand_from_hint(morning), morning)
+    expect strip.grade() == :perfect
+    [butter] = strip.goods.items_at(:kept_by(:baker)) else panic("the baker hasn't just one thing")
+    expect morning.hint.starts_with("{butter.owner.label} has butter")
+  }
+}
+
+test "the longest kind of hint has every obstacle, in the order that Pim meets them" {
+  morning = Morning {
+    ..mornings[9],
+    rumors: [
+      Rumor { teller: :baker, kind: :goat, place: :dairy },
+      Rumor { teller: :dunn, kind: :goat, place: :green },
+    ],
+  }
+
+  expect hint_for(morning)
+    == "Farmer Dunn has butter to swap for eggs. The bakery has none. "
+      + "Parson Quill has eggs to lend, but wants the goat first. "
+      + "Go and look on the green, and fetch the goat from there. "
+      + "Don’t trust the baker’s news. Farmer Dunn’s news is sound. "
+      + "Parson Quill is by the pond, so knock at the parsonage to read the note, and go and find him. "
+      + "Hand over the goat, and then borrow the eggs. "
+      + "Farmer Dunn is busy, so lend a hand at the dairy. Then swap the eggs."
+}
+
+test "there's no hint when the only butter is in town, or there are no eggs to swap for it" {
+  expect hint_for(Morning { ..mornings[3], absences: [(:dunn, :in_town)] }) is none
+  expect hint_for(Morning { ..mornings[4], absences: [(:quill, :in_town)] }) is none
+}
+
+data Route { steps: List<Sketch> = [], place: Place = :bakery }
+
+fn Route.add(edit self, order: Order) { @steps.push(:card(order)) }
+
+fn Route.go(edit self, place: Place) {
+  if place != @place { @add(:go(place)) }
+  @place = place
+}
+
+fn errand_from_hint(morning: Morning) -> Errand {
+  var route = Route {}, sought: Kind? = none, before = List<Text>()
+  goods = morning.goods_at_dawn()
+  text = morning.hint.lower_ascii().replace("mrs.", "mrs").replace(",", "").replace("’s", "")
+  for sentence in text.split('.') {
+    var words = sentence.words().list().map(word => Text(word))
+
+    // A pronoun stands for whoever the sentence before began with.
+    if words is ["he" | "she", ..] {
+      expect (words[0] == "she") == (before[1] == "pell")
+      words = before[..2] + words[1..]
+    }
+
+    before = words
+    match words {
+      [] => {}
+      [_, "dunn", "has", "butter", "to", "swap", "for", "eggs"] =>
+        expect keepers_of(:butter, morning).has(:dunn)
+      ["the", "bakery", "has", "none"] => expect goods.find(:eggs, :carried) is none
+      [_, name, "has", kind, "to", "lend"] =>
+        expect keepers_of(kind_named(kind), morning).has(person_named(name))
+      [_, name, "has", kind, "to", "lend", "but", "wants", "the", price, "first"] => {
+        expect keepers_of(kind_named(kind), morning).has(person_named(name))
+        expect morning.price_of(person_named(name)) == kind_named(price)
+      }
+      ["go", "and", "look", _, "the", place, "and", "fetch", "the", kind, "from", "there"] => {
+        expect goods.find(kind_named(kind), :lying(place_named(place))) is not none
+        route.go(place_named(place))
+        route.add(:fetch(:named(kind_named(kind))))
+        sought = kind_named(kind)
+      }
+      [_, name, "news", "is", "sound"] | ["don’t", "trust", _, name, "news"] => {
+        [rumor] = morning.rumors.filter(it => it.teller.name == name) else panic("not one rumor")
+        expect rumor.kind == sought and (rumor.place == route.place) == (words[0] != "don’t")
+        expect morning.place_of(rumor.teller, deadline) is not none
+      }
+      [_, name, "is", "in", "so", "call", _, "the", door] => {
+        expect morning.place_of(person_named(name), start_time) == place_named(door)
+        route.go(place_named(door))
+      }
+      [_, name, "is", "busy", "so", "lend", "a", "hand", _, "the", door] => {
+        expect morning.place_of(person_named(name), start_time) == place_named(door)
+        route.go(place_named(door))
+        route.add(:help)
+      }
+      [_, name, "is", "out", "until", time, "so", "wait", _, "the", door] => {
+        back = List
+          .filled_by(deadline, at => at)
+          .first_where(at => morning.place_of(person_named(name), at) == place_named(door))
+        expect back.map(clock) == time
+        route.go(place_named(door))
+        route.add(:wait)
+      }
+      ["a", "wait", "lasts", "only", "an", "hour", "so", "have", "a", "second", ..] => {
+        expect route.steps.pop() == Sketch.card(:wait)
+        route.steps.push(:try_each([:card(:wait), :card(:wait)]))
+      }
+      [_, name, "is", _, "the", place, "so", "knock", _, "the", door, "to", "read", ..] => {
+        expect morning.place_of(person_named(name), start_time) == place_named(place)
+        expect sentence.ends_with(if name == "pell" { "find her" } else { "find him" })
+        route.go(place_named(door))
+        route.steps.push(:try_each([:card(:knock), :card(:find(person_named(name)))]))
+        route.place = place_named(place)
+      }
+      ["hand", "over", "the", price, "and", "then", "borrow", "the", kind] => {
+        route.add(:hand_over(:named(kind_named(price))))
+        route.add(:borrow(kind_named(kind)))
+      }
+      ["then", "borrow", "the", kind] => route.add(:borrow(kind_named(kind)))
+      ["then", "swap", "the", "eggs"] => route.add(:swap(:eggs))
+      else => panic("nothing checks “{sentence}”")
+    }
+  }
+
+  write_out(route.steps + [:card(:go(:bakery)), :card(:hand_over(:named(:butter)))])
+}
+
+fn kind_named(name: Str) -> Kind { Kind.from_name(name) else panic("{name} isn't a thing") }
+
+fn person_named(name: Str) -> Person { Person.from_name(name) else panic("{name} isn't anyone") }
+
+fn place_named(name: Str) -> Place { Place.from_name(name) else panic("{name} isn't a place") }
