@@ -1,4 +1,6 @@
 // There are only 999 rounds, so most of these tests try them all.
+import codec
+import sha256
 import ./goods { Loan }
 import ./helpers { Draft, dealt_mornings, keepers_of }
 import ./account { Account }
@@ -140,4 +142,12 @@ test "Pim knows nothing of a title, a forecast or a hint" (number: RoundNumber, 
       expect send(errand, morning) == send(errand, unsaid)
     }
   }
+}
+
+// Friends share rounds by number, and records are saved by it. Whatever changes what's drawn, or
+// how either answer fares, deals other mornings under the same numbers, and fails this.
+test "the rounds are the ones that players already have" {
+  set_time_limit(120s)
+  troubles = dealt_mornings().map(troubles_of).join("\n")
+  expect codec.hex(sha256.sha256(troubles))[..16] == "c53e6ffa421c0904"
 }

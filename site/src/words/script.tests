@@ -1,11 +1,12 @@
 import ../rules/errand { Errand }
-import ../rules/goods { Loan, Spot }
-import ../rules/helpers { Draft, in_order }
+import ../rules/goods { Goods, Loan, Spot }
+import ../rules/helpers { Draft, dealt_mornings, in_order }
 import ../rules/memory { Fact }
 import ../rules/mornings { Morning, Rumor, deadline, mornings, start_time }
 import ../rules/obey { obey }
 import ../rules/outing { Outing }
 import ../rules/plan { Instruction, Order }
+import ../rules/rounds { Round, RoundNumber }
 import ../rules/samples { Sketch, bakers_errand, first_draft, write_out }
 import ../rules/strip { Strip, send }
 import ../rules/village { Item }
@@ -225,6 +226,53 @@ test "the words say just what Pim goes by, on any errand" (draft: Draft) {
 test "the words say just what Pim goes by, at each place on each morning" {
   for morning in mornings {
     for place in Place.all { _ = check_words(inquiry_at(place), morning) }
+  }
+}
+
+test "the words and the clocks are as true in any round" (number: RoundNumber, draft: Draft) {
+  for morning in Round.of(number).mornings {
+    _ = check_words(draft.errand(), morning)
+    check_clocks(send(draft.errand(), morning))
+  }
+}
+
+test "nothing that's said on a dealt morning is belied by its picture, or by what was dealt" {
+  set_time_limit(120s)
+  for morning in dealt_mornings() {
+    for person in Person.all {
+      place = morning.place_of(person, deadline) else continue
+      var outing = Outing(morning)
+      outing.spend(90)  // Anyone who is coming back has come.
+      outing.walk_to(place, :walked)
+      for card, order in [Order.knock, :help, :borrow(:butter), :ask_news] {
+        _ = obey(edit outing, Instruction { card, order })
+      }
+
+      for panel in outing.panels[1..] {
+        expect panel.host == person
+        for line in script_of(panel) {
+          if line is :reply(text) { check_reply(text, person, panel, morning.goods_at_dawn()) }
+        }
+      }
+    }
+  }
+}
+
+fn check_reply(text: Str, speaker: Person, panel: Panel, at_dawn: Goods) {
+  if text.contains("sheets") { expect (speaker, panel.place) == (:pell, :cottage) }
+  if text.contains("cheeses") { expect (speaker, panel.place) == (:dunn, :dairy) }
+  if text.contains("bowl comes home") { expect at_dawn.spot_of(:bowl) != :lying(:cottage) }
+  in_sight = panel.goods.items_at(:lying(panel.place)) + panel.goods.items_at(:kept_by(speaker))
+  match read_reply(text, panel)?.news {
+    some(:wants(_, kind)) => {
+      expect in_sight.all(item => item.kind != kind)
+      if speaker == :quill {
+        expect Place.all.any(it => at_dawn.find(kind, :lying(it)) is not none)
+      }
+    }
+    some(:is_at(:thing(kind), place)) =>
+      expect in_sight.all(item => item.kind != kind) and place != panel.place
+    else => {}
   }
 }
 
