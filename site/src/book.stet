@@ -1,9 +1,15 @@
-// The comic book: the errand that Pim was last sent with, what came of it, and the open page.
+// The comic book: the open round, the errand that Pim was last sent into it with, what came of it,
+// and the open page.
 import ./desk { Version }
-import ./rules/mornings { mornings }
+import ./progress
+import ./rules/rounds { Round, RoundNumber }
 import ./rules/strip { Strip, send }
 
 pub type Leaf = village | morning(Int) | account
+
+// This starts from what's saved, but doesn't follow other tabs.
+pub var round_number: RoundNumber = progress.last_chosen
+pub live round = Round.of(@round_number)
 
 pub var leaf = Leaf.village
 var sent_version: Version? = none
@@ -13,7 +19,7 @@ pub live sent = @sent_version?.errand
 pub var edition = 0
 
 pub live strips: List<Strip> = if @sent is some(errand) {
-  mornings.map(morning => send(errand, morning))
+  @round.mornings.map(morning => send(errand, morning))
 } else {
   []
 }
@@ -39,6 +45,13 @@ pub fn turn_to(wanted: Leaf) { @leaf = wanted }
 pub fn jump_to(wanted: Leaf) {
   @leaf = wanted
   Window.scroll_to("book")
+}
+
+pub fn open_round(number: RoundNumber) {
+  if number == @round_number { return }
+  @round_number = number
+  @sent_version = none
+  progress.note_choice(number)
 }
 
 pub fn send_out() {

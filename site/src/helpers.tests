@@ -35,3 +35,15 @@ pub fn pick(tab: BrowserTab, menu: Str, item: Str) {
 }
 
 pub fn scoreboard(tab: BrowserTab) -> Text { tab.texts(css(".leaf-tab small")).join("") }
+
+pub fn go_to_round(tab: BrowserTab, typed: Str) {
+  tab.type("Go to round", typed)
+  tab.press_in("Go to round", "enter")
+}
+
+pub fn open_round(tab: BrowserTab) -> Text { tab.texts(css(".round b")).join("") }
+
+pub fn copy_answer(tab: BrowserTab) {
+  pick(tab, "More", "Copy the baker’s own errand")
+  tab.click("Show me")
+}

@@ -22,6 +22,9 @@ pub fn Round.of(number: RoundNumber) -> Round {
   Round { mornings: deal(number, roving_errand), answer: roving_errand }
 }
 
+// Reads what the player has typed.
+pub fn read_number(typed: Str) -> RoundNumber? { RoundNumber.of(try typed.trim().to_int()) }
+
 fn earns_star(errand: Errand, morning: Morning) -> Bool {
   send(errand, morning).grade() == :perfect
 }

@@ -35,6 +35,27 @@ fn troubles_of(morning: Morning) -> Text {
   "{spots.join(" ")}: {people.join(", ")}"
 }
 
+test "a round is typed as a whole number from 1 to 999, and as nothing else" {
+  for number in 1..=999 { expect read_number("{number}") == number }
+  expect read_number(" 042 ") == 42
+  for typed in [
+    "",
+    " ",
+    "0",
+    "1000",
+    "-3",
+    "2.5",
+    "2,5",
+    "1e2",
+    "4 2",
+    "7th",
+    "butter",
+    "9".repeat(30),
+  ] {
+    expect read_number(typed) is none
+  }
+}
+
 test "round 1 is the mornings that were written by hand, and the baker's errand answers it" {
   expect Round.of(1) == Round { mornings, answer: bakers_errand }
   expect bakers_errand.cards.size == 37

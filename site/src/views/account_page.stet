@@ -7,7 +7,6 @@ import ../art/things { At, Buns, Thing }
 import ../book
 import ../rules/account { Account }
 import ../rules/mornings { mornings }
-import ../rules/samples { bakers_errand }
 import ../words/phrases { clock }
 import ./morning_tally { Loans }
 
@@ -18,7 +17,7 @@ pub view AccountPage() {
     <h2>"The Final Account"</h2>
     if book.sent is some(errand) {
       <div class="finale sky-fair">
-        <p>{judgment(@account, errand.cards.size)}</p>
+        <p>{judgment(@account, errand.cards.size, book.round.answer.cards.size)}</p>
         <ButterTable account={@account}/>
       </div>
       <dl class="totals">
@@ -36,8 +35,7 @@ pub view AccountPage() {
   </article>
 }
 
-fn judgment(account: Account, card_count: Int) -> Text {
-  par = bakers_errand.cards.size
+fn judgment(account: Account, card_count: Int, par: Int) -> Text {
   if account.is_flawless() {
     if card_count < par {
       return "“Flawless, and shorter than my own {par} cards. The bakery is yours.”"
@@ -107,7 +105,7 @@ view Ledger(account: Account) {
       entry = account.entries[row.morning]
       match field {
         "title" => <button class="link" on.click={book.jump_to(:morning(row.morning))}>
-          "{row.morning + 1}. {mornings[row.morning].title}"
+          "{row.morning + 1}. {book.round.mornings[row.morning].title}"
         </button>
         "butter" => <span class="butter-time">{entry.delivery_time.map(clock) else "None"}</span>
         "absurdities" => <span class="absurdities">{entry.absurdities}</span>

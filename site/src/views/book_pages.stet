@@ -5,6 +5,7 @@ import ../rules/mornings { mornings }
 import ../rules/strip { Grade }
 import ./account_page { AccountPage }
 import ./morning_page { MorningPage }
+import ./round_bar { RoundBar }
 import ./village_guide { VillageGuide }
 
 const leaves: List<Leaf> =
@@ -12,6 +13,7 @@ const leaves: List<Leaf> =
 
 pub view BookPages() {
   <section id="book" aria-label="The ten mornings">
+    <RoundBar/>
     <tabs.Tabs
       id="leaves"
       aria-label="Pages"
@@ -36,7 +38,7 @@ pub view BookPages() {
     <tabs.Panel id="leaves">
       match book.leaf {
         :village => <VillageGuide/>
-        :morning(index) => <MorningPage key={index} index={index}/>
+        :morning(index) => <MorningPage key="{book.round_number}/{index}" index={index}/>
         :account => <AccountPage/>
       }
     </tabs.Panel>

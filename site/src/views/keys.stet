@@ -11,7 +11,8 @@ pub fn remove_card(key: KeyEvent) {
 }
 
 pub fn undo_or_redo(key: KeyEvent) {
-  if key.key is not "z" | "Z" or not (key.ctrl or key.meta) or is_in_menu() { return }
+  if key.key is not "z" | "Z" or not (key.ctrl or key.meta) { return }
+  if key.in_text_field or is_in_menu() { return }
   if key.shift { desk.redo_change() } else { desk.undo_change() }
   key.prevent_default()
 }

@@ -8,7 +8,7 @@ import ./comic { Comic, Frame }
 import ./morning_tally { MorningTally }
 
 pub view MorningPage(index: Int) {
-  live morning = mornings[index]
+  live morning = book.round.mornings[index]
 
   <article>
     <header>

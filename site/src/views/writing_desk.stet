@@ -3,7 +3,7 @@ import icons { Icon }
 import widgets/dialog
 import widgets/menus
 import ../rules/errand { Errand }
-import ../rules/samples { bakers_errand, first_draft }
+import ../rules/samples { first_draft }
 import ../book
 import ../desk
 import ./card_deck { CardDeck }
@@ -80,6 +80,6 @@ action offer_answer() {
 
   detail = "The baker’s errand solves all ten mornings. It replaces yours, which Undo brings back until you leave the page."
   if await dialog.confirm("See the answer?", detail: detail, accept: "Show me") {
-    desk.replace_errand(bakers_errand)
+    desk.replace_errand(book.round.answer)
   }
 }
