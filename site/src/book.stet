@@ -2,6 +2,7 @@
 // and the open page.
 import ./desk { Version }
 import ./progress
+import ./rules/records { Win }
 import ./rules/rounds { Round, RoundNumber }
 import ./rules/strip { Strip, send }
 
@@ -57,5 +58,6 @@ pub fn open_round(number: RoundNumber) {
 pub fn send_out() {
   @sent_version = desk.version
   @edition += 1
+  if Win.of(@round, desk.errand) is some(win) { progress.note_win(win) }
   jump_to(if @leaf == :village { :morning(0) } else { @leaf })
 }

@@ -12,14 +12,16 @@ import ./village { Person }
 pub const last_round = 999
 
 pub type RoundNumber = Int where 1 <= it <= last_round
-pub data Round { mornings: List<Morning>, answer: Errand }
+pub data Round { number: RoundNumber, mornings: List<Morning>, answer: Errand }
 
 pub fn Round.of(number: RoundNumber) -> Round {
+  claim result.number == number
+
   // A dealt round is won by its answer. Round 1 is only tested.
   claim number == 1 or every morning in result.mornings { earns_star(result.answer, morning) }
 
-  if number == 1 { return Round { mornings, answer: bakers_errand } }
-  Round { mornings: deal(number, roving_errand), answer: roving_errand }
+  if number == 1 { return Round { number, mornings, answer: bakers_errand } }
+  Round { number, mornings: deal(number, roving_errand), answer: roving_errand }
 }
 
 // Reads what the player has typed.

@@ -57,7 +57,7 @@ test "a round is typed as a whole number from 1 to 999, and as nothing else" {
 }
 
 test "round 1 is the mornings that were written by hand, and the baker's errand answers it" {
-  expect Round.of(1) == Round { mornings, answer: bakers_errand }
+  expect Round.of(1) == Round { number: 1, mornings, answer: bakers_errand }
   expect bakers_errand.cards.size == 37
 }
 

@@ -1,4 +1,4 @@
-// The final account: the baker's verdict, and a line for each morning.
+// The final account: the baker's verdict, a line for each morning, and the records.
 import fields
 import extra/data_table
 import ../art/people { Pim, Villager }
@@ -9,6 +9,7 @@ import ../rules/account { Account }
 import ../rules/mornings { mornings }
 import ../words/phrases { clock }
 import ./morning_tally { Loans }
+import ./record_list { RecordList }
 
 pub view AccountPage() {
   live account = Account.of(book.strips)
@@ -32,6 +33,7 @@ pub view AccountPage() {
     } else {
       <p>"The baker will draw up the account once you’ve sent Pim out."</p>
     }
+    <RecordList/>
   </article>
 }
 

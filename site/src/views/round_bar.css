@@ -8,7 +8,8 @@
 }
 
 p { margin: 0; }
-.round b { font-size: 1.3rem; }
+.round b { margin-right: 0.4rem; font-size: 1.3rem; }
+.round i { color: var(--soft-ink); }
 
 form { display: flex; flex-direction: row; gap: 0.35rem; align-items: center; margin: 0; }
 input, button { height: 2.3rem; border: 1.5px solid var(--ink); background: var(--paper); }

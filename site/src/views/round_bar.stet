@@ -1,5 +1,7 @@
-// The open round's number, which heads every page of the book, and the ways to another round.
+// The open round's number and record, which head every page of the book, and the ways to another
+// round.
 import ../book
+import ../progress
 import ../rules/rounds { RoundNumber, last_round, read_number }
 
 pub view RoundBar() {
@@ -29,7 +31,17 @@ pub view RoundBar() {
   }
 
   <div class="round-bar">
-    <p class="round" role="status"><b>"Round {book.round_number}"</b></p>
+    <p class="round" role="status">
+      <b>"Round {book.round_number}"</b>
+      " "
+      <i>
+        if progress.records.of(book.round_number) is some(cards) {
+          "Record: {cards.with_noun("card", "cards")}"
+        } else {
+          "No record yet"
+        }
+      </i>
+    </p>
     <form on.submit={open_typed()}>
       <input
         aria-label="Go to round"
