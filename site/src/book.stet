@@ -58,6 +58,6 @@ pub fn open_round(number: RoundNumber) {
 pub fn send_out() {
   @sent_version = desk.version
   @edition += 1
-  if Win.of(@round, desk.errand) is some(win) { progress.note_win(win) }
+  progress.note_sending(Win.of(@round, desk.errand))
   jump_to(if @leaf == :village { :morning(0) } else { @leaf })
 }

@@ -5,7 +5,8 @@ import storage
 import ./rules/records { Records, Win }
 import ./rules/rounds { RoundNumber }
 
-data Saved { last_chosen: RoundNumber, records: Records }
+// `was_damaged` keeps the notice up once a damaged text has been saved over, until he's next sent.
+data Saved { last_chosen: RoundNumber, records: Records, was_damaged: Bool = false }
 Saved is Json
 
 live store = storage.slot(
@@ -19,10 +20,26 @@ var own_wins = List<Win>()
 pub live last_chosen = @store.value.last_chosen
 pub live records = @store.value.records
 
-pub fn note_choice(number: RoundNumber) { @store.change(it => it.last_chosen = number) }
+live is_unreadable = @store.is_unreadable and not @store.has_failed
 
-pub fn note_win(win: Win) {
-  @own_wins.push(win)
+// The next sending ends this, even if there's no room to save over the damaged text.
+pub live is_damaged = @is_unreadable or @store.value.was_damaged
+
+// A slot saves over a damaged text only when its value changes, which this makes sure of.
+fn replace_damaged_text() {
+  @store.read_again()
+  if @is_unreadable { @store.change(it => it.was_damaged = true) }
+}
+
+pub fn note_choice(number: RoundNumber) {
+  replace_damaged_text()
+  @store.change(it => it.last_chosen = number)
+}
+
+pub fn note_sending(win: Win?) {
+  replace_damaged_text()
+  if @is_damaged { @store.change(it => it.was_damaged = false) }
+  @own_wins.push(win else return)
   save_wins()
 }
 

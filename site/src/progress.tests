@@ -1,5 +1,5 @@
-import test_tabs { BrowserTab, css, open_tab, role }
-import ./helpers { copy_answer, go_to_round, open_round, pick, scoreboard, slip }
+import test_tabs { BrowserTab, css, open_blank_tab, open_tab, role }
+import ./helpers { copy_answer, go_to_round, open_round, pick, scoreboard, shape, slip }
 import ./rules/rounds { Round }
 
 with test_tabs
@@ -134,4 +134,124 @@ test "when another tab's save lands on top of a win at the same moment, both rec
   tab.store(:local, "rounds", saved_rounds("7", each("[7,50]", "[7,50],[1,40]")))
   tab.reload()
   expect open_round(tab) == "Round 7" and listed(tab) == [own, "Round 7: 50 cards"]
+}
+
+const errand_notice = "The saved errand couldn’t be read."
+const rounds_notice = "The saved rounds and records couldn’t be read."
+
+fn notices(tab: BrowserTab) -> List<Text> { tab.texts(css(".unreadable")) }
+
+fn cut_in_half(tab: BrowserTab, key: Str) {
+  saved = tab.stored(:local, key) else panic("nothing was saved")
+  tab.store(:local, key, saved[..saved.size / 2])
+  tab.reload()
+}
+
+test "an errand that was saved before there were rounds opens in round 1" {
+  tab = open_blank_tab()
+  saved = `{"errand":[{"id":1,"face":{"group":"do_all"}},`
+    + `{"id":2,"parent":1,"face":{"order":{"go":"pond"}}},{"id":3,"face":{"order":"knock"}}]}`
+  tab.store(:local, "errand", saved)
+  tab.visit("/")
+  expect open_round(tab) == "Round 1" and record(tab) == no_record and notices(tab).is_empty()
+  expect tab.texts(css(".slip .words")) == ["Do all of these", "Go to the pond", "Knock"]
+}
+
+test "a damaged errand costs neither the round nor a record" {
+  tab = open_tab("/")
+  line = win(tab, 42)
+  cut_in_half(tab, "errand")
+  expect shape(tab) == "1 -2 --3 --4 --5 6 7" and notices(tab) == [errand_notice]
+  expect open_round(tab) == "Round 42" and listed(tab) == [line]
+}
+
+test "damaged rounds and records start afresh, with the errand whole and a notice until he's sent" {
+  tab = open_tab("/")
+  _ = win(tab, 42)
+  cards = shape(tab)
+  cut_in_half(tab, "rounds")
+  expect open_round(tab) == "Round 1" and record(tab) == no_record and listed(tab).is_empty()
+  expect shape(tab) == cards and notices(tab) == [rounds_notice]
+  tab.click("Send Pim out")
+  expect notices(tab).is_empty()
+  tab.reload()
+  expect shape(tab) == cards and notices(tab).is_empty()
+}
+
+test "the notice outlasts an edit, a new round and a reload, but not a sending, even a lost one" {
+  set_time_limit(120s)
+  (changes_round, is_full) = each((false, false), (false, true), (true, false), (true, true))
+  tab = open_tab("/")
+  tab.store(:local, "rounds", "damaged")
+  tab.reload()
+  add_shrug(tab)
+  tab.set_storage_full(is_full)
+  if changes_round { tab.click("Next round") }
+  if not is_full { tab.reload() }
+  expect notices(tab) == [rounds_notice]
+  expect open_round(tab) == if changes_round { "Round 2" } else { "Round 1" }
+  for button in ["Send Pim out", "Next round"] {
+    tab.click(button)
+    expect notices(tab).is_empty()
+  }
+}
+
+test "a round or a record that can't be is damage too" {
+  set_time_limit(120s)
+  tab = open_tab("/")
+  damaged: List<Text> = ["", "null", `{}`, `{"last_chosen":7}`]
+    + ["0", "1000", "2.5"].map(round => saved_rounds(round, "[7,50]"))
+    + ["[0,50]", "[1000,50]", "[7,0]", "[7,100]", "[7]"].map(pair => saved_rounds("7", pair))
+  for text in damaged {
+    tab.store(:local, "rounds", text)
+    tab.reload()
+    expect notices(tab) == [rounds_notice] and open_round(tab) == "Round 1"
+    expect listed(tab).is_empty()
+  }
+}
+
+test "a tab that had read the records before they were damaged says so, and saves them again" {
+  tab = open_tab("/")
+  line = win(tab, 1)
+  tab.store(:local, "rounds", "damaged", is_heard: each(false, true))
+  tab.click("Next round")
+  expect notices(tab) == [rounds_notice]
+  tab.reload()
+  expect open_round(tab) == "Round 2" and listed(tab) == [line]
+}
+
+test "with no room to save, the round and the records last until there is" {
+  set_time_limit(120s)
+  tab = open_tab("/")
+  first = win(tab, 1)
+  tab.set_storage_full(true)
+  second = win(tab, 2)
+  tab.click("Next round")
+  expect open_round(tab) == "Round 3" and listed(tab) == [first, second]
+  tab.set_storage_full(false)
+  tab.click("Next round")
+  tab.reload()
+  expect open_round(tab) == "Round 4" and listed(tab) == [first, second]
+}
+
+test "a sending mends damage for every tab, and ends the notice there" {
+  set_time_limit(120s)
+  (one, two) = (open_tab("/"), open_tab("/"))
+  for is_chosen_first in [false, true, false] {
+    one.store(:local, "rounds", "damaged")
+    if is_chosen_first { one.click("Next round") }
+    expect notices(one) == [rounds_notice] and notices(two) == [rounds_notice]
+    two.click("Send Pim out")
+    expect notices(one).is_empty() and notices(two).is_empty()
+  }
+}
+
+test "a sending mends a save that's damaged again while its notice is up" {
+  tab = open_tab("/")
+  tab.store(:local, "rounds", "damaged")
+  tab.click("Next round")
+  tab.store(:local, "rounds", "damaged again")
+  tab.click("Send Pim out")
+  tab.reload()
+  expect notices(tab).is_empty() and open_round(tab) == "Round 2"
 }

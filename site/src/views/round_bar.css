@@ -16,4 +16,5 @@ input, button { height: 2.3rem; border: 1.5px solid var(--ink); background: var(
 input { width: 4.6rem; text-align: center; }
 button { font-weight: 700; }
 
-.refusal { width: 100%; color: var(--jam); font-weight: 700; text-align: right; }
+.unreadable { width: 100%; }
+.refusal { width: 100%; color: var(--jam); font-weight: 700; }
