@@ -1,14 +1,15 @@
 // No claim says what a view draws, so these read the page back and compare it with the rules.
 import random
 import test_tabs { BrowserTab, css, in_row }
-import ../helpers { open_and_send, open_morning, shape }
+import ../helpers { go_to_round, open_and_send, open_morning, shape }
 import ../rules/errand { Errand }
 import ../rules/helpers as drafts { Draft, Part, Trip }
 import ../rules/mornings { mornings }
 import ../rules/plan { Order }
+import ../rules/rounds { Round }
 import ../rules/samples { Sketch, bakers_errand, write_out }
 import ../rules/strip { Strip, send }
-import ../rules/village { Item, Kind }
+import ../rules/village { Item, Kind, Person, Place }
 import ../words/follies { explanation }
 import ../words/phrases { capitalized, card_text, clock, fact_text, loan_text, spot_text }
 import ../words/script { Line, script_of }
@@ -46,6 +47,31 @@ test "the page shows eight loans, where one thing is owed to two people" {
   errand = write_out(orders.map(order => Sketch.card(order)))
   expect send(errand, mornings[0]).goods.loans.size == 8
   check_page(errand, 0)
+}
+
+test "the pictures show who and what was dealt to each place" {
+  set_time_limit(120s)
+  tour: List<Place> = [:cottage, :dairy, :parsonage, :green, :pond]
+  tab = open_and_send(write_out(tour.map(place => Sketch.card(:go(place)))))
+  go_to_round(tab, "42")
+  tab.click("Send Pim out")
+  for index, morning in Round.of(42).mornings {
+    open_morning(tab, index + 1)
+    goods = morning.goods_at_dawn()
+    for at, place in tour {
+      panel = ".comic li:nth-child({at + 2}):has([data-place={place.name}])"
+      there = Person.all.filter(it => morning.place_of(it, 7 * 60 + 10 * (at + 1)) == place)
+      expect tab.count(css("{panel} [data-person]:not([data-person=pim])")) == there.size
+      expect there.all(person => tab.count(css("{panel} [data-person={person.name}]")) == 1)
+      for item in [Item.baker_eggs, :bowl, :goat, :spectacles] {
+        spot = goods.spot_of(item)
+        is_worn = item == :spectacles and spot == :kept_by(:quill) and there.has(:quill)
+        is_shown = is_worn or spot == :carried or spot == :lying(place)
+        expect tab.count(css("{panel} [data-thing={item.kind.name}]"))
+          == if is_shown { 1 } else { 0 }
+      }
+    }
+  }
 }
 
 fn check_page(errand: Errand, index: Int) {

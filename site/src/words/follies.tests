@@ -4,6 +4,7 @@ import ../rules/goods { Spot }
 import ../rules/helpers { Draft, in_order }
 import ../rules/mornings { Morning, deadline, mornings }
 import ../rules/plan { Ware }
+import ../rules/rounds { Round, RoundNumber }
 import ../rules/samples { Sketch, write_out }
 import ../rules/strip { Strip, send }
 import ../rules/village { Item, Person }
@@ -11,6 +12,10 @@ import ./script { script_of }
 
 test "the reason beside each blamed card is true of that card, and of how it went" (draft: Draft) {
   check_blame(draft.errand())
+}
+
+test "the reasons are as true in any round" (number: RoundNumber, draft: Draft) {
+  check_blame(draft.errand(), number)
 }
 
 test "the blame is right in a full errand, whose last group had no card left to go in it" {
@@ -53,8 +58,8 @@ test "whoever is handed the thing that they want is glad of it" {
   }
 }
 
-fn check_blame(errand: Errand) {
-  for morning in mornings {
+fn check_blame(errand: Errand, round: RoundNumber = 1) {
+  for morning in Round.of(round).mornings {
     strip = send(errand, morning)
     for at, panel in strip.panels {
       :absurd(folly, culprit) = panel.event else continue
