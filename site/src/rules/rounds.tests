@@ -172,3 +172,9 @@ test "the rounds are the ones that players already have" {
   troubles = dealt_mornings().map(troubles_of).join("\n")
   expect codec.hex(sha256.sha256(troubles))[..16] == "c53e6ffa421c0904"
 }
+
+test "the rounds have the titles, forecasts and weather that players already have" {
+  set_time_limit(120s)
+  lines = dealt_mornings().map(it => "{it.title} / {it.forecast} / {it.weather.name}")
+  expect codec.hex(sha256.sha256(lines.join("\n")))[..16] == "28bfa2f8ab13c3f0"
+}
