@@ -1,5 +1,5 @@
 // The cards that get a neighbor's attention. Each function returns whether its card worked.
-import ./events { Folly }
+import ./events { Event, Folly }
 import ./mornings { deadline }
 import ./outing { Outing }
 import ./village { Kind, Person }
@@ -60,10 +60,11 @@ pub fn knock(edit outing: Outing) -> Bool {
   if outing.host() is some(host) { return greet(edit outing, host) }
 
   absence = outing.morning.absence_of(resident) else panic("whoever isn't absent is at home")
-  if absence is :over_at(place) {
-    outing.hear(:is_at(:person(resident), place), :note_from(resident), :read_note(absence))
-  } else {
-    outing.show(:read_note(absence))
+  note = Event.read_note(absence)
+  match absence {
+    :over_at(place) => outing.hear(:is_at(:person(resident), place), :note_from(resident), note)
+    :back_at(time) => outing.hear(:is_due_home(resident, time), :note_from(resident), note)
+    :in_town => outing.show(note)
   }
 
   false

@@ -54,9 +54,12 @@ pub type Folly =
   | kept_butter
   | stranded(after_failure: Bool)
 
-// A rumor, a request, or a note that says where to find someone.
+// A rumor, a request, or a note that says where to find someone or when they'll be back.
 pub spec fn Event.tells_news(self) -> Bool {
-  self is :heard_rumor(_, _) | :greeted(_, some(_)) | :refused(_, _) | :read_note(:over_at(_))
+  self is :heard_rumor(_, _)
+    | :greeted(_, some(_))
+    | :refused(_, _)
+    | :read_note(:over_at(_) | :back_at(_))
 }
 
 // One moment of a morning, as it stood when the event was over.
@@ -95,6 +98,8 @@ pub spec fn Panel.teaches(self, fact: Fact) -> Bool {
       and (@event == :greeted(teller, kind) or @event == :refused(teller, kind))
     (:note_from(writer), :is_at(:person(person), place)) =>
       @place == writer.home and person == writer and @event == :read_note(:over_at(place))
+    (:note_from(writer), :is_due_home(person, time)) =>
+      @place == writer.home and person == writer and @event == :read_note(:back_at(time))
     else => false
   }
 }

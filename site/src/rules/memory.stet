@@ -5,7 +5,12 @@ import ./village { Kind, Person, Place }
 // A thing counts as being at a place only while it's lying there for anyone to pick up.
 pub type Subject = person(Person) | thing(Kind)
 
-pub type News = is_at(Subject, Place) | is_not_at(Subject, Place) | wants(Person, Kind)
+pub type News =
+  | is_at(Subject, Place)
+  | is_not_at(Subject, Place)
+  | wants(Person, Kind)
+  | is_due_home(Person, time: Int)
+
 pub type Source = own_eyes | told_by(Person) | note_from(Person)
 pub data Fact { news: News, source: Source }
 
@@ -106,7 +111,7 @@ spec fn is_plain_to_see(news: News, here: Place, in_sight: [Subject]) -> Bool {
   match news {
     :is_at(subject, place) => place == here and in_sight.has(subject)
     :is_not_at(subject, place) => place == here and not in_sight.has(subject)
-    :wants(_, _) => false
+    :wants(_, _) | :is_due_home(_, _) => false
   }
 }
 

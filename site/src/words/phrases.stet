@@ -65,6 +65,7 @@ pub fn fact_text(fact: Fact) -> Text {
     :is_at(subject, place) => "{subject_label(subject)} {was(subject)} {place.at}"
     :is_not_at(subject, place) => "{subject_label(subject)} {was(subject)}n’t {place.at} now"
     :wants(person, kind) => "{if person == :pell { "she" } else { "he" }} wanted {kind.label}"
+    :is_due_home(person, time) => "{person.label} would be back at {clock(time)}"
   }
 
   match fact.source {
@@ -91,6 +92,9 @@ expect fact_text(Fact { news: :is_not_at(:thing(:goat), :green), source: :own_ey
 
 expect fact_text(Fact { news: :wants(:pell, :bowl), source: :told_by(:pell) })
   == "Mrs. Pell said that she wanted the bowl."
+
+expect fact_text(Fact { news: :is_due_home(:dunn, 8 * 60 + 30), source: :note_from(:dunn) })
+  == "A note said that Farmer Dunn would be back at 8:30."
 
 // A thing can be owed to someone who isn't its owner.
 expect loan_text(Loan { item: :bowl, lender: :quill }) == "Bowl to Parson Quill"

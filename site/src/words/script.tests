@@ -159,6 +159,8 @@ test "on the fourth morning, Farmer Dunn is back when his note says" {
   strip = send(errand, mornings[3])
   expect lines_at(strip, "7:15").has(:pim("“Back at 8:00.”"))
   expect lines_at(strip, "8:00").has(:caption("45 minutes later, Farmer Dunn appears."))
+  expect strip.memory.facts.map(fact_text)
+    .has("A note said that Farmer Dunn would be back at 8:00.")
 }
 
 test "the bird doesn't move in by ten if he's stranded after it" {
@@ -376,12 +378,14 @@ fn read_note(text: Str, panel: Panel, morning: Morning) -> Fact? {
     return Fact { news: :is_at(:person(writer), place_in(text)), source: :note_from(writer) }
   }
 
-  back = if text == "“Gone to town all day.”" { deadline + 1 } else { time_in(text) }
+  is_in_town = text == "“Gone to town all day.”"
+  back = if is_in_town { deadline + 1 } else { time_in(text) }
   for time in start_time..=deadline {
     expect morning.place_of(writer, time) == if time >= back { some(panel.place) } else { none }
   }
 
-  none
+  if is_in_town { return none }
+  Fact { news: :is_due_home(writer, back), source: :note_from(writer) }
 }
 
 fn time_in(note: Str) -> Int {
