@@ -5,7 +5,7 @@ import ./outing { Outing }
 import ./village { Kind, Person }
 
 pub const helping_minutes = 30
-pub const longest_wait = 60
+pub const usual_wait = 60
 
 // Returns the person who is here and free to talk. With nobody there, he talks anyway, as `folly`.
 pub fn listener(edit outing: Outing, folly: Folly) -> Person? {
@@ -73,8 +73,14 @@ pub fn knock(edit outing: Outing) -> Bool {
 pub fn wait(edit outing: Outing) -> Bool {
   claim identical(outing.goods, (old outing).goods)
 
+  // Only a note that he has read keeps him for longer, and only if it can come true by ten.
+  patience = match outing.memory.homecoming_at(outing.place) {
+    some(back) if back <= deadline => max(usual_wait, back - outing.time)
+    else => usual_wait
+  }
+
   var minutes = 0
-  while minutes < longest_wait and outing.time < deadline and not has_free_host(outing) {
+  while minutes < patience and outing.time < deadline and not has_free_host(outing) {
     outing.spend(5)
     minutes += 5
   }

@@ -8,6 +8,14 @@ import ./village { Kind, Person, Place }
 
 pub fn in_order(orders: [Order]) -> Errand { write_out(orders.map(order => Sketch.card(order))) }
 
+pub fn one_of(orders: [Order]) -> Sketch { :try_each(orders.map(order => Sketch.card(order))) }
+
+// He calls at a door, tries each way to be let in, does his business and takes the butter home.
+pub fn butter_run(door: Place, tries: [Order], business: [Order]) -> Errand {
+  rest = business + [Order.go(:bakery), :hand_over(:named(:butter))]
+  write_out([Sketch.card(:go(door)), one_of(tries)] + rest.map(order => Sketch.card(order)))
+}
+
 // These make errands that get somewhere. Cards picked at random would seldom reach any butter.
 pub type Trip =
   | bowl_for_butter

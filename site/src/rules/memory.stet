@@ -90,6 +90,15 @@ pub fn Memory.last_request(self) -> Kind? {
   kind
 }
 
+// When he has read that whoever lives at this place will be back.
+pub fn Memory.homecoming_at(self, place: Place) -> Int? {
+  for fact in reverse @facts {
+    if fact.news is :is_due_home(person, time) and person.home == place { return time }
+  }
+
+  none
+}
+
 // What he knows, with each fact listed once. That's where he last learned it, since order matters.
 pub fn Memory.digest(self) -> List<Fact> {
   var facts = List<Fact>()

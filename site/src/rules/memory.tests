@@ -66,4 +66,7 @@ test "a digest has each fact once, and a reader of it would act just as he does"
   expect Set.of(reader.facts) == Set.of(facts) and reader.facts.size == Set.of(facts).size
   expect reader.last_request() == memory.last_request()
   for subject in subjects { expect reader.lead_to(subject) == memory.lead_to(subject) }
+  for place in Place.all {
+    expect reader.homecoming_at(place) == memory.homecoming_at(place)
+  }
 }

@@ -70,7 +70,7 @@ test "a busy neighbor has time for him once he has helped, and not if he only wa
   expect helpful.did_work and helpful.outing.time == 7 * 60 + 45
 }
 
-test "he waits until someone comes, but for no more than an hour" {
+test "with no note to go by, he waits until someone comes, but for no more than an hour" {
   expect trial(4, [:go(:dairy), :wait]).outing.time == 8 * 60
   expect trial(4, [:go(:dairy), :wait]).did_work
   expect trial(3, [:go(:dairy), :wait]).ending() == (false, :waited(60, none))

@@ -1,5 +1,5 @@
 // The baker's hint for a dealt morning: whose butter to go for, and how to get past each obstacle.
-import ../rules/calling { longest_wait }
+import ../rules/calling { usual_wait }
 import ../rules/mornings { Morning, start_time }
 import ../rules/outing { walking_minutes }
 import ../rules/troubles { neighbors }
@@ -77,7 +77,7 @@ fn way_to_meet(person: Person, morning: Morning, was_just_named: Bool = false) -
     ]
     :back_at(time) => {
       var way: List<Text> = ["{name} is out until {clock(time)}, so wait {door}."]
-      if time > start_time + walking_minutes + longest_wait {
+      if time > start_time + walking_minutes + usual_wait {
         way.push("A wait lasts only an hour, so have a second to fall back on.")
       }
 

@@ -1,6 +1,6 @@
 import ../rules/errand { Errand }
 import ../rules/goods { Goods, Loan, Spot }
-import ../rules/helpers { Draft, dealt_mornings, in_order }
+import ../rules/helpers { Draft, dealt_mornings, in_order, one_of }
 import ../rules/memory { Fact }
 import ../rules/mornings { Morning, Rumor, deadline, mornings, start_time }
 import ../rules/obey { obey }
@@ -19,8 +19,6 @@ const hand_butter = Order.hand_over(:named(:butter))
 fn lines_at(strip: Strip, time: Str) -> List<Line> {
   strip.panels.filter(panel => clock(panel.time) == time).flat_map(script_of)
 }
-
-fn one_of(orders: [Order]) -> Sketch { :try_each(orders.map(order => Sketch.card(order))) }
 
 fn absurd_times(strip: Strip) -> List<Text> {
   strip.panels.filter(panel => panel.culprit() is not none).map(panel => clock(panel.time))

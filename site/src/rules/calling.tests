@@ -1,0 +1,143 @@
+import ../words/phrases { clock }
+import ../words/script { Line, script_of }
+import ./errand { Errand }
+import ./goods { Loan }
+import ./helpers { butter_run, one_of }
+import ./mornings { Morning, mornings }
+import ./plan { Order }
+import ./rounds { Round, RoundNumber }
+import ./samples { bakers_errand, write_out }
+import ./strip { Strip, send }
+import ./village { Place }
+
+const dairy_errand = butter_run(:dairy, [:knock, :wait], [:swap(:eggs)])
+
+fn morning_of(round: RoundNumber, number: Int) -> Morning { Round.of(round).mornings[number - 1] }
+
+// When each card with this order ended, how it went, and the caption that it began with.
+fn endings(order: Order, errand: Errand, morning: Morning) -> List<Text> {
+  strip = send(errand, morning)
+  errand.cards.filter(card => card.face == :order(order)).map(card => {
+    panels = strip.panels.filter(panel => panel.card == card.id)
+    last = panels.last() else return "untried"
+    verdict = if strip.verdict(errand, card) == true { "works" } else { "fails" }
+    ending = "{verdict} at {clock(last.time)}"
+    if script_of(panels[0])[0] is :caption(text) { "{ending}: {text}" } else { ending }
+  })
+}
+
+fn star_time(strip: Strip) -> Text? {
+  if strip.grade() == :perfect { strip.delivery_time().map(clock) } else { none }
+}
+
+test "one Wait lasts until Farmer Dunn is back, as his note said" {
+  morning = morning_of(42, 2)
+  expect endings(:knock, dairy_errand, morning) == ["fails at 7:15: No answer, but a note:"]
+  expect endings(:wait, dairy_errand, morning)
+    == ["works at 8:30: 75 minutes later, Farmer Dunn appears."]
+  expect endings(:swap(:eggs), dairy_errand, morning) == ["works at 8:35"]
+  expect star_time(send(dairy_errand, morning)) == "8:50"
+}
+
+test "a second Wait is never tried after a long one" {
+  errand = butter_run(:dairy, [:knock, :wait, :wait], [:swap(:eggs)])
+  expect endings(:wait, errand, morning_of(42, 2))
+    == ["works at 8:30: 75 minutes later, Farmer Dunn appears.", "untried"]
+  expect star_time(send(errand, morning_of(42, 2))) == "8:50"
+}
+
+test "after a long wait, Mrs. Pell asks for her bowl" {
+  errand = butter_run(:cottage, [:knock, :wait], [:hand_over(:named(:bowl)), :borrow(:butter)])
+  expect endings(:wait, errand, morning_of(8, 1))
+    == ["works at 8:30: 75 minutes later, Mrs. Pell appears."]
+  strip = send(errand, morning_of(8, 1))
+  expect script_of(strip.panels[4])
+    == [Line.pim("Good morning!"), :reply("Not a thing will I lend until my bowl comes home.")]
+  expect star_time(strip) == "8:55"
+  expect strip.goods.loans == [Loan { item: :pell_butter, lender: :pell }]
+}
+
+test "after a long wait, the parson lends his butter" {
+  errand = butter_run(:parsonage, [:knock, :wait], [:borrow(:butter)])
+  expect endings(:wait, errand, morning_of(32, 2))
+    == ["works at 8:30: 75 minutes later, Parson Quill appears."]
+  strip = send(errand, morning_of(32, 2))
+  expect star_time(strip) == "8:50"
+  expect strip.goods.loans
+    == [Loan { item: :bowl, lender: :pell }, Loan { item: :quill_butter, lender: :quill }]
+}
+
+test "a wait ends early if the note's time comes within the hour" {
+  expect endings(:wait, dairy_errand, morning_of(1, 4))
+    == ["works at 8:00: 45 minutes later, Farmer Dunn appears."]
+  expect star_time(send(dairy_errand, morning_of(1, 4))) == "8:20"
+}
+
+test "he gives up after an hour on someone who is in town or by the pond" {
+  morning = each(morning_of(1, 3), morning_of(42, 8))
+  expect endings(:wait, dairy_errand, morning) == ["fails at 8:15: 60 minutes pass. Nobody comes."]
+}
+
+test "watching a busy neighbor for an hour is absurd" {
+  expect endings(:wait, dairy_errand, morning_of(42, 5))
+    == ["fails at 8:15: He waits, watching Farmer Dunn closely."]
+  expect send(dairy_errand, morning_of(42, 5)).panels[3].event is :absurd(:watched_chore(:dunn), _)
+}
+
+test "the note on one door doesn't keep him waiting anywhere else" {
+  errand = write_out([
+    :card(:go(:dairy)),
+    one_of([:knock, :shrug]),
+    :card(:go(each(Place.green, :cottage))),
+    one_of([:wait, :shrug]),
+    :card(:go(:bakery)),
+  ])
+  expect endings(:wait, errand, morning_of(42, 2))
+    == ["fails at 8:25: 60 minutes pass. Nobody comes."]
+  strip = send(errand, morning_of(42, 2))
+  expect strip.panels.last().map(end => (clock(end.time), end.place)) == ("8:35", Place.bakery)
+  expect strip.grade() == :no_butter and strip.culprits().is_empty()
+}
+
+test "until he has read the note, he can't tell a neighbor who is due back from one in town" {
+  errand = butter_run(:dairy, [:wait], [:swap(:eggs)])
+  due = morning_of(42, 2)
+  expect endings(:wait, errand, due) == ["fails at 8:10: 60 minutes pass. Nobody comes."]
+
+  // That's as far as the end of the wait. He's then stranded there, and sees who has come by ten.
+  in_town = Morning { ..due, absences: [(:dunn, :in_town)] }
+  expect send(errand, due).panels[..3] == send(errand, in_town).panels[..3]
+}
+
+test "he goes by this door's note after he has been away and read another" {
+  morning = Morning {
+    ..mornings[3],
+    absences: [(:pell, :back_at(9 * 60)), (:dunn, :back_at(9 * 60 + 30))],
+  }
+
+  errand = write_out([
+    :card(:go(:dairy)),
+    one_of([:knock, :go(:cottage)]),
+    one_of([:knock, :go(:dairy)]),
+    :card(:wait),
+  ])
+  expect endings(:wait, errand, morning)
+    == ["works at 9:30: 110 minutes later, Farmer Dunn appears."]
+}
+
+test "he waits for someone who is due at ten, but only an hour for someone who is due later" {
+  (back, ending) = each(
+    (10 * 60, "works at 10:00: 165 minutes later, Farmer Dunn appears."),
+    (10 * 60 + 5, "fails at 8:15: 60 minutes pass. Nobody comes."),
+  )
+  morning = Morning { ..mornings[3], absences: [(:dunn, :back_at(back))] }
+  expect endings(:wait, dairy_errand, morning) == [ending]
+}
+
+test "round 42 is as it was, and so is how each answer fares there" {
+  round = Round.of(42)
+  expect round.mornings[1].title == "The Last Pat in the Village" and round.answer.cards.size == 63
+  expect round.mornings.all(morning => send(round.answer, morning).grade() == :perfect)
+  expect star_time(send(round.answer, round.mornings[1])) == "9:45"
+  expect round.mornings.count(morning => send(bakers_errand, morning).grade() == :perfect) == 6
+}
