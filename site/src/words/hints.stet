@@ -75,13 +75,11 @@ fn way_to_meet(person: Person, morning: Morning, was_just_named: Bool = false) -
     :over_at(place) => [
       "{name} is {place.at}, so knock {door} to read the note, and go and find {them}.",
     ]
-    :back_at(time) => {
-      var way: List<Text> = ["{name} is out until {clock(time)}, so wait {door}."]
-      if time > start_time + walking_minutes + usual_wait {
-        way.push("A wait lasts only an hour, so have a second to fall back on.")
-      }
-
-      way
-    }
+    // Pim may be there over an hour too soon, and waits that long only if he has read the note.
+    :back_at(time) if time > start_time + walking_minutes + usual_wait => [
+      "{name} is out until {clock(time)}, so knock {door} to read the note.",
+      "If the knock fails, wait.",
+    ]
+    :back_at(time) => ["{name} is out until {clock(time)}, so wait {door}."]
   }
 }

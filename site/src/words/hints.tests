@@ -3,6 +3,7 @@ import ../rules/errand { Errand }
 import ../rules/helpers { dealt_mornings, keepers_of }
 import ../rules/mornings { Rumor, deadline, mornings }
 import ../rules/plan { Order }
+import ../rules/rounds { Round }
 import ../rules/samples { Sketch, write_out }
 import ../rules/strip { send }
 import ../rules/village { Place }
@@ -34,6 +35,13 @@ test "the longest kind of hint has every obstacle, in the order that Pim meets t
       + "Parson Quill is by the pond, so knock at the parsonage to read the note, and go and find him. "
       + "Hand over the goat, and then borrow the eggs. "
       + "Farmer Dunn is busy, so lend a hand at the dairy. Then swap the eggs."
+}
+
+test "a hint for a long wait has him read the note, and then wait once" {
+  expect Round.of(42).mornings[1].hint
+    == "Farmer Dunn has butter to swap for eggs. "
+      + "He is out until 8:30, so knock at the dairy to read the note. If the knock fails, wait. "
+      + "Then swap the eggs."
 }
 
 test "there's no hint when the only butter is in town, or there are no eggs to swap for it" {
@@ -95,17 +103,18 @@ fn errand_from_hint(morning: Morning) -> Errand {
         route.go(place_named(door))
         route.add(:help)
       }
-      [_, name, "is", "out", "until", time, "so", "wait", _, "the", door] => {
+      [_, name, "is", "out", "until", time, "so", "wait" | "knock", _, "the", door, ..] => {
         back = List
           .filled_by(deadline, at => at)
           .first_where(at => morning.place_of(person_named(name), at) == place_named(door))
         expect back.map(clock) == time
         route.go(place_named(door))
-        route.add(:wait)
+        route.add(if words[7] == "knock" { :knock } else { :wait })
+        expect words[11..].join(" ") == if words[7] == "knock" { "to read the note" } else { "" }
       }
-      ["a", "wait", "lasts", "only", "an", "hour", "so", "have", "a", "second", ..] => {
-        expect route.steps.pop() == Sketch.card(:wait)
-        route.steps.push(:try_each([:card(:wait), :card(:wait)]))
+      ["if", "the", "knock", "fails", "wait"] => {
+        expect route.steps.pop() == Sketch.card(:knock)
+        route.steps.push(:try_each([:card(:knock), :card(:wait)]))
       }
       [_, name, "is", _, "the", place, "so", "knock", _, "the", door, "to", "read", ..] => {
         expect morning.place_of(person_named(name), start_time) == place_named(place)
