@@ -72,6 +72,34 @@ pub fn knock(edit outing: Outing) -> Bool {
 
 pub fn wait(edit outing: Outing) -> Bool {
   claim identical(outing.goods, (old outing).goods)
+  spec start = (old outing).time
+  spec door = (old outing).place
+
+  // He waits for over an hour only at a door whose note he has read.
+  claim if outing.time > start + 60 {
+    any fact in (old outing).memory.facts {
+      fact.news is :is_due_home(person, _) and person.home == door
+    }
+  }
+
+  // Nor does he do so in vain, or for a tick of the clock too long.
+  claim if outing.time > start + 60 {
+    any person: Person {
+      person.home == door
+        and outing.morning.place_of(person, outing.time) == door
+        and outing.morning.place_of(person, outing.time - 5) is none
+    }
+  }
+
+  // He doesn't give up before the time on that note, if it's ten or earlier.
+  claim every fact in (old outing).memory.facts {
+    if fact.news is :is_due_home(person, back) and person.home == door and back <= deadline {
+      result or outing.time >= back
+    }
+  }
+
+  // Ten o'clock cuts any wait short.
+  claim outing.time == start or outing.time - 5 < deadline
 
   // Only a note that he has read keeps him for longer, and only if it can come true by ten.
   patience = match outing.memory.homecoming_at(outing.place) {
@@ -81,6 +109,9 @@ pub fn wait(edit outing: Outing) -> Bool {
 
   var minutes = 0
   while minutes < patience and outing.time < deadline and not has_free_host(outing) {
+    invariant outing.time == start + minutes and minutes % 5 == 0 and 0 <= minutes < patience + 5
+    invariant minutes == 0 or outing.time - 5 < deadline
+
     outing.spend(5)
     minutes += 5
   }

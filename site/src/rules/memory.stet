@@ -92,6 +92,16 @@ pub fn Memory.last_request(self) -> Kind? {
 
 // When he has read that whoever lives at this place will be back.
 pub fn Memory.homecoming_at(self, place: Place) -> Int? {
+  claim if result is some(time) {
+    any fact in @facts {
+      fact.news is :is_due_home(person, due) and person.home == place and due == time
+    }
+  }
+
+  claim every fact in @facts {
+    if fact.news is :is_due_home(person, _) and person.home == place { result is not none }
+  }
+
   for fact in reverse @facts {
     if fact.news is :is_due_home(person, time) and person.home == place { return time }
   }

@@ -22,11 +22,20 @@ pub type Outing {
 }
   // Whatever he knows, a panel of this morning shows him seeing it or being told it.
   claim is_learned_in(@memory, @panels)
+  // If he expects someone home, it's at the time that they really come.
+  claim has_true_homecomings(@memory, @morning)
   // No object leaves the village or turns up in it, even for one panel.
   claim every panel in @panels { panel.goods.has_same_objects(@goods) }
   // Nobody is left short of a thing without a loan to show for it, and Farmer Dunn lends nothing.
   claim every panel in @panels { @goods.accounts_for(panel.goods) }
   claim every loan in @goods.loans { loan.lender != :dunn }
+
+spec fn has_true_homecomings(memory: Memory, morning: Morning) -> Bool {
+  opaque
+  every fact in memory.facts {
+    if fact.news is :is_due_home(person, time) { morning.absence_of(person) == :back_at(time) }
+  }
+}
 
 pub fn Outing.new(morning: Morning) -> Outing {
   var outing = Outing { morning, goods: morning.goods_at_dawn(), memory: Memory() }
@@ -118,6 +127,9 @@ pub fn Outing.hear(edit self, news: News, source: Source, event: Event) {
   }
 
   proved require @panel(event).teaches(Fact { news, source })
+  proved require if news is :is_due_home(person, time) {
+    @morning.absence_of(person) == :back_at(time)
+  }
 
   // What the panel says is now the latest thing that he knows.
   claim @memory.facts.last() == Fact { news, source }
