@@ -2,7 +2,7 @@ import ../words/phrases { clock }
 import ../words/script { Line, script_of }
 import ./errand { Errand }
 import ./goods { Loan }
-import ./helpers { butter_run, one_of }
+import ./helpers { butter_run, dealt_mornings, one_of }
 import ./mornings { Morning, mornings }
 import ./plan { Order }
 import ./rounds { Round, RoundNumber }
@@ -140,4 +140,55 @@ test "round 42 is as it was, and so is how each answer fares there" {
   expect round.mornings.all(morning => send(round.answer, morning).grade() == :perfect)
   expect star_time(send(round.answer, round.mornings[1])) == "9:45"
   expect round.mornings.count(morning => send(bakers_errand, morning).grade() == :perfect) == 6
+}
+
+// When a wait that began at `start` should end, and whether it should work.
+fn plain_wait(morning: Morning, place: Place, start: Int, has_knocked: Bool) -> (Int, Bool) {
+  end = min(start + 60, 10 * 60)
+  for person in Person.all {
+    match morning.absence_of(person) {
+      none if person.home == place and morning.chore_of(person) is none => return (start, true)
+      some(:over_at(haunt)) if haunt == place => return (start, true)
+      some(:back_at(back)) if person.home == place and (has_knocked or back <= end) =>
+        return (max(start, back), true)
+      else => {}
+    }
+  }
+
+  (end, false)
+}
+
+test "every wait goes as the rules say, wherever and whenever it's begun" {
+  set_time_limit(120s)
+  for morning in mornings + dealt_mornings(last: 10) {
+    for place in Place.all {
+      for has_knocked in [false, true] {
+        for idling in 0..160 by 5 {
+          var outing = Outing(morning)
+          outing.card = 1
+          outing.spend(idling)
+          outing.walk_to(place, :walked)
+          if has_knocked { _ = knock(edit outing) }
+          (start, shown) = (outing.time, outing.panels.size)
+          did_work = wait(edit outing)
+          expect (outing.time, did_work) == plain_wait(morning, place, start, has_knocked)
+          is_busy = morning.chores.any(entry => entry.0.home == place)
+          expect outing.panels[shown..].any(panel => panel.culprit() is not none) == is_busy
+        }
+      }
+    }
+  }
+}
+
+test "in every round, a knock and one Wait get him to each neighbor who is due back" {
+  set_time_limit(120s)
+  for morning in dealt_mornings() {
+    for (person, absence) in morning.absences {
+      :back_at(back) = absence else continue
+      strip = send(butter_run(person.home, [:knock, :wait], []), morning)
+      expect strip.panels[3].event == :waited(back - (7 * 60 + 15), person)
+      expect strip.panels[4].event is :greeted(host, _) and host == person
+      expect strip.panels[4].time == back and strip.results.values()[..3] == [true, false, true]
+    }
+  }
 }

@@ -1,5 +1,6 @@
 import test_tabs { css, open_tab, role }
-import ../helpers { open_morning, pick, scoreboard, shape, slip }
+import ../helpers { go_to_round, open_and_send, open_morning, pick, scoreboard, shape, slip }
+import ../rules/helpers as rule_helpers { butter_run }
 
 with test_tabs
 
@@ -97,4 +98,24 @@ test "the card that's highlighted can be an earlier one than he was obeying" {
   expect tab.texts(css(".comic .verdict")).join("") == "✓✓✓✓✓✓✗"
   expect tab.texts(css(".loans li"))
     == ["Butter to Mrs. Pell (inside the goat)", "Goat to Parson Quill (with Pim)"]
+}
+
+test "the Wait card says that it lasts until a note's time, and the comic shows that it does" {
+  tab = open_and_send(butter_run(:dairy, [:knock, :wait], [:swap(:eggs)]))
+  tab.click(slip(4))
+  expect tab.texts(css(".card-tools p")) == [
+    "He waits for up to an hour, or until the time on this door’s note if he has knocked and read "
+      + "it. Fails if nobody is free to talk by then.",
+  ]
+
+  go_to_round(tab, "42")
+  tab.click("Send Pim out")
+  open_morning(tab, 2)
+  expect tab.texts(css(".stamp")) == ["Butter at 8:50"]
+  expect tab.texts(css(".comic time")).join(" ") == "7:00 7:10 7:15 8:30 8:30 8:35 8:45 8:50 8:50"
+  expect tab.texts(css(".comic .verdict")).join("") == "✓✗✓✓✓✓"
+  expect tab.is_visible("75 minutes later, Farmer Dunn appears.")
+  expect tab.is_visible("A note said that Farmer Dunn would be back at 8:30.")
+  tab.click("Ask the baker for a hint")
+  expect tab.has_text(css("details p"), "until 8:30, so knock at the dairy to read the note.")
 }
