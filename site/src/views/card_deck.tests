@@ -104,8 +104,8 @@ test "the Wait card says that it lasts until a note's time, and the comic shows 
   tab = open_and_send(butter_run(:dairy, [:knock, :wait], [:swap(:eggs)]))
   tab.click(slip(4))
   expect tab.texts(css(".card-tools p")) == [
-    "He waits for up to an hour, or until the time on this door’s note if he has knocked and read "
-      + "it. Fails if nobody is free to talk by then.",
+    "He waits up to an hour, or till the time on this door’s note if he has knocked. "
+      + "Fails if nobody is free by then.",
   ]
 
   go_to_round(tab, "42")

@@ -43,7 +43,7 @@ pub const piles: List<Pile> = [
   },
   Pile {
     faces: [:order(:wait)],
-    meaning: "He waits for up to an hour, or until the time on this door’s note if he has knocked and read it. Fails if nobody is free to talk by then.",
+    meaning: "He waits up to an hour, or till the time on this door’s note if he has knocked. Fails if nobody is free by then.",
   },
   Pile {
     faces: [:order(:ask_news)],
