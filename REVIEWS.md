@@ -55,3 +55,44 @@ README.md describes each of these, so they look deliberate.
 - **May a caption show a wait in vain of over an hour?** In round 1, morning 3, Go to the dairy;
   [Swap the eggs for butter; Wait for someone] gives "70 minutes pass. Nobody comes." Ten of those
   were spent on the cow, but it reads as breaking TICKET.md's first "Must hold".
+
+## 2027-01-08, a second look, of 348dd1b
+
+The code is the same as above, so those three bugs are still open.
+
+**Tried.** In Chromium, where the first review didn't look: dark mode, high contrast, large and
+small fonts, a phone on its side and at 320 pixels, scrolling 63 cards by finger, blocked storage,
+the Back button after another tab's edits, Ctrl+Z after the focused button has gone, keys in
+mid-drag, and the open account across sendings and rounds. Some 1,200 random edits, drags, folds
+and undos all agreed with a separate model of the errand. In the 400 mornings of rounds 2 to 41, a
+walk around the village had nobody and nothing cropped out of a panel. I also tried the goat with
+butter, things left with her, a thing lent back and forth, and hints taken word for word. No panic
+turned up, nor any wrong star or loan.
+
+### Bug
+
+**4. With a dark high-contrast theme, the card beside each absurdity can't be read.**
+- Input: have Chromium emulate `forced-colors: active` and `prefers-color-scheme: dark`, which
+  stands in for Windows' dark contrast themes. Send the first draft, and open morning 2.
+- Right: "Hand over the bowl" beside the first absurdity, and "Borrow the butter" beside the other
+  two. SPEC.md asks for the instruction that caused any absurdity to be highlighted beside it.
+- Seen: each is a solid black bar on a yellow card. The two culprits aren't highlighted on the desk
+  either. With a light contrast theme the words can be read, but the desk still has no highlight.
+  Plain dark mode is fine. I didn't try Windows itself.
+
+### For the owner to decide
+
+- **Should a hint say that the knock will fail?** TICKET.md says that doing just what a dealt hint
+  says earns the star. Round 2, morning 7 says "knock at the cottage to read the note, and go and
+  find her". Go to the dairy; Fetch the bowl; Go to Mrs. Pell's cottage; Knock; Go and find Mrs.
+  Pell strands Pim at 7:25, with no butter. It takes [Knock; Go and find Mrs. Pell], which the test
+  of hints supplies by itself. 128 of those 400 hints are worded so, while a hint for a long wait
+  does say "If the knock fails".
+- **Should round 1's last hint name every step?** README.md promises that only of dealt hints. It
+  says "Find the parson, fetch his goat, borrow his eggs". But "Go and find" fails with "no idea"
+  unless Pim has knocked at the parsonage, and the eggs are refused unless the goat is handed over.
+  It mentions neither, and each leaves him stranded.
+- **May Undo forget?** The dialogs say that it brings your errand back "until you leave the page",
+  but it keeps 1,000 steps, even in one tab. Add two cards to the first draft, copy the baker's
+  errand, add a Never mind, and move that up and down 500 times. Undo then stops at 38 cards, and
+  the nine are gone. Few players would go back so far, but a cure for bug 1 could cover this too.
