@@ -14,18 +14,15 @@ Saved is Json
 // serial number, which never is. These are kept by id.
 pub data Version { errand: Errand, serials: Map<Int, Int> }
 
-// Undo would erase whatever another tab has just written, so that clears the history. It clears
-// the selection too, and counts every card as new, since any id may now be another card's.
 live store =
-  storage.slot("errand", Saved { errand: first_draft }, on.outside_change: start_afresh())
+  storage.slot("errand", Saved { errand: first_draft }, on.outside_change: follow_other_tab())
 
+pub var version = Version { errand: @store.value.errand, serials: Map() }
 var history = undo.History<Version>.new()
-var serials = Map<Int, Int>()
 var last_serial = 0
 var selected_id: Int? = none
 
-pub live errand = @store.value.errand
-pub live version = Version { errand: @errand, serials: @serials }
+pub live errand = @version.errand
 pub live selected = @errand.card(@selected_id)
 pub live is_full = @errand.cards.size >= max_cards
 pub live can_undo = @history.can_undo()
@@ -34,45 +31,48 @@ pub live can_redo = @history.can_redo()
 // The next edit ends this, even if there's no room to save it over the damaged text.
 pub live is_save_unreadable = @store.is_unreadable and not @store.has_failed
 
-fn start_afresh() {
-  @history.clear()
-  @selected_id = none
-  for id in 1..=max_cards { count_as_new(id) }
-}
-
-fn count_as_new(id: Int) {
-  @last_serial += 1
-  @serials[id] = @last_serial
-}
-
 // Whether the very card that had this id then is on the desk now, with the same words.
 pub fn still_has(earlier: Version, id: Int) -> Bool {
   @errand.card(id)?.face == earlier.errand.card(id)?.face
-    and @serials.get(id) == earlier.serials.get(id)
+    and @version.serials.get(id) == earlier.serials.get(id)
+}
+
+// Every change, from this tab or another, is one step of Undo.
+fn step_to(changed: Errand, is_all_new: Bool) {
+  @history.record(@version)
+  for card in changed.cards {
+    if is_all_new or @errand.card(card.id) is none {
+      @last_serial += 1
+      @version.serials[card.id] = @last_serial
+    }
+  }
+
+  @version.errand = changed
+}
+
+// This clears the selection, and counts every card as new, since any id may now be another card's.
+fn follow_other_tab() {
+  if @store.value.errand.is_same_as(@errand) { return }
+  step_to(@store.value.errand, is_all_new: true)
+  @selected_id = none
 }
 
 // A frozen tab misses other tabs' saves. If this one has, it shows the newer errand and returns
-// false, since the change was meant for cards that may have gone.
-fn write(changed: Errand) -> Bool {
+// true. The caller then drops its change, which was meant for cards that may have gone.
+fn catch_up() -> Bool {
   seen = copy @errand
-  was_written = @store.change(it => {
-    if it.errand != seen { return false }
-    it.errand = changed
-    true
-  })
-
-  if not was_written { start_afresh() }
-  was_written
+  @store.read_again()
+  @errand != seen
 }
+
+fn write() { @store.set(Saved { errand: @errand }) }
 
 fn save(changed: Errand, is_all_new: Bool = false) -> ignorable Bool {
   if changed.is_same_as(@errand) { return true }
-  @history.record(@version)
-  for card in changed.cards {
-    if is_all_new or @errand.card(card.id) is none { count_as_new(card.id) }
-  }
-
-  write(changed)
+  if catch_up() { return false }
+  step_to(changed, is_all_new)
+  write()
+  true
 }
 
 pub fn select(id: Int?) { @selected_id = id }
@@ -117,15 +117,9 @@ pub fn replace_errand(other: Errand) {
 }
 
 pub fn undo_change() {
-  var earlier = copy @version
-  if @history.undo(edit earlier) { restore(earlier) }
+  if not catch_up() and @history.undo(edit @version) { write() }
 }
 
 pub fn redo_change() {
-  var later = copy @version
-  if @history.redo(edit later) { restore(later) }
-}
-
-fn restore(other: Version) {
-  if write(other.errand) { @serials = other.serials }
+  if not catch_up() and @history.redo(edit @version) { write() }
 }

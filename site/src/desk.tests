@@ -1,6 +1,6 @@
 import random
 import test_tabs { BrowserTab, css, open_tab, role }
-import ./helpers { copy_answer, saved_text }
+import ./helpers { copy_answer, open_and_send, saved_text }
 import ./rules/samples { Sketch, write_out }
 
 with test_tabs
@@ -44,6 +44,29 @@ test "Undo brings my errand back after a clearing of the desk that this tab miss
   // The Knock that was dropped left no step.
   tab.click("Undo")
   expect count(tab) == "8 cards"
+}
+
+test "another tab's save of the same errand is no step, even if it's stored in another order" {
+  tab = open_tab("/")
+  tab.click(role(:button, "Knock"))
+  tab.click("Undo")
+  cards = first_draft.cards
+  reordered = Errand.from_stand_in(cards[1..5] + [cards[0]] + cards[5..]) else panic("not a tree")
+  tab.store(:local, "errand", saved_text(reordered), is_heard: each(false, true))
+  expect tab.is_disabled("Undo")
+  tab.click("Redo")
+  expect count(tab) == "8 cards"
+  tab.click("Undo")
+  expect count(tab) == "7 cards" and tab.is_disabled("Undo")
+}
+
+test "a culprit is found again once Undo has taken back another tab's change" {
+  tab = open_and_send(write_out([:card(:go(:pond))]))
+  tab.store(:local, "errand", saved_text(write_out([:card(:go(:pond)), :card(:shrug)])))
+  expect not tab.is_visible("Find this card")
+  tab.click("Undo")
+  tab.click(role(:button, "Knock"))
+  expect tab.is_visible("Find this card")
 }
 
 // A plain model of one tab. Every errand here is a row of Never minds, so its size tells it apart.

@@ -294,7 +294,7 @@ test "one moved card is worth asking about, and Escape leaves the desk just as i
   expect shape(tab) == first_shape and tab.is_disabled("Undo")
 }
 
-test "two tabs share the errand, and neither can undo the other's work" {
+test "two tabs share the errand, and either can undo the other's work" {
   (one, other) = (open_tab("/"), open_tab("/"))
   one.click(slip(7))
   other.click(slip(6))
@@ -302,7 +302,9 @@ test "two tabs share the errand, and neither can undo the other's work" {
   expect not other.is_visible("Remove")
   other.click(slip(6))
   other.click("Remove")
-  expect shape(one) == "1 -2 --3 --4 --5" and one.is_disabled("Undo")
+  expect shape(one) == "1 -2 --3 --4 --5"
+  one.click("Undo")
+  expect shape(one) == "1 -2 --3 --4 --5 6" and shape(other) == "1 -2 --3 --4 --5 6"
 }
 
 // A tab that the browser has frozen isn't told of another tab's saves.
@@ -347,14 +349,21 @@ fn open_midway() -> BrowserTab {
 test "no change is saved over an errand that the player hasn't seen, which is shown instead" {
   set_time_limit(120s)
   tab = open_midway()
+  seen = shape(tab)
   newer = write_out(List.filled(9, Sketch.card(:help)))
   save_unheard(tab, newer)
   make(tab, Change.all[each(0..8)])
   expect tab.stored(:local, "errand") == saved_text(newer)
   expect shape(tab) == "1 2 3 4 5 6 7 8 9"
-  expect tab.is_disabled("Undo") and tab.is_disabled("Redo") and not tab.is_visible("Remove")
+  expect tab.is_disabled("Redo") and not tab.is_visible("Remove")
   make(tab, :add)
   expect shape(tab) == "1 2 3 4 5 6 7 8 9 10"
+  for cards in ["1 2 3 4 5 6 7 8 9", seen, first_shape] {
+    make(tab, :undo)
+    expect shape(tab) == cards
+  }
+
+  expect tab.is_disabled("Undo")
 }
 
 test "the errand can still be written while it can't be saved" {
