@@ -75,7 +75,6 @@ async function openTab(sendToBrowser, url) {
     }, label),
   };
 
-  await tab.send("Emulation.setDeviceMetricsOverride", { width: 1280, height: 1600, deviceScaleFactor: 1, mobile: false });
   await tab.waitFor(() => Boolean(document.querySelector("#desk")));
   return tab;
 }
@@ -85,7 +84,7 @@ export async function inChromium(steps) {
   const server = await serveSite();
   const profile = await mkdtemp(join(tmpdir(), "butter-"));
   const flags = ["--headless", "--remote-debugging-pipe", `--user-data-dir=${profile}`];
-  if (process.getuid?.() === 0) flags.push("--no-sandbox"); // Chromium has no sandbox for root.
+  if (process.env.STET_NO_BROWSER_SANDBOX === "1") flags.push("--no-sandbox");
   const chromium = spawn(process.env.CHROME_PATH || process.env.CHROME || "chromium", flags, {
     stdio: ["ignore", "ignore", "ignore", "pipe", "pipe"],
     timeout: 300_000,

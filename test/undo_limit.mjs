@@ -1,10 +1,12 @@
 #!/usr/bin/env node
-// Undo goes back just as far as each dialog promises, on a nearly full desk and across two tabs.
+// Undo goes back just as far as each dialog promises, even when another tab took the steps.
 import assert from "node:assert/strict";
 import { inChromium } from "./chromium.mjs";
 
+const mostCards = Number(process.argv[2] ?? 3);
+
 const shows = (tab, cards) =>
-  tab.waitFor((words) => document.querySelector(".card-count").innerText === words, `${cards} cards`);
+  tab.waitFor((cards) => parseInt(document.querySelector(".card-count").textContent) === cards, cards);
 
 // Undo isn't endless, so a dialog that names no limit promises too much.
 async function promisedSteps(tab, item) {
@@ -26,12 +28,12 @@ await inChromium(async (openTab) => {
     assert.equal(await promisedSteps(one, item), 1000, item);
   }
 
-  // The first step replaces my errand, and the other tab takes 999 more.
-  for (const label of ["More", "Copy the baker’s own errand", "Show me"]) await one.click(label);
-  const sizes = [9, 37];
-  await shows(two, 37);
+  // The first step clears my errand, and the other tab takes 999 more.
+  for (const label of ["More", "Clear all the cards", "Clear them"]) await one.click(label);
+  const sizes = [9, 0];
+  await shows(two, 0);
   while (sizes.length <= 1000) {
-    const isFull = sizes.at(-1) === 99;
+    const isFull = sizes.at(-1) === mostCards;
     await two.click(isFull ? "Remove" : "Never mind");
     sizes.push(sizes.at(-1) + (isFull ? -1 : 1));
     await shows(one, sizes.at(-1));

@@ -7,6 +7,8 @@ import ./rules/errand { Errand, Face, max_cards }
 import ./rules/plan { Mode }
 import ./rules/samples { first_draft }
 
+pub const undo_steps = 1000
+
 data Saved { errand: Errand }
 Saved is Json
 
@@ -18,7 +20,7 @@ live store =
   storage.slot("errand", Saved { errand: first_draft }, on.outside_change: follow_other_tab())
 
 pub var version = Version { errand: @store.value.errand, serials: Map() }
-var history = undo.History<Version>.new()
+var history = undo.History<Version>.new(max_steps: undo_steps)
 var last_serial = 0
 var selected_id: Int? = none
 

@@ -65,10 +65,13 @@ view MoreMenu() {
   </menus.Menu>
 }
 
+const undo_limit =
+  "Undo keeps the last {desk.undo_steps.with_commas()} steps, until you leave the page."
+
 action start_over(errand: Errand, question: Text, accept: Text) {
   skip if running
 
-  detail = "Your errand will be gone, though Undo brings it back until you leave the page."
+  detail = "Your errand will be gone, though Undo can bring it back. {undo_limit}"
   if desk.has_nothing_to_lose()
       or await dialog.confirm(question, detail: detail, accept: accept, is_destructive: true) {
     desk.replace_errand(errand)
@@ -78,7 +81,7 @@ action start_over(errand: Errand, question: Text, accept: Text) {
 action offer_answer() {
   skip if running
 
-  detail = "The baker’s errand solves all ten mornings. It replaces yours, which Undo brings back until you leave the page."
+  detail = "The baker’s errand solves all ten mornings. It replaces yours, which Undo can bring back. {undo_limit}"
   if await dialog.confirm("See the answer?", detail: detail, accept: "Show me") {
     desk.replace_errand(book.round.answer)
   }
