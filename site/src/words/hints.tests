@@ -1,6 +1,6 @@
 // These read a hint as a player would, check what it says, and write the errand that it describes.
 import ../rules/errand { Errand }
-import ../rules/helpers { dealt_mornings, keepers_of }
+import ../rules/helpers { dealt_mornings, keepers_of, one_of }
 import ../rules/mornings { Rumor, deadline, mornings }
 import ../rules/plan { Order }
 import ../rules/rounds { Round }
@@ -42,6 +42,52 @@ test "a hint for a long wait has him read the note, and then wait once" {
     == "Farmer Dunn has butter to swap for eggs. "
       + "He is out until 8:30, so knock at the dairy to read the note. If the knock fails, wait. "
       + "Then swap the eggs."
+}
+
+fn cards(orders: [Order]) -> List<Sketch> { orders.map(order => Sketch.card(order)) }
+
+// He takes the steps before the door, finds the neighbor if the knock fails, and does his business.
+fn star_time(morning: Morning, before: [Order], person: Person, business: [Order]) -> Text? {
+  call = [Sketch.card(:go(person.home)), one_of([:knock, :find(person)])]
+  go_home = cards([:go(:bakery), :hand_over(:named(:butter))])
+  strip = send(write_out(cards(before) + call + cards(business) + go_home), morning)
+  if strip.grade() == :perfect { strip.delivery_time().map(clock) } else { none }
+}
+
+const bowl_for_butter: List<Order> = [:hand_over(:named(:bowl)), :borrow(:butter)]
+
+test "a hint makes finding a neighbor what to do if the knock fails" {
+  morning = Round.of(2).mornings[6]
+  expect morning.hint.contains(
+    "knock at the cottage to read the note. If the knock fails, go and find her."
+  )
+  expect star_time(morning, [:go(:dairy), :fetch(:named(:bowl))], :pell, bowl_for_butter) == "8:00"
+}
+
+test "a hint leads to a swap by the pond" {
+  morning = Round.of(42).mornings[7]
+  expect morning.hint
+    == "Farmer Dunn has butter to swap for eggs. "
+      + "He is by the pond, so knock at the dairy to read the note. "
+      + "If the knock fails, go and find him. Then swap the eggs."
+  expect star_time(morning, [], :dunn, [:swap(:eggs)]) == "7:45"
+}
+
+test "round 1's seventh hint makes finding Mrs. Pell what to do if the knock fails" {
+  expect mornings[6].hint
+    == "When he knocks, he reads the note on her door. If the knock fails, he can go and find her."
+  expect star_time(mornings[6], [], :pell, bowl_for_butter) == "7:50"
+}
+
+test "round 1's last hint has the knock at the parsonage, and the goat handed over" {
+  expect mornings[9].hint
+    == "Help Farmer Dunn and get his news. Knock at the parsonage. "
+      + "If the knock fails, go and find the parson. Fetch his goat and hand her over. "
+      + "Then borrow his eggs and go back to swap them. There’s no time to wait about."
+  business: List<Order> = [
+    :fetch(:named(:goat)), :hand_over(:named(:goat)), :borrow(:eggs), :go(:dairy), :swap(:eggs),
+  ]
+  expect star_time(mornings[9], [:go(:dairy), :help, :ask_news], :quill, business) == "9:10"
 }
 
 test "there's no hint when the only butter is in town, or there are no eggs to swap for it" {
