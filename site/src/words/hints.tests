@@ -18,6 +18,15 @@ test "every hint is true, and doing just what it says earns a star with that nei
   }
 }
 
+test "in any round, a hint that sends Pim to find a neighbor says to do so if the knock fails" {
+  set_time_limit(120s)
+  for morning in mornings + dealt_mornings() {
+    for sentence in morning.hint.lower_ascii().split('.') {
+      if sentence.contains("find") { expect sentence.trim().starts_with("if the knock fails,") }
+    }
+  }
+}
+
 test "the longest kind of hint has every obstacle, in the order that Pim meets them" {
   morning = Morning {
     ..mornings[9],
@@ -99,6 +108,12 @@ data Route { steps: List<Sketch> = [], place: Place = :bakery }
 
 fn Route.add(edit self, order: Order) { @steps.push(:card(order)) }
 
+// Only "If the knock fails" makes a group, so a card has no fallback that the words don't give.
+fn Route.add_after_failed_knock(edit self, order: Order) {
+  expect @steps.pop() == Sketch.card(:knock)
+  @steps.push(one_of([:knock, order]))
+}
+
 fn Route.go(edit self, place: Place) {
   if place != @place { @add(:go(place)) }
   @place = place
@@ -106,6 +121,7 @@ fn Route.go(edit self, place: Place) {
 
 fn errand_from_hint(morning: Morning) -> Errand {
   var route = Route {}, sought: Kind? = none, before = List<Text>()
+  var away: (Person, Place)? = none
   goods = morning.goods_at_dawn()
   text = morning.hint.lower_ascii().replace("mrs.", "mrs").replace(",", "").replace("’s", "")
   for sentence in text.split('.') {
@@ -158,16 +174,22 @@ fn errand_from_hint(morning: Morning) -> Errand {
         route.add(if words[7] == "knock" { :knock } else { :wait })
         expect words[11..].join(" ") == if words[7] == "knock" { "to read the note" } else { "" }
       }
-      ["if", "the", "knock", "fails", "wait"] => {
-        expect route.steps.pop() == Sketch.card(:knock)
-        route.steps.push(:try_each([:card(:knock), :card(:wait)]))
+      ["if", "the", "knock", "fails", "wait"] => route.add_after_failed_knock(:wait)
+      ["if", "the", "knock", "fails", "go", "and", "find", them] => {
+        (person, place) = away.take() else panic("nobody is away")
+        expect them == if person == :pell { "her" } else { "him" }
+        route.add_after_failed_knock(:find(person))
+        route.place = place
       }
       [_, name, "is", _, "the", place, "so", "knock", _, "the", door, "to", "read", ..] => {
         expect morning.place_of(person_named(name), start_time) == place_named(place)
-        expect sentence.ends_with(if name == "pell" { "find her" } else { "find him" })
         route.go(place_named(door))
-        route.steps.push(:try_each([:card(:knock), :card(:find(person_named(name)))]))
-        route.place = place_named(place)
+        route.add(:knock)
+        away = (person_named(name), place_named(place))
+        if words[15..].join(" ").starts_with("and go and find") {
+          route.add(:find(person_named(name)))
+          route.place = place_named(place)
+        }
       }
       ["hand", "over", "the", price, "and", "then", "borrow", "the", kind] => {
         route.add(:hand_over(:named(kind_named(price))))
