@@ -141,7 +141,7 @@ pub const mornings: List<Morning> = [
   Morning {
     title: "Market Day",
     forecast: "Farmer Dunn is in town, and Mrs. Pell has taken her butter out with her.",
-    hint: "When he knocks, he reads the note on her door. After that he can go and find her.",
+    hint: "When he knocks, he reads the note on her door. If the knock fails, he can go and find her.",
     weather: :rosy,
     items: [pell_has_butter],
     absences: [(:pell, :over_at(:green)), (:dunn, :in_town)],
@@ -170,7 +170,7 @@ pub const mornings: List<Morning> = [
   Morning {
     title: "Everything at Once",
     forecast: "No eggs, no Mrs. Pell, a busy dairy and a parson out hunting for his goat. Also rain.",
-    hint: "Help Farmer Dunn and get his news. Find the parson, fetch his goat, borrow his eggs and go back to swap them. There’s no time to wait about.",
+    hint: "Help Farmer Dunn and get his news. Knock at the parsonage. If the knock fails, go and find the parson. Fetch his goat and hand her over. Then borrow his eggs and go back to swap them. There’s no time to wait about.",
     weather: :rainy,
     items: [dunn_has_butter, quill_has_eggs, bakery_has_no_eggs, (:goat, :lying(:green))],
     absences: [(:pell, :in_town), (:quill, :over_at(:pond))],

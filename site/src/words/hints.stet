@@ -12,7 +12,7 @@ pub fn hint_for(morning: Morning) -> Text? {
   (try ways.min_by(way => way.size)).join(" ")
 }
 
-// Each way is a list of sentences, in the order that Pim would need them.
+// Each way is a list of things to explain, in the order that Pim would need them.
 fn way_to_butter(person: Person, morning: Morning) -> List<Text>? {
   if person != :dunn { return way_to_borrow(:butter, person, morning) }
   if not morning.has_at_dawn(:dunn, :butter) { return none }
@@ -73,7 +73,8 @@ fn way_to_meet(person: Person, morning: Morning, was_just_named: Bool = false) -
   match absence {
     :in_town => none
     :over_at(place) => [
-      "{name} is {place.at}, so knock {door} to read the note, and go and find {them}.",
+      "{name} is {place.at}, so knock {door} to read the note. "
+        + "If the knock fails, go and find {them}.",
     ]
     // Pim may be there over an hour too soon, and waits that long only if he has read the note.
     :back_at(time) if time > start_time + walking_minutes + usual_wait => [

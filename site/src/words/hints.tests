@@ -41,7 +41,8 @@ test "the longest kind of hint has every obstacle, in the order that Pim meets t
       + "Parson Quill has eggs to lend, but wants the goat first. "
       + "Go and look on the green, and fetch the goat from there. "
       + "Don’t trust the baker’s news. Farmer Dunn’s news is sound. "
-      + "Parson Quill is by the pond, so knock at the parsonage to read the note, and go and find him. "
+      + "Parson Quill is by the pond, so knock at the parsonage to read the note. "
+      + "If the knock fails, go and find him. "
       + "Hand over the goat, and then borrow the eggs. "
       + "Farmer Dunn is busy, so lend a hand at the dairy. Then swap the eggs."
 }
@@ -183,13 +184,10 @@ fn errand_from_hint(morning: Morning) -> Errand {
       }
       [_, name, "is", _, "the", place, "so", "knock", _, "the", door, "to", "read", ..] => {
         expect morning.place_of(person_named(name), start_time) == place_named(place)
+        expect words[13..].join(" ") == "the note"
         route.go(place_named(door))
         route.add(:knock)
         away = (person_named(name), place_named(place))
-        if words[15..].join(" ").starts_with("and go and find") {
-          route.add(:find(person_named(name)))
-          route.place = place_named(place)
-        }
       }
       ["hand", "over", "the", price, "and", "then", "borrow", "the", kind] => {
         route.add(:hand_over(:named(kind_named(price))))
