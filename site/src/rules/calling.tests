@@ -1,3 +1,4 @@
+import ../art/staging { staging_of }
 import ../words/phrases { clock }
 import ../words/script { Line, script_of }
 import ./errand { Errand }
@@ -6,7 +7,7 @@ import ./helpers { butter_run, dealt_mornings, one_of }
 import ./mornings { Morning, mornings }
 import ./plan { Order }
 import ./rounds { Round, RoundNumber }
-import ./samples { bakers_errand, write_out }
+import ./samples { Sketch, bakers_errand, write_out }
 import ./strip { Strip, send }
 import ./village { Place }
 
@@ -140,6 +141,62 @@ test "round 42 is as it was, and so is how each answer fares there" {
   expect round.mornings.all(morning => send(round.answer, morning).grade() == :perfect)
   expect star_time(send(round.answer, round.mornings[1])) == "9:45"
   expect round.mornings.count(morning => send(bakers_errand, morning).grade() == :perfect) == 6
+}
+
+// When and where the comic first draws someone.
+fn first_drawn(person: Person, strip: Strip) -> Text? {
+  panel =
+    try strip.panels.first_where(it => it.host == person and staging_of(it.event).shot != :close)
+  "{clock(panel.time)} {panel.place.at}"
+}
+
+// He interviews the parson's door, and the parson is back at 7:30 in round 2, morning 1.
+fn interview_errand(fallbacks: [Order], afterward: [Order] = []) -> Errand {
+  call = [Sketch.card(:go(:parsonage)), one_of([Order.knock, :ask_news] + fallbacks)]
+  write_out(call + (afterward + [Order.go(:bakery)]).map(order => Sketch.card(order)))
+}
+
+fn end_of(strip: Strip) -> (Text, Place)? {
+  strip.panels.last().map(end => (clock(end.time), end.place))
+}
+
+test "the comic shows a neighbor who comes home while Pim waits for the door to answer" {
+  errand = interview_errand([:shrug])
+  strip = send(errand, morning_of(2, 1))
+  expect first_drawn(:quill, strip) == "7:30 at the parsonage"
+  expect strip.results.values() == [true, false, false, true, true]
+  expect strip.culprits().map(id => errand.card(id)?.face) == [some(:order(:ask_news))]
+  expect end_of(strip) == ("7:40", Place.bakery)
+}
+
+test "the first card that looks for a neighbor who has just come home finds him" {
+  errand = interview_errand([:find(:quill), :find(:quill)])
+  expect endings(:find(:quill), errand, morning_of(2, 1)) == ["works at 7:30", "untried"]
+}
+
+test "he has seen who came home, even if his next card leads him away" {
+  errand = interview_errand([:go(:green)], afterward: [:find(:quill)])
+  strip = send(errand, morning_of(2, 1))
+  expect first_drawn(:quill, strip) == "7:30 at the parsonage"
+  expect endings(:go(:green), errand, morning_of(2, 1)) == ["works at 7:40: Off to the green."]
+  expect endings(:find(:quill), errand, morning_of(2, 1)) == ["works at 7:50"]
+  expect end_of(strip) == ("8:00", Place.bakery)
+}
+
+test "he finds Farmer Dunn, who comes home during a third talk with the cow" {
+  tries: List<Order> = [:knock, :swap(:eggs), :borrow(:butter), :ask_news, :find(:dunn)]
+  errand = butter_run(:dairy, tries, [:swap(:eggs)])
+  expect endings(:find(:dunn), errand, mornings[3]) == ["works at 8:00"]
+  strip = send(errand, mornings[3])
+  expect strip.delivery_time().map(clock) == "8:20" and strip.culprits().size == 3
+}
+
+test "he still has no idea where to look for Farmer Dunn before he's back" {
+  tries = one_of([:knock, :ask_news, :find(:dunn), :shrug])
+  errand = write_out([:card(:go(:dairy)), tries, :card(:go(:bakery))])
+  expect endings(:find(:dunn), errand, mornings[3]) == ["fails at 7:30"]
+  strip = send(errand, mornings[3])
+  expect strip.panels[4].event == :no_idea(:person(:dunn)) and first_drawn(:dunn, strip) is none
 }
 
 // When a wait that began at `start` should end, and whether it should work.

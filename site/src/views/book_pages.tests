@@ -3,7 +3,7 @@ import random
 import test_tabs { BrowserTab, css, in_row }
 import ../helpers { go_to_round, open_and_send, open_morning, shape }
 import ../rules/errand { Errand }
-import ../rules/helpers as drafts { Draft, Part, Trip }
+import ../rules/helpers as drafts { Draft, Part, Trip, one_of }
 import ../rules/mornings { mornings }
 import ../rules/plan { Order }
 import ../rules/rounds { Round }
@@ -72,6 +72,18 @@ test "the pictures show who and what was dealt to each place" {
       }
     }
   }
+}
+
+test "the parson, whom Pim is said to have seen come home, is drawn" {
+  call = one_of([:knock, :ask_news, :shrug])
+  tab = open_and_send(write_out([:card(:go(:parsonage)), call, :card(:go(:bakery))]))
+  tab.click("Next round")
+  tab.click("Send Pim out")
+  expect tab.texts(css(".facts li")).has("He saw that Parson Quill was at the parsonage.")
+  drawn = ".comic li:has([data-person=quill]):has([data-place=parsonage])"
+  expect tab.texts(css("{drawn} time")) == ["7:30"]
+  expect tab.texts(css("{drawn} .verdict")) == ["✗"]
+  expect tab.texts(css(".absurd mark")) == ["Ask for news"]
 }
 
 fn check_page(errand: Errand, index: Int) {
