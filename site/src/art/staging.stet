@@ -16,6 +16,8 @@ pub data Staging {
 }
 
 pub fn staging_of(event: Event) -> Staging {
+  claim (result.shot == :close) == event.is_close_up()
+
   match event {
     :set_off => Staging { host_pose: :knocking }
     :walked | :walked_back | :followed_lead(_, _) => Staging { pose: :walking, shot: :wide }

@@ -135,6 +135,7 @@ pub fn wait(edit outing: Outing) -> Bool {
 fn has_free_host(outing: Outing) -> Bool { outing.host() is not none and outing.chore() is none }
 
 pub fn help(edit outing: Outing) -> Bool {
+  proved require outing.is_caught_up()
   claim identical(outing.goods, (old outing).goods)
 
   (some(host), some(chore)) = (outing.host(), outing.chore()) else {

@@ -35,6 +35,8 @@ pub fn borrow(edit outing: Outing, kind: Kind) -> Bool {
 }
 
 pub fn swap(edit outing: Outing, kind: Kind) -> Bool {
+  proved require outing.is_caught_up()
+
   // Farmer Dunn parts with butter only for eggs out of Pim's basket.
   claim if result {
     (old outing).carried(:eggs) is some(eggs) and outing.goods.spot_of(eggs) == :kept_by(:dunn)
@@ -70,6 +72,7 @@ spec fn due(goods: Goods, kind: Kind, host: Person?) -> Item? {
 
 // This works whenever he has the thing, since the card doesn't say who is to get it.
 pub fn hand_over(edit outing: Outing, kind: Kind) -> Bool {
+  proved require outing.is_caught_up()
   claim result == ((old outing).carried(kind) is not none)
 
   // Butter is never an absurd gift to someone who is owed a pat that he has with him.
@@ -145,6 +148,8 @@ fn abandon(edit outing: Outing, item: Item) {
 
 // Finds a thing in his basket, or shows that he has none.
 fn take_out(edit outing: Outing, kind: Kind) -> Item? {
+  proved require outing.is_caught_up()
+
   item = outing.carried(kind)
   if item is none { outing.show(:has_none(kind)) }
   item

@@ -62,6 +62,16 @@ pub spec fn Event.tells_news(self) -> Bool {
     | :read_note(:over_at(_) | :back_at(_))
 }
 
+// A close-up shows Pim alone, whoever else is there.
+pub spec fn Event.is_close_up(self) -> Bool {
+  self is :has_already(_)
+    | :no_idea(_)
+    | :nothing_requested
+    | :has_none(_)
+    | :no_help_needed
+    | :shrugged
+}
+
 // One moment of a morning, as it stood when the event was over.
 pub data Panel {
   event: Event,
@@ -101,6 +111,12 @@ pub spec fn Panel.teaches(self, fact: Fact) -> Bool {
     (:note_from(writer), :is_due_home(person, time)) =>
       @place == writer.home and person == writer and @event == :read_note(:back_at(time))
     else => false
+  }
+}
+
+pub spec fn is_drawn_in(person: Person, place: Place, panels: [Panel]) -> Bool {
+  any panel in panels {
+    panel.host == person and panel.place == place and not panel.event.is_close_up()
   }
 }
 

@@ -24,6 +24,10 @@ spec fn destination(order: Order, memory: Memory) -> Place? {
 
 // Returns whether the card worked.
 pub fn obey(edit outing: Outing, instruction: Instruction) -> Bool {
+  // He starts and ends each card having looked at whoever is with him.
+  proved require outing.is_caught_up()
+  claim outing.is_caught_up() by { cases instruction.order }
+
   // No card gets a loan forgotten while its lender is still without the thing.
   claim every loan in (old outing).goods.loans {
     outing.goods.loans.has(loan) or outing.goods.spot_of(loan.item) == :kept_by(loan.lender)
@@ -107,6 +111,8 @@ pub fn obey(edit outing: Outing, instruction: Instruction) -> Bool {
 
 // Works out which thing a card means, or shows that he can't.
 fn meaning_of(edit outing: Outing, ware: Ware) -> Kind? {
+  proved require outing.is_caught_up()
+
   if ware is :named(kind) { return kind }
   request = outing.memory.last_request()
   if request is none { outing.show(:nothing_requested) }

@@ -1,5 +1,5 @@
 // A morning in progress, and the few things that the apprentice can do to it.
-import ./events { Event, Folly, Panel, is_learned_in }
+import ./events { Event, Folly, Panel, is_drawn_in, is_learned_in }
 import ./goods { Goods, Spot }
 import ./memory { Fact, Memory, News, Source, Subject }
 import ./mornings { Chore, Morning, start_time }
@@ -22,6 +22,8 @@ pub type Outing {
 }
   // Whatever he knows, a panel of this morning shows him seeing it or being told it.
   claim is_learned_in(@memory, @panels)
+  // Nobody is there only in a close-up, which would leave them out.
+  claim draws_every_host(@panels)
   // If he expects someone home, it's at the time that they really come.
   claim has_true_homecomings(@memory, @morning)
   // No object leaves the village or turns up in it, even for one panel.
@@ -29,6 +31,13 @@ pub type Outing {
   // Nobody is left short of a thing without a loan to show for it, and Farmer Dunn lends nothing.
   claim every panel in @panels { @goods.accounts_for(panel.goods) }
   claim every loan in @goods.loans { loan.lender != :dunn }
+
+spec fn draws_every_host(panels: [Panel]) -> Bool {
+  opaque
+  every panel in panels {
+    if panel.host is some(host) { is_drawn_in(host, panel.place, panels) }
+  }
+}
 
 spec fn has_true_homecomings(memory: Memory, morning: Morning) -> Bool {
   opaque
@@ -46,6 +55,11 @@ pub fn Outing.new(morning: Morning) -> Outing {
 // The person who is where he is.
 pub fn Outing.host(self) -> Person? {
   Person.all.first_where(person => @morning.place_of(person, @time) == @place)
+}
+
+// Nobody has come or gone since the latest panel, which is when he last looked about him.
+pub spec fn Outing.is_caught_up(self) -> Bool {
+  @panels.last() is some(panel) and panel.place == @place and panel.host == @host()
 }
 
 // What that person is busy with.
@@ -95,6 +109,8 @@ fn Outing.panel(self, event: Event) -> Panel {
 
 // He sees what's in the panel just when the reader does.
 fn Outing.add_panel(edit self, event: Event) {
+  proved require not event.is_close_up() or @is_caught_up()
+
   spec panel = @panel(event)
   in_sight = @in_sight()
   prove every subject: Subject { in_sight.has(subject) == panel.pictures(subject) }
@@ -106,6 +122,7 @@ fn Outing.add_panel(edit self, event: Event) {
 pub fn Outing.show(edit self, event: Event) {
   // News has to go through `hear`, so that the reader is never told what Pim isn't.
   proved require not event.tells_news()
+  proved require not event.is_close_up() or @is_caught_up()
 
   @add_panel(event)
 }
@@ -177,7 +194,7 @@ pub fn Outing.borrow(edit self, item: Item, lender: Person) {
 
 // Shows the journey as `event`. If the goat comes too, she eats a pat of his butter.
 pub fn Outing.walk_to(edit self, place: Place, event: Event) {
-  proved require not event.tells_news()
+  proved require not event.tells_news() and not event.is_close_up()
 
   @place = place
   @time += walking_minutes

@@ -1,6 +1,6 @@
 // Sends the apprentice through a whole morning, and keeps the story of it.
 import ./errand { Card, Errand }
-import ./events { Event, Panel, is_learned_in }
+import ./events { Event, Panel, is_drawn_in, is_learned_in }
 import ./goods { Goods }
 import ./memory { Memory }
 import ./mornings { Morning, deadline }
@@ -29,6 +29,13 @@ pub fn send(errand: Errand, morning: Morning) -> Strip {
   // All that he ends up knowing, the strip shows him seeing or being told.
   claim is_learned_in(result.memory, result.panels)
 
+  // Whoever he is said to have seen somewhere is drawn there.
+  claim every fact in result.memory.facts {
+    if fact.source == :own_eyes and fact.news is :is_at(:person(person), place) {
+      is_drawn_in(person, place, result.panels)
+    }
+  }
+
   // The morning ends with just the objects that each of its panels had.
   claim every panel in result.panels { panel.goods.has_same_objects(result.goods) }
 
@@ -49,6 +56,8 @@ spec fn is_true_record(results: Results) -> Bool {
 }
 
 fn follow(edit outing: Outing, plan: Step) -> Results {
+  proved require outing.is_caught_up()
+
   // He doesn't give up while there's time and something left to try.
   claim has_worked(plan, result) or has_failed(plan, result) or outing.time >= deadline
 
@@ -67,6 +76,7 @@ fn follow(edit outing: Outing, plan: Step) -> Results {
 fn take_turn(edit outing: Outing, plan: Step, edit results: Results, instruction: Instruction) {
   // A fallback is tried only after the choices before it have failed.
   proved require may_obey(plan, instruction, results)
+  proved require outing.is_caught_up()
   claim before obey(_, obeyed) { obeyed == instruction and not obey called }
   claim last obey returned did_work and results.get(instruction.card) == did_work
   claim every card: Int {
