@@ -40,6 +40,7 @@ pub fn staging_of(event: Event) -> Staging {
     :refused(_, _) => Staging { mood: :puzzled, host_pose: :knocking, host_mood: :cross }
     :read_note(_) => Staging { pose: :knocking, mood: :blank }
     :waited(_, _) => Staging { mood: :blank, shot: :wide }
+    :came_home(_) => Staging { mood: :blank, host_mood: :puzzled }
     :helped(_) => Staging { pose: :offering, host_pose: :cheering }
     :heard_rumor(_, _) => Staging { mood: :puzzled, host_pose: :knocking }
     :no_news(_) | :none_to_spare(_, _) => Staging {

@@ -15,6 +15,7 @@ pub fn listener(edit outing: Outing, folly: Folly) -> Person? {
   host = outing.host() else {
     outing.blunder(folly)
     outing.spend(10)  // It would be rude not to wait for the answer.
+    if outing.host() is some(neighbor) { outing.show(:came_home(neighbor)) }
     return none
   }
 
@@ -49,6 +50,7 @@ pub fn greet(edit outing: Outing, host: Person) -> Bool {
 }
 
 pub fn knock(edit outing: Outing) -> Bool {
+  claim outing.is_caught_up()
   claim identical(outing.goods, (old outing).goods)
 
   outing.spend(5)
@@ -71,6 +73,7 @@ pub fn knock(edit outing: Outing) -> Bool {
 }
 
 pub fn wait(edit outing: Outing) -> Bool {
+  claim outing.is_caught_up()
   claim identical(outing.goods, (old outing).goods)
   spec start = (old outing).time
   spec door = (old outing).place
@@ -136,6 +139,7 @@ fn has_free_host(outing: Outing) -> Bool { outing.host() is not none and outing.
 
 pub fn help(edit outing: Outing) -> Bool {
   proved require outing.is_caught_up()
+  claim outing.is_caught_up()
   claim identical(outing.goods, (old outing).goods)
 
   (some(host), some(chore)) = (outing.host(), outing.chore()) else {
@@ -150,6 +154,7 @@ pub fn help(edit outing: Outing) -> Bool {
 }
 
 pub fn ask_news(edit outing: Outing) -> Bool {
+  claim outing.is_caught_up()
   claim identical(outing.goods, (old outing).goods)
 
   host = listener(edit outing, :asked_fixture_for_news) else return false

@@ -199,6 +199,22 @@ test "he still has no idea where to look for Farmer Dunn before he's back" {
   expect strip.panels[4].event == :no_idea(:person(:dunn)) and first_drawn(:dunn, strip) is none
 }
 
+test "any card that waits for an answer shows who came home meanwhile, at once, and still fails" {
+  person = each(Person.pell, :dunn, :quill)
+  order = each(Order.ask_news, :borrow(:butter), :swap(:eggs))
+  errand = write_out([:card(:go(person.home)), one_of([order, :go(:bakery)])])
+
+  // He asks at 7:15, and gives up on an answer at 7:25.
+  for back in [7 * 60 + 20, 7 * 60 + 25, 7 * 60 + 30] {
+    strip = send(errand, Morning { ..mornings[0], absences: [(person, :back_at(back))] })
+    is_back = back <= 7 * 60 + 25
+    expect first_drawn(person, strip) == if is_back { "7:25 {person.home.at}" } else { none }
+    expect strip.memory.lead_to(:person(person))?.place == if is_back { person.home } else { none }
+    expect strip.results.values() == [true, false, true] and strip.culprits().size == 1
+    expect end_of(strip) == ("7:35", Place.bakery)
+  }
+}
+
 // When a wait that began at `start` should end, and whether it should work.
 fn plain_wait(morning: Morning, place: Place, start: Int, has_knocked: Bool) -> (Int, Bool) {
   end = min(start + 60, 10 * 60)

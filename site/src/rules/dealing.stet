@@ -6,6 +6,8 @@ import ./outing { Outing }
 import ./village { Item, Kind, Person }
 
 pub fn borrow(edit outing: Outing, kind: Kind) -> Bool {
+  claim outing.is_caught_up()
+
   // Mrs. Pell lends only after her bowl is returned.
   claim if result and outing.host() == Person.pell {
     (old outing).goods.spot_of(:bowl) == :kept_by(:pell)
@@ -36,6 +38,7 @@ pub fn borrow(edit outing: Outing, kind: Kind) -> Bool {
 
 pub fn swap(edit outing: Outing, kind: Kind) -> Bool {
   proved require outing.is_caught_up()
+  claim outing.is_caught_up()
 
   // Farmer Dunn parts with butter only for eggs out of Pim's basket.
   claim if result {
@@ -73,6 +76,7 @@ spec fn due(goods: Goods, kind: Kind, host: Person?) -> Item? {
 // This works whenever he has the thing, since the card doesn't say who is to get it.
 pub fn hand_over(edit outing: Outing, kind: Kind) -> Bool {
   proved require outing.is_caught_up()
+  claim outing.is_caught_up()
   claim result == ((old outing).carried(kind) is not none)
 
   // Butter is never an absurd gift to someone who is owed a pat that he has with him.

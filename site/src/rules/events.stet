@@ -19,6 +19,7 @@ pub type Event =
   | too_busy(Person, Chore)
   | read_note(Absence)
   | waited(minutes: Int, until: Person?)
+  | came_home(Person)
   | helped(Chore)
   | no_help_needed
   | heard_rumor(Kind, Place)

@@ -59,6 +59,7 @@ pub fn Outing.host(self) -> Person? {
 
 // Nobody has come or gone since the latest panel, which is when he last looked about him.
 pub spec fn Outing.is_caught_up(self) -> Bool {
+  opaque
   @panels.last() is some(panel) and panel.place == @place and panel.host == @host()
 }
 

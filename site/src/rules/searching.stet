@@ -4,6 +4,7 @@ import ./outing { Outing }
 import ./village { Kind, Person, Place }
 
 pub fn go(edit outing: Outing, place: Place) -> Bool {
+  claim outing.is_caught_up()
   claim outing.goods.has_no_dealings_since((old outing).goods)
 
   if place == outing.place {
@@ -52,6 +53,7 @@ pub fn find(edit outing: Outing, person: Person) -> Bool {
 // He comes back to where he started, with the thing or without it.
 pub fn fetch(edit outing: Outing, kind: Kind) -> Bool {
   proved require outing.is_caught_up()
+  claim outing.is_caught_up()
   claim outing.goods.has_no_dealings_since((old outing).goods)
   claim outing.place == (old outing).place
   claim if result { outing.carried(kind) is not none }

@@ -82,6 +82,8 @@ test "the parson, whom Pim is said to have seen come home, is drawn" {
   expect tab.texts(css(".facts li")).has("He saw that Parson Quill was at the parsonage.")
   drawn = ".comic li:has([data-person=quill]):has([data-place=parsonage])"
   expect tab.texts(css("{drawn} time")) == ["7:30"]
+  expect tab.texts(css("{drawn} .caption"))
+    == ["While he waits for an answer, Parson Quill comes home."]
   expect tab.texts(css("{drawn} .verdict")) == ["✗"]
   expect tab.texts(css(".absurd mark")) == ["Ask for news"]
 }

@@ -33,6 +33,7 @@ pub fn script_of(panel: Panel) -> List<Line> {
     :read_note(absence) => [:caption("No answer, but a note:"), :pim("“{note(absence)}”")]
     :waited(minutes, none) => [:caption("{minutes} minutes pass. Nobody comes.")]
     :waited(minutes, some(person)) => [:caption("{minutes} minutes later, {person.label} appears.")]
+    :came_home(person) => [:caption("While he waits for an answer, {person.label} comes home.")]
     :helped(:laundry) => [:caption("Half an hour of wringing."), :reply("There! Now, what is it?")]
     :helped(:cheeses) => [:caption("Half an hour of cheese."), :reply("Forty! Now, what is it?")]
     :no_help_needed => [:pim("Nobody here needs a hand. I’ll keep both.")]
