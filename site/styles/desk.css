@@ -80,6 +80,19 @@
 .slip.untried { border-style: dashed; background: none; box-shadow: none; color: var(--soft-ink); }
 .slip.culprit { border-color: var(--jam); background: var(--butter); }
 
+/* A high-contrast theme drops the page's colors, so a culprit takes the theme's highlighter. */
+@media (forced-colors: active) {
+  .card-tree .slip.culprit {
+    border-color: CanvasText;
+    outline-color: CanvasText;
+    background: Mark;
+    box-shadow: none;
+    forced-color-adjust: none;
+
+    * { color: MarkText !important; }
+  }
+}
+
 .card-tools {
   display: flex;
   flex-wrap: wrap;

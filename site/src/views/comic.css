@@ -138,6 +138,11 @@ mark {
   rotate: -3deg;
 }
 
+/* Left to itself, the browser would put the page's color behind the words, and it may be theirs. */
+@media (forced-colors: active) {
+  mark { border-color: CanvasText; background: Mark; box-shadow: none; color: MarkText; forced-color-adjust: none; }
+}
+
 @keyframes deal {
   from { opacity: 0; translate: 0 0.6rem; }
 }
