@@ -255,3 +255,23 @@ test "a sending mends a save that's damaged again while its notice is up" {
   tab.reload()
   expect notices(tab).is_empty() and open_round(tab) == "Round 2"
 }
+
+test "an open tab saves its records again when a second tab starts afresh after damage" {
+  set_time_limit(120s)
+  one = open_tab("/")
+  line = win(one, 1)
+  one.reload()
+  saved = one.stored(:local, "rounds") else panic("nothing was saved")
+  one.store(:local, "rounds", saved[..saved.size / 2])
+  two = open_tab("/")
+  two.click("Next round")
+  expect record(one) == "Record: 38 cards" and listed(two) == [line]
+  for tab in [one, two] {
+    tab.reload()
+    expect listed(tab) == ["Round 1: 38 cards"] and notices(tab) == [rounds_notice]
+    expect open_round(tab) == "Round 2"
+  }
+
+  two.click("Send Pim out")
+  expect notices(one).is_empty() and notices(two).is_empty()
+}
