@@ -1,3 +1,4 @@
+import random
 import test_tabs { BrowserTab, css, open_blank_tab, open_tab, role }
 import ./helpers { copy_answer, go_to_round, open_round, pick, scoreboard, shape, slip }
 import ./rules/rounds { Round }
@@ -274,4 +275,64 @@ test "an open tab saves its records again when a second tab starts afresh after 
 
   two.click("Send Pim out")
   expect notices(one).is_empty() and notices(two).is_empty()
+}
+
+// Reads the records off a tab that has the account open.
+fn shown_records(tab: BrowserTab) -> Map<Int, Int> {
+  var fewest = Map<Int, Int>()
+  for line in tab.texts(css(".records li")) {
+    [round, cards] = line.replace(":", "").words().list().filter_map(word => word.to_int())
+      else panic("no record in {line}")
+    fewest[round] = cards
+  }
+
+  fewest
+}
+
+fn has_as_good(later: Map<Int, Int>, earlier: Map<Int, Int>) -> Bool {
+  earlier.all((round, cards) => later.get(round) is some(now) and now <= cards)
+}
+
+test "whatever becomes of the save, an open tab keeps its records, and the next save has them" {
+  set_time_limit(120s)
+  var rng = random.new(each(0..6))
+  tabs = [open_tab("/"), open_tab("/")]
+  for tab in tabs { tab.click("Account") }
+  for _ in 0..20 {
+    at = rng.below(2)
+    tab = tabs[at]
+    var had = tabs.map(shown_records)
+    is_heard = rng.below(2) == 0
+    match rng.below(8) {
+      0 | 1 => tab.store(:local, "rounds", "damaged", is_heard: is_heard)
+      2 => tab.store(:local, "rounds", none, is_heard: is_heard)
+      3 | 4 => {
+        // A third tab knows of just one record.
+        text = saved_rounds("1", "[{1 + rng.below(4)},{30 + rng.below(9)}]")
+        tab.store(:local, "rounds", text, is_heard: is_heard)
+      }
+      5 => {
+        tab.reload()
+        tab.click("Account")
+        had[at] = Map()
+      }
+      else => {
+        tab.click("Next round")
+        newcomer = open_tab("/")
+        newcomer.click("Account")
+        expect has_as_good(shown_records(newcomer), had[at])
+        newcomer.close()
+      }
+    }
+
+    for which, open in tabs { expect has_as_good(shown_records(open), had[which]) }
+  }
+
+  had = tabs.map(shown_records)
+  go_to_round(tabs[rng.below(2)], "999")
+  for tab in tabs {
+    tab.reload()
+    tab.click("Account")
+    expect had.all(earlier => has_as_good(shown_records(tab), earlier))
+  }
 }
