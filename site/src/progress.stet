@@ -12,13 +12,13 @@ Saved is Json
 live store = storage.slot(
   "rounds",
   Saved { last_chosen: 1, records: Records() },
-  on.outside_change: restore_lost_wins(),
+  on.outside_change: pool_records(),
 )
 
-var own_wins = List<Win>()
+// The best of all that this tab has won or read. The save may lose a record, but this never does.
+pub var records = @store.value.records
 
 pub live last_chosen = @store.value.last_chosen
-pub live records = @store.value.records
 
 live is_unreadable = @store.is_unreadable and not @store.has_failed
 
@@ -34,23 +34,26 @@ fn replace_damaged_text() {
 pub fn note_choice(number: RoundNumber) {
   replace_damaged_text()
   @store.change(it => it.last_chosen = number)
+  save_records()
 }
 
 pub fn note_sending(win: Win?) {
   replace_damaged_text()
   if @is_damaged { @store.change(it => it.was_damaged = false) }
-  @own_wins.push(win else return)
-  save_wins()
+  if win is some(won) { @records.add(won) }
+  save_records()
 }
 
 // This adds to the newest records, even if this tab hasn't heard of them.
-fn save_wins() {
-  wins = copy @own_wins
-  @store.change(it => for win in wins { it.records.add(win) })
+fn save_records() {
+  known = copy @records
+  @store.change(it => it.records.add_all(known))
 }
 
-// Storage has no lock, so of two tabs that save at the same moment, one writes over the other.
-fn restore_lost_wins() {
+// Another tab's save lacks records if that tab started afresh after damage, or saved at the same
+// moment as this one, since storage has no lock. An erased save stays so until a tab next saves.
+fn pool_records() {
   saved = @store.found else return
-  if @own_wins.any(win => saved.records.is_beaten_by(win)) { save_wins() }
+  @records.add_all(saved.records)
+  if @records != saved.records { save_records() }
 }

@@ -6,7 +6,7 @@ import ./strip { send }
 
 pub type CardCount = Int where 1 <= it <= max_cards
 
-// Only `Win.of` makes one, so nothing else can set a record.
+// Other modules get one only from `Win.of`, so nothing else can set a new record.
 pub type Win { pub readonly round: RoundNumber, pub readonly cards: CardCount }
 
 pub fn Win.of(round: Round, errand: Errand) -> Win? {
@@ -27,7 +27,7 @@ pub fn Records.new() -> Records { Records { fewest: Map() } }
 
 pub fn Records.of(self, round: RoundNumber) -> CardCount? { @fewest.get(round) }
 
-pub fn Records.is_beaten_by(self, win: Win) -> Bool {
+fn Records.is_beaten_by(self, win: Win) -> Bool {
   record = @of(win.round) else return true
   win.cards < record
 }
@@ -42,6 +42,19 @@ pub fn Records.add(edit self, win: Win) {
   }
 
   if @is_beaten_by(win) { @fewest[win.round] = win.cards }
+}
+
+// Each round gets the better of the two records, or the only one.
+pub fn Records.add_all(edit self, other: Records) {
+  claim every round: RoundNumber {
+    @of(round) == match ((old self).of(round), other.of(round)) {
+      (some(mine), some(theirs)) => some(min(mine, theirs))
+      (mine, none) => mine
+      (none, theirs) => theirs
+    }
+  }
+
+  for round, cards in other.fewest { @add(Win { round, cards }) }
 }
 
 // The rounds that have records, lowest first.
