@@ -5,8 +5,15 @@ import storage
 import ./rules/records { Records, Win }
 import ./rules/rounds { RoundNumber }
 
-// `was_damaged` keeps the notice up once a damaged text has been saved over, until he's next sent.
-data Saved { last_chosen: RoundNumber, records: Records, was_damaged: Bool = false }
+data Saved {
+  last_chosen: RoundNumber,
+  records: Records,
+  // This keeps the notice up once a damaged text has been saved over, until he's next sent.
+  was_damaged: Bool = false,
+  // A slot saves over a damaged text only when its value changes, which this makes sure of.
+  repairs: Int = 0,
+}
+
 Saved is Json
 
 live store = storage.slot(
@@ -25,29 +32,24 @@ live is_unreadable = @store.is_unreadable and not @store.has_failed
 // The next sending ends this, even if there's no room to save over the damaged text.
 pub live is_damaged = @is_unreadable or @store.value.was_damaged
 
-// A slot saves over a damaged text only when its value changes, which this makes sure of.
-fn replace_damaged_text() {
-  @store.read_again()
-  if @is_unreadable { @store.change(it => it.was_damaged = true) }
-}
-
-pub fn note_choice(number: RoundNumber) {
-  replace_damaged_text()
-  @store.change(it => it.last_chosen = number)
-  save_records()
-}
+pub fn note_choice(number: RoundNumber) { save(chosen: number) }
 
 pub fn note_sending(win: Win?) {
-  replace_damaged_text()
-  if @is_damaged { @store.change(it => it.was_damaged = false) }
   if win is some(won) { @records.add(won) }
-  save_records()
+  save(ends_notice: true)
 }
 
-// This adds to the newest records, even if this tab hasn't heard of them.
-fn save_records() {
-  known = copy @records
-  @store.change(it => it.records.add_all(known))
+// This adds to the newest records, even if this tab hasn't heard of them. It writes just once,
+// since another tab that answers a first write could land on top of a second.
+fn save(chosen: RoundNumber? = none, ends_notice: Bool = false) {
+  @store.read_again()
+  (known, is_repair) = (copy @records, @is_unreadable)
+  @store.change(it => {
+    it.records.add_all(known)
+    if chosen is some(number) { it.last_chosen = number }
+    it.was_damaged = (it.was_damaged or is_repair) and not ends_notice
+    if is_repair { it.repairs += 1 }
+  })
 }
 
 // Another tab's save lacks records if that tab started afresh after damage, or saved at the same
@@ -55,5 +57,5 @@ fn save_records() {
 fn pool_records() {
   saved = @store.found else return
   @records.add_all(saved.records)
-  if @records != saved.records { save_records() }
+  if @records != saved.records { save() }
 }
