@@ -8,7 +8,7 @@ import ../words/phrases { capitalized }
 table habit(person: Person) -> Str {
   :baker => "Wants butter in her hands by ten. She packs the bowl and the eggs, if she can find them."
   :pell  => "Lends butter, but only after her blue bowl has been returned."
-  :dunn  => "Lends nothing. At his dairy, butter is swapped for eggs."
+  :dunn  => "Lends nothing, but swaps his butter for eggs."
   :quill => "Lends whatever he has, unless he has lost something and wants it found."
 }
 
