@@ -1,5 +1,8 @@
 # Reviews
 
+Nothing below is still open. The four bugs are fixed, the hints name their fallback and every step,
+and the dialogs give Undo's limit. The owner kept both rules about waiting as they are.
+
 ## 2027-01-08, of ad77fe9
 
 Square brackets are a "Try these until one works" group.
