@@ -1,6 +1,6 @@
 import ../rules/errand { Errand }
 import ../rules/events { Panel }
-import ../rules/helpers { Draft }
+import ../rules/helpers { Draft, Part }
 import ../rules/mornings { mornings }
 import ../rules/plan { Order }
 import ../rules/samples { write_out }
@@ -17,6 +17,13 @@ test "a second hand isn't needed once the chore is done" {
   check_results(errand)
 }
 
+test "asking the cow for news has failed, even if Farmer Dunn then comes home" {
+  first: List<Part> = [:trip(:bowl_for_butter), :trip(:call_at(:dairy)), :card(:ask_news)]
+  errand = Draft { first, last: [:card(:ask_news)] }.errand()
+  expect mornings.any(it => send(errand, it).panels.any(panel => panel.event == :came_home(:dunn)))
+  check_results(errand)
+}
+
 fn check_results(errand: Errand) {
   for morning in mornings {
     strip = send(errand, morning)
@@ -24,20 +31,22 @@ fn check_results(errand: Errand) {
       some(:order(order)) = errand.card(id)?.face else panic("a result isn't any order's")
       first = strip.panels.find_where(panel => panel.card == id) else panic("a card has no panel")
       shown = strip.panels.filter(panel => panel.card == id)
-      expect did_work == should_work(order, strip.panels[..first], shown[shown.size - 1])
+      expect did_work == should_work(order, strip.panels[..first], shown)
     }
   }
 }
 
-// This judges by the comic alone: the panels before the card, and the card's own last panel.
-fn should_work(order: Order, earlier: [Panel], end: Panel) -> Bool {
-  start = earlier[earlier.size - 1]
+// This judges by the comic alone: the panels before the card, and the card's own.
+fn should_work(order: Order, earlier: [Panel], shown: [Panel]) -> Bool {
+  (start, end) = (earlier[earlier.size - 1], shown[shown.size - 1])
   is_free = end.host is not none and end.chore is none
   gained = end.goods.items_at(:carried).filter(item => start.goods.spot_of(item) != :carried)
   match order {
     :go(_) | :shrug => true
     :knock => is_free and end.place is not :green | :pond
-    :wait | :ask_news => is_free
+    :wait => is_free
+    // Someone who comes home after he has asked is too late.
+    :ask_news => shown[0].host is not none and shown[0].chore is none
     :find(person) => is_free and end.host == person and end.event is not :no_idea(_)
     // The panel in which he finishes a chore still pictures it.
     :help => start.chore is not none and start.event is not :helped(_)
