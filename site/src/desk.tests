@@ -1,6 +1,6 @@
 import random
 import test_tabs { BrowserTab, css, open_tab, role }
-import ./helpers { copy_answer, open_and_send, saved_text }
+import ./helpers { copy_answer, open_and_send, pick, saved_text, slip }
 import ./rules/samples { Sketch, write_out }
 
 with test_tabs
@@ -9,6 +9,17 @@ fn count(tab: BrowserTab) -> Text { tab.texts(css(".card-count")).join("") }
 
 fn add_two_cards(tab: BrowserTab) {
   for card in ["Knock", "Lend a hand"] { tab.click(role(:button, card)) }
+}
+
+test "changing a card to what it already says is no step" {
+  tab = open_tab("/")
+  tab.click(role(:button, "Knock"))
+  tab.click("Undo")
+  tab.click(slip(3))
+  pick(tab, "Change…", "Mrs. Pell’s cottage")
+  expect tab.is_disabled("Undo")
+  tab.click("Redo")
+  expect count(tab) == "8 cards"
 }
 
 test "Undo brings my errand back from behind another tab's edits" {

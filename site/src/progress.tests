@@ -158,6 +158,18 @@ test "an errand that was saved before there were rounds opens in round 1" {
   expect tab.texts(css(".slip .words")) == ["Do all of these", "Go to the pond", "Knock"]
 }
 
+test "an earlier version's save opens with its notice of damage, until he's sent" {
+  tab = open_blank_tab()
+  tab.store(:local, "rounds", `{"last_chosen":7,"records":{"fewest":[[7,50]]},"was_damaged":true}`)
+  tab.visit("/")
+  expect open_round(tab) == "Round 7" and record(tab) == "Record: 50 cards"
+  expect notices(tab) == [rounds_notice]
+  tab.click("Send Pim out")
+  tab.reload()
+  expect open_round(tab) == "Round 7" and record(tab) == "Record: 50 cards"
+  expect notices(tab).is_empty()
+}
+
 test "a damaged errand costs neither the round nor a record" {
   tab = open_tab("/")
   line = win(tab, 42)
@@ -275,6 +287,18 @@ test "an open tab saves its records again when a second tab starts afresh after 
 
   two.click("Send Pim out")
   expect notices(one).is_empty() and notices(two).is_empty()
+}
+
+test "an erased save is no damage, and stays empty until a tab with the records sends Pim" {
+  set_time_limit(120s)
+  one = open_tab("/")
+  _ = win(one, 1)
+  one.store(:local, "rounds", none)
+  two = open_tab("/")
+  expect record(one) == "Record: 38 cards" and record(two) == no_record
+  expect notices(one).is_empty() and notices(two).is_empty()
+  one.click("Send Pim out")
+  expect record(one) == "Record: 38 cards" and record(two) == "Record: 38 cards"
 }
 
 // Reads the records off a tab that has the account open.

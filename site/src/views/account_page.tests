@@ -1,7 +1,9 @@
 import test_tabs { css, in_row, open_tab }
 import ../helpers { open_and_send, open_morning, pick, scoreboard, shape, slip }
-import ../rules/plan { Ware }
+import ../rules/helpers as rule_helpers { one_of }
+import ../rules/plan { Order, Ware }
 import ../rules/samples { write_out }
+import ../rules/errand { Errand }
 
 with test_tabs
 
@@ -155,4 +157,40 @@ test "butter every morning isn't a win if there was nonsense too" {
   tab.click("Send Pim out")
   expect tab.texts(css(".totals dd")) == ["10 of 10", "10", "11", "38"]
   expect tab.has_text(css(".finale"), "If only the neighbors would stop laughing.")
+}
+
+// He tries the dairy, and then the cottage, where he has these ways to be let in.
+fn dairy_then_cottage(tries: [Order]) -> Errand {
+  write_out([
+    :try_each([
+      :all([:card(:go(:dairy)), one_of([:knock, :wait]), :card(:swap(:eggs))]),
+      :all([
+        :card(:go(:cottage)),
+        one_of(tries),
+        :card(:hand_over(:named(:bowl))),
+        :card(:borrow(:butter)),
+      ]),
+    ]),
+    :card(:go(:bakery)),
+    :card(:hand_over(:named(:butter))),
+  ])
+}
+
+test "the baker's verdict changes after no mornings of butter, and after four" {
+  (errand, buttered, verdict) = each(
+    (write_out([]), "0 of 10", "“Ten mornings of dry bread. I don’t blame the boy.”"),
+    (
+      dairy_then_cottage([:knock, :help]),
+      "4 of 10",
+      "“Some butter is better than none, I suppose.”",
+    ),
+    (
+      dairy_then_cottage([:knock, :help, :find(:pell)]),
+      "5 of 10",
+      "“We’re getting somewhere. But I bake every day.”",
+    ),
+  )
+  tab = open_and_send(errand)
+  tab.click("Account")
+  expect tab.texts(css(".totals dd"))[0] == buttered and tab.texts(css(".finale p")) == [verdict]
 }

@@ -88,6 +88,29 @@ test "the parson, whom Pim is said to have seen come home, is drawn" {
   expect tab.texts(css(".absurd mark")) == ["Ask for news"]
 }
 
+test "a Wait for the parson, who came home during the card before, is just his greeting" {
+  tab = open_and_send(write_out([
+    :card(:go(:parsonage)),
+    one_of([:knock, :borrow(:eggs), :wait]),
+    :card(:borrow(:eggs)),
+    :card(:go(:dairy)),
+    :card(:swap(:eggs)),
+    :card(:go(:bakery)),
+    :card(:hand_over(:named(:butter))),
+  ]))
+  tab.click("Next round")
+  tab.click("Send Pim out")
+  (homecoming, wait) = (".comic li:nth-child(5)", ".comic li:nth-child(6)")
+  expect tab.texts(css("{homecoming} :is(.frame p, time, .obeying, .verdict)"))
+    == ["While he waits for an answer, Parson Quill comes home.", "7:30", "Borrow the eggs", "✗"]
+  expect tab.texts(css("{wait} :is(.frame p, time, .obeying, .verdict)"))
+    == ["Pim: Good morning!", "Bless you, it is.", "7:30", "or else Wait for someone", "✓"]
+  expect tab.count(css("{wait} .caption")) == 0
+  expect tab.texts(css(".stamp")) == ["Butter at 8:05, 1 absurdity"]
+  expect tab.texts(css(".tally .loans li"))
+    == ["Bowl to Mrs. Pell (with Pim)", "Eggs to Parson Quill (with Farmer Dunn)"]
+}
+
 fn check_page(errand: Errand, index: Int) {
   strips = mornings.map(morning => send(errand, morning))
   tab = open_and_send(errand)

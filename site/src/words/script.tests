@@ -42,6 +42,71 @@ test "the reader is told the rumor, the note and the request that Pim goes by" {
   expect lines.has(:pim("The goat? On the green! Farmer Dunn said so."))
 }
 
+test "he finds Mrs. Pell where he saw her, and that fails while she's busy" {
+  errand = write_out([
+    :card(:go(:cottage)),
+    :card(:go(:bakery)),
+    one_of([:find(:pell), :help]),
+    :card(hand_bowl),
+    :card(:borrow(:butter)),
+    :card(:go(:bakery)),
+    :card(hand_butter),
+  ])
+  strip = send(errand, mornings[2])
+  expect lines_at(strip, "7:30") == [
+    Line.pim("Mrs. Pell? At the cottage! I saw for myself."),
+    :reply("Not now! These sheets won’t wring themselves."),
+  ]
+  expect strip.results.values() == [true, true, false, true, true, true, true, true]
+  expect lines_at(strip, "8:00").has(:caption("Half an hour of wringing."))
+  expect strip.delivery_time() == 8 * 60 + 25 and strip.grade() == :perfect
+}
+
+test "everyone has an answer when they have no news, no swap or no butter for him" {
+  errand = write_out([
+    :card(:ask_news),
+    :card(:go(:cottage)),
+    :card(:ask_news),
+    one_of([:swap(:eggs), :go(:dairy)]),
+    :card(:ask_news),
+    :card(:go(:parsonage)),
+    :card(:ask_news),
+    one_of([:borrow(:butter), :go(:bakery)]),
+  ])
+  strip = send(errand, mornings[0])
+  lines = strip.panels.filter(panel => panel.card is not none).flat_map(script_of)
+  expect lines.filter(line => line is :reply(_)) == [
+    Line.reply("Yes. We need butter."),
+    :reply("I never gossip before noon."),
+    :reply("This is not a shop."),
+    :reply("Cow’s well."),
+    :reply("Only the Good News, I’m afraid."),
+    :reply("I’ve no butter today."),
+  ]
+  expect strip.panels.last().map(end => (clock(end.time), end.place)) == ("8:10", Place.bakery)
+  expect strip.goods.items_at(:carried) == [Item.baker_eggs, :bowl]
+  expect strip.grade() == :no_butter and strip.culprits().is_empty()
+}
+
+test "the goat gulps the eggs but leaves the bowl, which he can fetch on the spot" {
+  errand = in_order([
+    :go(:cottage),
+    :hand_over(:named(:eggs)),
+    hand_bowl,
+    :fetch(:named(:bowl)),
+    :go(:bakery),
+  ])
+  strip = send(errand, mornings[1])
+  expect lines_at(strip, "7:15").has(:reply("Gulp."))
+    and lines_at(strip, "7:20").has(:reply("Meh."))
+  expect absurd_times(strip) == ["7:15", "7:20"]
+  [fetch] = strip.panels.filter(panel => panel.card == 4) else panic("the Fetch has not one panel")
+  expect (clock(fetch.time), fetch.place) == ("7:20", Place.cottage)
+    and strip.results.get(4) == true
+  expect strip.goods.spot_of(:baker_eggs) == :inside_goat and strip.goods.spot_of(:bowl) == :carried
+  expect strip.goods.loans == [Loan { item: :bowl, lender: :pell }]
+}
+
 test "with no place left to look, he doesn't deny having heard of one" {
   fetch = Sketch.card(:fetch(:named(:spectacles)))
   errand = write_out([:card(:go(:cottage)), :card(:ask_news), :try_each([fetch, fetch])])
