@@ -31,7 +31,7 @@ pub live can_undo = @history.can_undo()
 pub live can_redo = @history.can_redo()
 
 // The next edit ends this, even if there's no room to save it over the damaged text.
-pub live is_save_unreadable = @store.is_unreadable and not @store.has_failed
+pub live shows_damage_notice = @store.is_unreadable and not @store.has_failed
 
 // Whether the very card that had this id then is on the desk now, with the same words.
 pub fn still_has(earlier: Version, id: Int) -> Bool {
@@ -52,7 +52,8 @@ fn step_to(changed: Errand, is_all_new: Bool) {
   @version.errand = changed
 }
 
-// This clears the selection, and counts every card as new, since any id may now be another card's.
+// The slot runs this whenever it has read another tab's save. It clears the selection, and counts
+// every card as new, since any id may now be another card's.
 fn follow_other_tab() {
   if @store.value.errand.is_same_as(@errand) { return }
   step_to(@store.value.errand, is_all_new: true)
@@ -61,19 +62,20 @@ fn follow_other_tab() {
 
 // A frozen tab misses other tabs' saves. If this one has, it shows the newer errand and returns
 // true. The caller then drops its change, which was meant for cards that may have gone.
-fn catch_up() -> Bool {
+fn read_missed_save() -> Bool {
   seen = copy @errand
-  @store.read_again()
+  @store.read_again()  // If there's a newer save, this runs `follow_other_tab` before it returns.
   @errand != seen
 }
 
-fn write() { @store.set(Saved { errand: @errand }) }
+fn save() { @store.set(Saved { errand: @errand }) }
 
-fn save(changed: Errand, is_all_new: Bool = false) -> ignorable Bool {
-  if changed.is_same_as(@errand) { return true }
-  if catch_up() { return false }
+// Returns whether the edit was made. It isn't if it changes nothing, or gives way to a missed save.
+fn make_edit(changed: Errand, is_all_new: Bool = false) -> ignorable Bool {
+  if changed.is_same_as(@errand) { return false }
+  if read_missed_save() { return false }
   step_to(changed, is_all_new)
-  write()
+  save()
   true
 }
 
@@ -83,45 +85,45 @@ pub fn select(id: Int?) { @selected_id = id }
 pub fn add(face: Face) {
   var changed = copy @errand
   id = changed.add(face, @selected_id) else return
-  if save(changed) { @selected_id = id }
+  if make_edit(changed) { @selected_id = id }
 }
 
 pub fn wrap(id: Int, mode: Mode) {
   var changed = copy @errand
   group = changed.wrap(id, mode) else return
-  if save(changed) { @selected_id = group }
+  if make_edit(changed) { @selected_id = group }
 }
 
 pub fn rewrite(id: Int, face: Face) {
   var changed = copy @errand
   changed.rewrite(id, face)
-  save(changed)
+  make_edit(changed)
 }
 
 pub fn remove(id: Int) {
   var changed = copy @errand
   changed.remove(id)
-  save(changed)
+  make_edit(changed)
   @selected_id = none
 }
 
 pub fn move(wanted: nesting.Move) {
   var changed = copy @errand
   changed.move(wanted)
-  save(changed)
+  make_edit(changed)
 }
 
 pub fn has_nothing_to_lose() -> Bool { @errand.cards.is_empty() or @errand.reads_like(first_draft) }
 
 pub fn replace_errand(other: Errand) {
-  save(other, is_all_new: true)
+  make_edit(other, is_all_new: true)
   @selected_id = none
 }
 
 pub fn undo_change() {
-  if not catch_up() and @history.undo(edit @version) { write() }
+  if not read_missed_save() and @history.undo(edit @version) { save() }
 }
 
 pub fn redo_change() {
-  if not catch_up() and @history.redo(edit @version) { write() }
+  if not read_missed_save() and @history.redo(edit @version) { save() }
 }

@@ -10,11 +10,11 @@ data Saved {
   records: Records,
   // This keeps the notice up once a damaged text has been saved over, until he's next sent.
   was_damaged: Bool = false,
-  // A slot saves over a damaged text only when its value changes, which this makes sure of.
-  repairs: Int = 0,
+  // A slot saves over a damaged text only when its value changes, which this count makes sure of.
+  times_damaged: Int = 0,
 }
 
-Saved is Json
+Saved is Json { times_damaged as "repairs" }
 
 live store = storage.slot(
   "rounds",
@@ -27,35 +27,48 @@ pub var records = @store.value.records
 
 pub live last_chosen = @store.value.last_chosen
 
-live is_unreadable = @store.is_unreadable and not @store.has_failed
+// Any try at saving ends this, even if there's no room to save over the damaged text.
+live is_damaged = @store.is_unreadable and not @store.has_failed
 
-// The next sending ends this, even if there's no room to save over the damaged text.
-pub live is_damaged = @is_unreadable or @store.value.was_damaged
+pub live shows_damage_notice = @is_damaged or @store.value.was_damaged
 
-pub fn note_choice(number: RoundNumber) { save(chosen: number) }
+pub fn note_choice(number: RoundNumber) {
+  read_missed_save()
+  save(it => it.last_chosen = number)
+}
 
 pub fn note_sending(win: Win?) {
   if win is some(won) { @records.add(won) }
-  save(ends_notice: true)
+  read_missed_save()
+  save(it => it.was_damaged = false)
 }
 
-// This adds to the newest records, even if this tab hasn't heard of them. It writes just once,
-// since another tab that answers a first write could land on top of a second.
-fn save(chosen: RoundNumber? = none, ends_notice: Bool = false) {
-  @store.read_again()
-  (known, is_repair) = (copy @records, @is_unreadable)
-  @store.change(it => {
-    it.records.add_all(known)
-    if chosen is some(number) { it.last_chosen = number }
-    it.was_damaged = (it.was_damaged or is_repair) and not ends_notice
-    if is_repair { it.repairs += 1 }
-  })
-}
+// A frozen tab misses other tabs' saves, and any damage. If reading again finds a newer save, the
+// slot runs `pool_records` before this returns, and that may save.
+fn read_missed_save() { @store.read_again() }
 
-// Another tab's save lacks records if that tab started afresh after damage, or saved at the same
-// moment as this one, since storage has no lock. An erased save stays so until a tab next saves.
+// The slot runs this whenever it has read another tab's save. That lacks records if the other tab
+// started afresh after damage, or saved at the same moment as this one, since storage has no lock.
+// An erased save stays so until a tab next saves.
 fn pool_records() {
   saved = @store.found else return
   @records.add_all(saved.records)
-  if @records != saved.records { save() }
+  if @records != saved.records {
+    save(_ => {})
+  }
+}
+
+// Every save has this tab's records and any damage that it has found, and then the caller's change.
+// That's all one write, since another tab that answers a first write could land on top of a second.
+fn save(make_change: pure fn(edit Saved)) {
+  (known, is_over_damage) = (copy @records, @is_damaged)
+  @store.change(it => {
+    it.records.add_all(known)
+    if is_over_damage {
+      it.was_damaged = true
+      it.times_damaged += 1
+    }
+
+    make_change(edit it)
+  })
 }

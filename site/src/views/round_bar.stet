@@ -63,7 +63,7 @@ pub view RoundBar() {
     if @is_refused {
       <p class="refusal" role="alert">"A round is a whole number from 1 to {last_round}."</p>
     }
-    if progress.is_damaged {
+    if progress.shows_damage_notice {
       <p class="unreadable" role="status">"The saved rounds and records couldn’t be read."</p>
     }
   </div>

@@ -36,7 +36,7 @@ pub view WritingDesk() {
       </button>
       <MoreMenu/>
     </header>
-    if desk.is_save_unreadable {
+    if desk.shows_damage_notice {
       <p class="unreadable" role="status">"The saved errand couldn’t be read."</p>
     }
     if desk.errand.cards.is_empty() {
