@@ -1,20 +1,23 @@
 // The cards that get a neighbor's attention. Each function returns whether its card worked.
+// `Outing.is_caught_up` says why every card claims it, and only some require it.
 import ./events { Event, Folly }
 import ./mornings { deadline }
-import ./outing { Outing }
+import ./outing { Outing, tick_minutes }
 import ./village { Kind, Person }
 
 pub const helping_minutes = 30
 pub const usual_wait = 60
+const answer_minutes = 10
 
-// Returns the person who is here and free to talk. With nobody there, he talks anyway, as `folly`.
-pub fn listener(edit outing: Outing, folly: Folly) -> Person? {
+// He spends a tick speaking up, and this returns whoever is free to answer. If nobody is, it shows
+// why. With nobody there at all he talks anyway, as `folly`, and then waits for an answer.
+pub fn speak_up(edit outing: Outing, folly: Folly) -> Person? {
   claim result is none or result == outing.host()
 
-  outing.spend(5)
+  outing.spend(tick_minutes)
   host = outing.host() else {
     outing.blunder(folly)
-    outing.spend(10)  // It would be rude not to wait for the answer.
+    outing.spend(answer_minutes)
     if outing.host() is some(neighbor) { outing.show(:came_home(neighbor)) }
     return none
   }
@@ -53,7 +56,7 @@ pub fn knock(edit outing: Outing) -> Bool {
   claim outing.is_caught_up()
   claim identical(outing.goods, (old outing).goods)
 
-  outing.spend(5)
+  outing.spend(tick_minutes)
   resident = Person.all.first_where(person => person.home == outing.place) else {
     outing.blunder(:knocked_outdoors)
     return false
@@ -104,38 +107,42 @@ pub fn wait(edit outing: Outing) -> Bool {
   // Ten o'clock cuts any wait short.
   claim outing.time == start or outing.time - 5 < deadline
 
-  // Only a note that he has read keeps him for longer, and only if it can come true by ten.
-  patience = match outing.memory.homecoming_at(outing.place) {
-    some(back) if back <= deadline => max(usual_wait, back - outing.time)
-    else => usual_wait
+  if free_host(outing) is none {
+    stand_until(edit outing, giving_up_time(outing))
+    show_wait(edit outing)
   }
 
-  var minutes = 0
-  while minutes < patience and outing.time < deadline and not has_free_host(outing) {
-    invariant outing.time == start + minutes and minutes % 5 == 0 and 0 <= minutes < patience + 5
-    invariant minutes == 0 or outing.time - 5 < deadline
+  free_host(outing) is some(host) and greet(edit outing, host)
+}
 
-    outing.spend(5)
-    minutes += 5
+fn free_host(outing: Outing) -> Person? {
+  if outing.chore() is none { outing.host() } else { none }
+}
+
+// Only a note that he has read keeps him for over an hour, and only if it can come true by ten.
+fn giving_up_time(outing: Outing) -> Int {
+  usual_end = min(outing.time + usual_wait, deadline)
+  match outing.memory.homecoming_at(outing.place) {
+    some(back) if back <= deadline => max(usual_end, back)
+    else => usual_end
+  }
+}
+
+// The clock runs to `end`, or until someone is free to talk.
+fn stand_until(edit outing: Outing, end: Int) {
+  while outing.time < end and free_host(outing) is none { outing.spend(tick_minutes) }
+}
+
+fn show_wait(edit outing: Outing) {
+  if outing.host() is some(host) and outing.chore() is not none {
+    outing.blunder(:watched_chore(host))
+    return
   }
 
   // The reader counts from the last panel, since when he may also have waited for a cow's answer.
-  passed = outing.time - (outing.panels.last()?.time else panic("a morning starts with a panel"))
-  host = outing.host() else {
-    outing.show(:waited(passed, none))
-    return false
-  }
-
-  if outing.chore() is not none {
-    outing.blunder(:watched_chore(host))
-    return false
-  }
-
-  if minutes > 0 { outing.show(:waited(passed, host)) }
-  greet(edit outing, host)
+  last_panel = outing.panels.last() else panic("a morning starts with a panel")
+  outing.show(:waited(outing.time - last_panel.time, outing.host()))
 }
-
-fn has_free_host(outing: Outing) -> Bool { outing.host() is not none and outing.chore() is none }
 
 pub fn help(edit outing: Outing) -> Bool {
   proved require outing.is_caught_up()
@@ -157,7 +164,7 @@ pub fn ask_news(edit outing: Outing) -> Bool {
   claim outing.is_caught_up()
   claim identical(outing.goods, (old outing).goods)
 
-  host = listener(edit outing, :asked_fixture_for_news) else return false
+  host = speak_up(edit outing, :asked_fixture_for_news) else return false
   if outing.morning.rumors.first_where(told => told.teller == host) is some(rumor) {
     outing.hear(
       :is_at(:thing(rumor.kind), rumor.place),

@@ -1,8 +1,9 @@
 // The cards by which things change hands. Each function returns whether its card worked.
-import ./calling { listener, request_of }
+// `Outing.is_caught_up` says why every card claims it, and only some require it.
+import ./calling { request_of, speak_up }
 import ./events { Event }
 import ./goods { Goods, Loan }
-import ./outing { Outing }
+import ./outing { Outing, tick_minutes }
 import ./village { Item, Kind, Person }
 
 pub fn borrow(edit outing: Outing, kind: Kind) -> Bool {
@@ -13,20 +14,16 @@ pub fn borrow(edit outing: Outing, kind: Kind) -> Bool {
     (old outing).goods.spot_of(:bowl) == :kept_by(:pell)
   }
 
-  host = listener(edit outing, :asked_fixture_for(kind)) else return false
+  host = speak_up(edit outing, :asked_fixture_for(kind)) else return false
   if host == :baker and kind == :butter {
     outing.blunder(:asked_baker_for_butter)
     return false
   }
 
-  if request_of(outing, host) is some(price) {
-    outing.hear(:wants(host, price), :told_by(host), :refused(host, price))
-    return false
-  }
-
   // Farmer Dunn doesn't lend, however many eggs he has been given.
-  if host == :dunn {
-    outing.hear(:wants(host, :eggs), :told_by(host), :refused(host, :eggs))
+  request = if host == :dunn { some(Kind.eggs) } else { request_of(outing, host) }
+  if request is some(price) {
+    outing.hear(:wants(host, price), :told_by(host), :refused(host, price))
     return false
   }
 
@@ -47,8 +44,8 @@ pub fn swap(edit outing: Outing, kind: Kind) -> Bool {
 
   claim result or identical(outing.goods, (old outing).goods)
 
-  offer = take_out(edit outing, kind) else return false
-  host = listener(edit outing, :haggled_with_fixture(offer)) else return false
+  offer = search_basket(edit outing, kind) else return false
+  host = speak_up(edit outing, :haggled_with_fixture(offer)) else return false
   if host != :dunn or kind != :eggs {
     outing.show(:no_swap(host, offer))
     return false
@@ -102,16 +99,25 @@ pub fn hand_over(edit outing: Outing, kind: Kind) -> Bool {
     }
   }
 
-  item = take_out(edit outing, kind) else return false
-  outing.spend(5)
+  if search_basket(edit outing, kind) is none { return false }
+  outing.spend(tick_minutes)
+  item = choose_gift(outing, kind) else panic("his search found one")
   if outing.host() is some(host) {
-    owed = if kind == :butter { owed_pat(outing.goods, host) } else { none }
-    give(edit outing, owed else item, host)
+    give(edit outing, item, host)
   } else {
     abandon(edit outing, item)
   }
 
   true
+}
+
+// A pat that's owed to whoever is there comes before any other.
+fn choose_gift(outing: Outing, kind: Kind) -> Item? {
+  if kind == :butter and outing.host() is some(host) and owed_pat(outing.goods, host) is some(pat) {
+    return pat
+  }
+
+  outing.carried(kind)
 }
 
 fn owed_pat(goods: Goods, lender: Person) -> Item? {
@@ -151,7 +157,7 @@ fn abandon(edit outing: Outing, item: Item) {
 }
 
 // Finds a thing in his basket, or shows that he has none.
-fn take_out(edit outing: Outing, kind: Kind) -> Item? {
+fn search_basket(edit outing: Outing, kind: Kind) -> Item? {
   proved require outing.is_caught_up()
 
   item = outing.carried(kind)

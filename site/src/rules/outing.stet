@@ -7,6 +7,9 @@ import ./village { Item, Kind, Person, Place }
 
 pub const walking_minutes = 10
 
+// The least that the clock moves by. That's enough to knock, ask or hand something over.
+pub const tick_minutes = 5
+
 pub type Outing {
   pub readonly morning: Morning,
   pub readonly goods: Goods,
@@ -58,6 +61,10 @@ pub fn Outing.host(self) -> Person? {
 }
 
 // Nobody has come or gone since the latest panel, which is when he last looked about him.
+//
+// A close-up leaves out whoever is with him, so this has to hold before one is shown. Every card
+// claims it, for the sake of the next. Those that may open with a close-up also require it, as do
+// their helpers. The rest open with a full panel, so they need nothing of the card before.
 pub spec fn Outing.is_caught_up(self) -> Bool {
   opaque
   @panels.last() is some(panel) and panel.place == @place and panel.host == @host()

@@ -1,6 +1,7 @@
 // The cards that take him somewhere. Each function returns whether its card worked.
+// `Outing.is_caught_up` says why every card claims it, and only some require it.
 import ./memory { Subject }
-import ./outing { Outing }
+import ./outing { Outing, tick_minutes }
 import ./village { Kind, Person, Place }
 
 pub fn go(edit outing: Outing, place: Place) -> Bool {
@@ -8,7 +9,7 @@ pub fn go(edit outing: Outing, place: Place) -> Bool {
   claim outing.goods.has_no_dealings_since((old outing).goods)
 
   if place == outing.place {
-    outing.spend(5)
+    outing.spend(tick_minutes)
     outing.blunder(:walked_in_circle)
   } else {
     outing.walk_to(place, :walked)
@@ -39,6 +40,7 @@ fn follow_lead(edit outing: Outing, subject: Subject) -> Bool {
 
 pub fn find(edit outing: Outing, person: Person) -> Bool {
   proved require outing.is_caught_up()
+  claim outing.is_caught_up()
   claim outing.goods.has_no_dealings_since((old outing).goods)
   claim if (old outing).memory.lead_to(:person(person)) is none {
     not result and outing.place == (old outing).place
