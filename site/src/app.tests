@@ -1,6 +1,7 @@
 import random
 import test_tabs { BrowserTab, css, open_tab, role }
 import ./helpers { open_and_send, open_morning, pick, saved_text, scoreboard, slip }
+import ./rules/helpers as rule_helpers { in_order }
 import ./rules/plan { Order }
 import ./rules/samples { Sketch, first_draft, write_out }
 import ./rules/village { Kind }
@@ -58,7 +59,7 @@ test "each thing is drawn once as it goes from Pim's hands to the ground" {
   kinds = [Kind.bowl, :eggs, :spectacles, :goat]
   var orders: List<Order> = [:go(:parsonage), :borrow(:goat), :borrow(:spectacles), :go(:green)]
   for kind in kinds { orders.push(:hand_over(:named(kind))) }
-  tab = open_and_send(write_out(orders.map(order => Sketch.card(order))))
+  tab = open_and_send(in_order(orders))
   for panel in 4..=10 {
     for kind in kinds {
       expect tab.count(css(".comic li:nth-child({panel}) [data-thing={kind.name}]")) == 1

@@ -3,17 +3,15 @@ import ../words/phrases { clock }
 import ../words/script { Line, script_of }
 import ./errand { Errand }
 import ./goods { Loan }
-import ./helpers { butter_run, dealt_mornings, one_of }
+import ./helpers { butter_run, cards, dealt_mornings, morning_of, one_of, star_time }
 import ./mornings { Morning, mornings }
 import ./plan { Order }
-import ./rounds { Round, RoundNumber }
+import ./rounds { Round }
 import ./samples { Sketch, bakers_errand, write_out }
 import ./strip { Strip, send }
 import ./village { Place }
 
 const dairy_errand = butter_run(:dairy, [:knock, :wait], [:swap(:eggs)])
-
-fn morning_of(round: RoundNumber, number: Int) -> Morning { Round.of(round).mornings[number - 1] }
 
 // When each card with this order ended, how it went, and the caption that it began with.
 fn endings(order: Order, errand: Errand, morning: Morning) -> List<Text> {
@@ -25,10 +23,6 @@ fn endings(order: Order, errand: Errand, morning: Morning) -> List<Text> {
     ending = "{verdict} at {clock(last.time)}"
     if script_of(panels[0])[0] is :caption(text) { "{ending}: {text}" } else { ending }
   })
-}
-
-fn star_time(strip: Strip) -> Text? {
-  if strip.grade() == :perfect { strip.delivery_time().map(clock) } else { none }
 }
 
 test "one Wait lasts until Farmer Dunn is back, as his note said" {
@@ -112,7 +106,7 @@ test "until he has read the note, he can't tell a neighbor who is due back from 
 
 test "he goes by this door's note after he has been away and read another" {
   morning = Morning {
-    ..mornings[3],
+    ..morning_of(1, 4),
     absences: [(:pell, :back_at(9 * 60)), (:dunn, :back_at(9 * 60 + 30))],
   }
 
@@ -131,15 +125,15 @@ test "he waits for someone who is due at ten, but only an hour for someone who i
     (10 * 60, "works at 10:00: 165 minutes later, Farmer Dunn appears."),
     (10 * 60 + 5, "fails at 8:15: 60 minutes pass. Nobody comes."),
   )
-  morning = Morning { ..mornings[3], absences: [(:dunn, :back_at(back))] }
+  morning = Morning { ..morning_of(1, 4), absences: [(:dunn, :back_at(back))] }
   expect endings(:wait, dairy_errand, morning) == [ending]
 }
 
 test "round 42 is as it was, and so is how each answer fares there" {
   round = Round.of(42)
-  expect round.mornings[1].title == "The Last Pat in the Village" and round.answer.cards.size == 63
+  expect morning_of(42, 2).title == "The Last Pat in the Village" and round.answer.cards.size == 63
   expect round.mornings.all(morning => send(round.answer, morning).grade() == :perfect)
-  expect star_time(send(round.answer, round.mornings[1])) == "9:45"
+  expect star_time(send(round.answer, morning_of(42, 2))) == "9:45"
   expect round.mornings.count(morning => send(bakers_errand, morning).grade() == :perfect) == 6
 }
 
@@ -153,7 +147,7 @@ fn first_drawn(person: Person, strip: Strip) -> Text? {
 // He interviews the parson's door, and the parson is back at 7:30 in round 2, morning 1.
 fn interview_errand(fallbacks: [Order], afterward: [Order] = []) -> Errand {
   call = [Sketch.card(:go(:parsonage)), one_of([Order.knock, :ask_news] + fallbacks)]
-  write_out(call + (afterward + [Order.go(:bakery)]).map(order => Sketch.card(order)))
+  write_out(call + cards(afterward + [Order.go(:bakery)]))
 }
 
 fn end_of(strip: Strip) -> (Text, Place)? {
@@ -186,16 +180,16 @@ test "he has seen who came home, even if his next card leads him away" {
 test "he finds Farmer Dunn, who comes home during a third talk with the cow" {
   tries: List<Order> = [:knock, :swap(:eggs), :borrow(:butter), :ask_news, :find(:dunn)]
   errand = butter_run(:dairy, tries, [:swap(:eggs)])
-  expect endings(:find(:dunn), errand, mornings[3]) == ["works at 8:00"]
-  strip = send(errand, mornings[3])
+  expect endings(:find(:dunn), errand, morning_of(1, 4)) == ["works at 8:00"]
+  strip = send(errand, morning_of(1, 4))
   expect strip.delivery_time().map(clock) == "8:20" and strip.culprits().size == 3
 }
 
 test "he still has no idea where to look for Farmer Dunn before he's back" {
   tries = one_of([:knock, :ask_news, :find(:dunn), :shrug])
   errand = write_out([:card(:go(:dairy)), tries, :card(:go(:bakery))])
-  expect endings(:find(:dunn), errand, mornings[3]) == ["fails at 7:30"]
-  strip = send(errand, mornings[3])
+  expect endings(:find(:dunn), errand, morning_of(1, 4)) == ["fails at 7:30"]
+  strip = send(errand, morning_of(1, 4))
   expect strip.panels[4].event == :no_idea(:person(:dunn)) and first_drawn(:dunn, strip) is none
 }
 
@@ -206,7 +200,7 @@ test "any card that waits for an answer shows who came home meanwhile, at once, 
 
   // He asks at 7:15, and gives up on an answer at 7:25.
   for back in [7 * 60 + 20, 7 * 60 + 25, 7 * 60 + 30] {
-    strip = send(errand, Morning { ..mornings[0], absences: [(person, :back_at(back))] })
+    strip = send(errand, Morning { ..morning_of(1, 1), absences: [(person, :back_at(back))] })
     is_back = back <= 7 * 60 + 25
     expect first_drawn(person, strip) == if is_back { "7:25 {person.home.at}" } else { none }
     expect strip.memory.lead_to(:person(person))?.place == if is_back { person.home } else { none }

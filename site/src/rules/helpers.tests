@@ -1,19 +1,32 @@
-// Writes errands for the tests.
+// Writes errands for the tests, finds mornings and reads strips.
+import ../words/phrases { clock }
 import ./errand { Errand }
 import ./mornings { Morning }
 import ./plan { Order }
 import ./rounds { Round, RoundNumber, last_round }
 import ./samples { Sketch, write_out }
+import ./strip { Strip }
 import ./village { Kind, Person, Place }
 
-pub fn in_order(orders: [Order]) -> Errand { write_out(orders.map(order => Sketch.card(order))) }
+pub const hand_bowl = Order.hand_over(:named(:bowl))
+pub const hand_butter = Order.hand_over(:named(:butter))
 
-pub fn one_of(orders: [Order]) -> Sketch { :try_each(orders.map(order => Sketch.card(order))) }
+pub fn cards(orders: [Order]) -> List<Sketch> { orders.map(order => Sketch.card(order)) }
 
-// He calls at a door, tries each way to be let in, does his business and takes the butter home.
-pub fn butter_run(door: Place, tries: [Order], business: [Order]) -> Errand {
-  rest = business + [Order.go(:bakery), :hand_over(:named(:butter))]
-  write_out([Sketch.card(:go(door)), one_of(tries)] + rest.map(order => Sketch.card(order)))
+pub fn in_order(orders: [Order]) -> Errand { write_out(cards(orders)) }
+
+pub fn one_of(orders: [Order]) -> Sketch { :try_each(cards(orders)) }
+
+// Gives each a Never mind to fall back on, since a random errand would otherwise soon fail.
+pub fn stubborn(sketches: [Sketch]) -> List<Sketch> {
+  sketches.map(sketch => Sketch.try_each([sketch, :card(:shrug)]))
+}
+
+// He takes any steps that come before the door, calls there, tries each way to be let in, does his
+// business and takes the butter home.
+pub fn butter_run(door: Place, tries: [Order], business: [Order], before: [Order] = []) -> Errand {
+  rest = business + [Order.go(:bakery), hand_butter]
+  write_out(cards(before + [Order.go(door)]) + [one_of(tries)] + cards(rest))
 }
 
 // These make errands that get somewhere. Cards picked at random would seldom reach any butter.
@@ -34,14 +47,13 @@ pub type Parts = List<Part> where it.size <= 6
 pub data Draft { first: Parts, last: Parts }
 
 pub fn Draft.errand(self) -> Errand {
-  first = @first.map(part => Sketch.try_each([sketch_of(part), :card(:shrug)]))
-  write_out(first + @last.map(sketch_of))
+  write_out(stubborn(@first.map(sketch_of)) + @last.map(sketch_of))
 }
 
 fn sketch_of(part: Part) -> Sketch {
   match part {
     :card(order) => :card(order)
-    :trip(trip) => :all(orders_for(trip).map(order => Sketch.card(order)))
+    :trip(trip) => :all(cards(orders_for(trip)))
     :all(parts) => :all(parts.map(sketch_of))
     :try_each(parts) => :try_each(parts.map(sketch_of))
   }
@@ -49,7 +61,7 @@ fn sketch_of(part: Part) -> Sketch {
 
 fn orders_for(trip: Trip) -> List<Order> {
   match trip {
-    :bowl_for_butter => [:go(:cottage), :hand_over(:named(:bowl)), :borrow(:butter)]
+    :bowl_for_butter => [:go(:cottage), hand_bowl, :borrow(:butter)]
     :eggs_for_butter => [:go(:dairy), :swap(:eggs)]
     :borrow_from_parson(kind) => [:go(:parsonage), :borrow(kind)]
     :call_at(place) => [:go(place), :knock, :ask_news]
@@ -58,8 +70,13 @@ fn orders_for(trip: Trip) -> List<Order> {
       + orders_for(:borrow_from_parson(:goat))
       + [Order.fetch(:named(kind))]
     :do_favor => [:fetch(:requested), :hand_over(:requested)]
-    :deliver => [:go(:bakery), :hand_over(:named(:butter))]
+    :deliver => [:go(:bakery), hand_butter]
   }
+}
+
+// Mornings are counted from 1, as on the page.
+pub fn morning_of(round: RoundNumber, number: Int) -> Morning {
+  Round.of(round).mornings[number - 1]
 }
 
 // Every morning of rounds 2 to `last`.
@@ -72,4 +89,9 @@ pub fn dealt_mornings(last: RoundNumber = last_round) -> List<Morning> {
 pub fn keepers_of(kind: Kind, morning: Morning) -> List<Person> {
   goods = morning.goods_at_dawn()
   Person.all.filter(person => goods.find(kind, :kept_by(person)) is not none)
+}
+
+// When the butter came, if the morning earned its star.
+pub fn star_time(strip: Strip) -> Text? {
+  if strip.grade() == :perfect { strip.delivery_time().map(clock) } else { none }
 }

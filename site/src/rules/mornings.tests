@@ -1,9 +1,10 @@
 import ./goods { Loan }
+import ./helpers { morning_of }
 
 expect mornings.size == 10
 
 test "every morning starts with the bowl owed, and no butter at the bakery" {
-  goods = mornings[each(0..10)].goods_at_dawn()
+  goods = morning_of(1, each(1..=10)).goods_at_dawn()
   expect goods.loans == [Loan { item: :bowl, lender: :pell }]
   expect goods.find(:butter, :carried) is none and goods.find(:butter, :kept_by(:baker)) is none
 }
@@ -29,7 +30,7 @@ test "only butter and eggs that a morning has no use for are out of the village"
 
 // A card speaks to whoever is there, so that has to be one person at most.
 test "no two people are ever in one place" {
-  morning = mornings[each(0..10)]
+  morning = morning_of(1, each(1..=10))
   for time in start_time..=deadline {
     places = Person.all.filter_map(person => morning.place_of(person, time))
     expect Set.of(places).size == places.size
@@ -37,6 +38,6 @@ test "no two people are ever in one place" {
 }
 
 test "someone who is back at eight is there on the stroke, and not before" {
-  expect mornings[3].place_of(:dunn, 8 * 60 - 1) is none
-  expect mornings[3].place_of(:dunn, 8 * 60) == Place.dairy
+  expect morning_of(1, 4).place_of(:dunn, 8 * 60 - 1) is none
+  expect morning_of(1, 4).place_of(:dunn, 8 * 60) == Place.dairy
 }

@@ -1,15 +1,14 @@
 import ./events { Event }
 import ./goods { Spot }
-import ./mornings { Morning, mornings }
+import ./helpers { hand_bowl, morning_of }
+import ./mornings { Morning }
 import ./village { Person }
-
-const hand_bowl = Order.hand_over(:named(:bowl))
 
 data Trial { outing: Outing, did_work: Bool, event: Event }
 
 // Obeys every order on the morning that has this number, and reports on the last of them.
 fn trial(number: Int, orders: [Order]) -> Trial {
-  var outing = Outing(mornings[number - 1]), did_work = false
+  var outing = Outing(morning_of(1, number)), did_work = false
   for card, order in orders { did_work = obey(edit outing, Instruction { card, order }) }
   event = outing.panels[outing.panels.size - 1].event
   Trial { outing, did_work, event }
@@ -141,7 +140,7 @@ test "he takes other cards literally too" {
 test "a gift is absurd unless it's butter for the baker, or anything else for its owner" {
   (item, host) = (Item.all[each(0..8)], Person.all[each(0..4)])
   basket: List<(Item, Spot)> = [(:baker_eggs, :elsewhere), (item, :carried)]
-  var outing = Outing(Morning { ..mornings[0], items: basket })
+  var outing = Outing(Morning { ..morning_of(1, 1), items: basket })
   outing.walk_to(host.home, :walked)
   expect obey(edit outing, Instruction { card: 1, order: :hand_over(:named(item.kind)) })
   is_welcome = (host, item) is (:baker, :pell_butter | :dunn_butter | :quill_butter | :baker_eggs)

@@ -1,6 +1,6 @@
-import ./mornings { mornings }
+import ./helpers { morning_of }
 
-const goat_morning = mornings[5]
+const goat_morning = morning_of(1, 6)
 
 test "he doesn't know where the goat is until he comes upon her" {
   var outing = Outing(goat_morning)

@@ -2,12 +2,12 @@
 import codec
 import sha256
 import ./goods { Loan }
-import ./helpers { Draft, dealt_mornings, keepers_of }
+import ./helpers { Draft, dealt_mornings, keepers_of, one_of }
 import ./account { Account }
-import ./mornings { deadline, start_time }
+import ./mornings { start_time }
 import ./plan { Order }
-import ./samples { Sketch, write_out }
-import ./village { Item, Kind, Place }
+import ./samples { write_out }
+import ./village { Item, Place }
 
 fn stars(errand: Errand, round: Round) -> Int {
   round.mornings.count(morning => send(errand, morning).grade() == :perfect)
@@ -141,7 +141,7 @@ test "at seven he knows of nothing to fetch, nobody to find and no request, in a
     :fetch(:named(:goat)), :fetch(:named(:spectacles)), :find(:pell), :find(:dunn), :find(:quill),
     :hand_over(:requested), :shrug,
   ]
-  errand = write_out([:try_each(orders.map(order => Sketch.card(order)))])
+  errand = write_out([one_of(orders)])
   for number in 2..=999 {
     strips = Round.of(number).mornings.map(morning => send(errand, morning))
     for strip in strips {

@@ -1,5 +1,5 @@
 import ./goods { Loan }
-import ./helpers { Draft, in_order }
+import ./helpers { Draft, cards, hand_bowl, hand_butter, in_order, morning_of, stubborn }
 import ./memory { Subject }
 import ./mornings { mornings }
 import ./plan { Mode, Order }
@@ -7,61 +7,66 @@ import ./samples { Sketch, bakers_errand, first_draft, write_out }
 import ./village { Kind, Person, Place }
 
 const fetch_butter: List<Order> = [:go(:dairy), :swap(:eggs), :go(:bakery)]
-const deliver = Order.hand_over(:named(:butter))
 
 fn Strip.ending(self) -> Event { @panels[@panels.size - 1].event }
 
 test "the baker's errand is perfect on every morning" {
-  expect send(bakers_errand, mornings[each(0..10)]).grade() == :perfect
+  expect send(bakers_errand, morning_of(1, each(1..=10))).grade() == :perfect
 }
 
 test "the first draft works on the first morning alone" {
-  index = each(0..10)
-  expect send(first_draft, mornings[index]).grade()
-    == if index == 0 { :perfect } else { :no_butter }
+  number = each(1..=10)
+  expect send(first_draft, morning_of(1, number)).grade()
+    == if number == 1 { :perfect } else { :no_butter }
 }
 
 test "he stays wherever the cards leave him, and the last of them is to blame" {
-  expect send(first_draft, mornings[1]).ending() == :absurd(:stranded(true), 5)
-  expect send(in_order([:go(:pond)]), mornings[0]).ending() == :absurd(:stranded(false), 1)
-  expect send(in_order(fetch_butter), mornings[0]).ending() == :absurd(:kept_butter, 3)
-  expect send(Errand(), mornings[0]).ending() == :empty_handed
+  expect send(first_draft, morning_of(1, 2)).ending() == :absurd(:stranded(true), 5)
+  expect send(in_order([:go(:pond)]), morning_of(1, 1)).ending() == :absurd(:stranded(false), 1)
+  expect send(in_order(fetch_butter), morning_of(1, 1)).ending() == :absurd(:kept_butter, 3)
+  expect send(Errand(), morning_of(1, 1)).ending() == :empty_handed
 }
 
 test "an empty group that ends the errand is to blame, and not the card before it" {
   given_up = write_out([:card(:go(:pond)), :try_each([]), :card(:go(:bakery))])
-  expect send(given_up, mornings[0]).ending() == :absurd(:stranded(true), 2)
+  expect send(given_up, morning_of(1, 1)).ending() == :absurd(:stranded(true), 2)
   run_out = write_out([:card(:go(:pond)), :try_each([:card(:help), :all([]), :card(:go(:bakery))])])
-  expect send(run_out, mornings[0]).ending() == :absurd(:stranded(false), 4)
-  kept = write_out(fetch_butter.map(order => Sketch.card(order)) + [:try_each([]), :card(deliver)])
-  expect send(kept, mornings[0]).ending() == :absurd(:kept_butter, 4)
+  expect send(run_out, morning_of(1, 1)).ending() == :absurd(:stranded(false), 4)
+  kept = write_out(cards(fetch_butter) + [:try_each([]), :card(hand_butter)])
+  expect send(kept, morning_of(1, 1)).ending() == :absurd(:kept_butter, 4)
 }
 
 test "butter that arrives at ten is in time, and he starts no card after that" {
   // Each lap of the bakery takes five minutes, and the errand itself takes thirty.
-  just_in_time =
-    send(in_order(List.filled(30, Order.go(:bakery)) + fetch_butter + [deliver]), mornings[0])
+  (lap, business) = (Order.go(:bakery), fetch_butter + [hand_butter])
+  just_in_time = send(in_order(List.filled(30, lap) + business), morning_of(1, 1))
   expect just_in_time.delivery_time() == deadline and just_in_time.grade() == :muddled
-  late = send(in_order(List.filled(31, Order.go(:bakery)) + fetch_butter + [deliver]), mornings[0])
+  late = send(in_order(List.filled(31, lap) + business), morning_of(1, 1))
   expect late.ending() == :out_of_time and late.grade() == :no_butter
 }
 
 test "the clock may stop him away from home, and a wait that it cuts short has failed" {
   stroll = List.filled_by(14, at => Order.go(if at % 2 == 0 { :green } else { :pond }))
   errand = write_out(
-    (fetch_butter + [deliver] + stroll).map(order => Sketch.card(order))
-      + [:try_each([:card(:wait), :card(:go(:bakery))])]
+    cards(fetch_butter + [hand_butter] + stroll) + [:try_each([:card(:wait), :card(:go(:bakery))])]
   )
-  strip = send(errand, mornings[0])
+  strip = send(errand, morning_of(1, 1))
   expect strip.panels[strip.panels.size - 2].event == :waited(10, none)
   expect strip.results.values().last() == false
   expect strip.ending() == :out_of_time and strip.grade() == :perfect
 }
 
 test "only the borrowed pat ends a loan of butter" {
-  borrow: List<Order> = [:go(:cottage), :hand_over(:named(:bowl)), :borrow(:butter)]
-  repay: List<Order> = [:go(:bakery), deliver, :go(:dairy), :swap(:eggs), :go(:cottage), deliver]
-  goods = send(in_order(borrow + repay), mornings[0]).goods
+  borrow: List<Order> = [:go(:cottage), hand_bowl, :borrow(:butter)]
+  repay: List<Order> = [
+    :go(:bakery),
+    hand_butter,
+    :go(:dairy),
+    :swap(:eggs),
+    :go(:cottage),
+    hand_butter,
+  ]
+  goods = send(in_order(borrow + repay), morning_of(1, 1)).goods
   expect goods.spot_of(:dunn_butter) == :kept_by(:pell)
   expect goods.loans == [Loan { item: :pell_butter, lender: :pell }]
 }
@@ -91,13 +96,8 @@ fn follow_plainly(edit outing: Outing, step: Step) -> Bool? {
   }
 }
 
-// A random errand would soon fail, so each part of this one has "Never mind" to fall back on.
-fn stubborn(sketches: [Sketch]) -> Errand {
-  write_out(sketches.map(sketch => Sketch.try_each([sketch, :card(:shrug)])))
-}
-
 test "any errand goes as a plain reading of it would" (sketches: List<Sketch>) {
-  errand = stubborn(sketches)
+  errand = write_out(stubborn(sketches))
   for morning in mornings {
     var outing = Outing(morning)
     _ = follow_plainly(edit outing, errand.plan())
@@ -109,11 +109,8 @@ test "any errand goes as a plain reading of it would" (sketches: List<Sketch>) {
 test "what's owed is just what the comic shows being borrowed and not given back" (
   orders: List<Order>,
 ) {
-  errand = stubborn(
-    ([Order.go(each(:cottage, :parsonage)), :hand_over(:named(:bowl))] + orders).map(
-      order => Sketch.card(order)
-    )
-  )
+  first = [Order.go(each(:cottage, :parsonage)), hand_bowl]
+  errand = write_out(stubborn(cards(first + orders)))
   for morning in mornings {
     strip = send(errand, morning)
     var owed: List<Loan> = [Loan { item: :bowl, lender: :pell }]
@@ -133,7 +130,7 @@ test "what's owed is just what the comic shows being borrowed and not given back
 }
 
 test "a thing that he never sees or hears of makes no difference to him" (orders: List<Order>) {
-  errand = stubborn((orders + [:fetch(:named(:spectacles))]).map(order => Sketch.card(order)))
+  errand = write_out(stubborn(cards(orders + [:fetch(:named(:spectacles))])))
   for morning in mornings {
     absent = send(errand, Morning { ..morning, items: morning.items + [(:spectacles, :elsewhere)] })
     if absent.panels.any(panel => panel.place == :pond) { continue }

@@ -3,11 +3,11 @@ import random
 import test_tabs { BrowserTab, css, in_row }
 import ../helpers { go_to_round, open_and_send, open_morning, shape }
 import ../rules/errand { Errand }
-import ../rules/helpers as drafts { Draft, Part, Trip, one_of }
+import ../rules/helpers as drafts { Draft, Part, Trip, in_order, morning_of, one_of }
 import ../rules/mornings { mornings }
 import ../rules/plan { Order }
 import ../rules/rounds { Round }
-import ../rules/samples { Sketch, bakers_errand, write_out }
+import ../rules/samples { bakers_errand, write_out }
 import ../rules/strip { Strip, send }
 import ../rules/village { Item, Kind, Person, Place }
 import ../words/follies { explanation }
@@ -44,15 +44,15 @@ test "the page shows eight loans, where one thing is owed to two people" {
   orders += [:hand_over(:named(:eggs)), :borrow(:eggs), :borrow(:bowl), :go(:parsonage)]
   for kind in [Kind.bowl, :eggs, :butter] { orders += [:hand_over(:named(kind)), :borrow(kind)] }
   orders += [:borrow(:goat), :borrow(:spectacles)]
-  errand = write_out(orders.map(order => Sketch.card(order)))
-  expect send(errand, mornings[0]).goods.loans.size == 8
+  errand = in_order(orders)
+  expect send(errand, morning_of(1, 1)).goods.loans.size == 8
   check_page(errand, 0)
 }
 
 test "the pictures show who and what was dealt to each place" {
   set_time_limit(120s)
   tour: List<Place> = [:cottage, :dairy, :parsonage, :green, :pond]
-  tab = open_and_send(write_out(tour.map(place => Sketch.card(:go(place)))))
+  tab = open_and_send(in_order(tour.map(place => Order.go(place))))
   go_to_round(tab, "42")
   tab.click("Send Pim out")
   for index, morning in Round.of(42).mornings {

@@ -1,6 +1,6 @@
 import ../rules/errand { Errand }
 import ../rules/events { Panel }
-import ../rules/helpers { Draft, Part }
+import ../rules/helpers { Draft, Part, morning_of }
 import ../rules/mornings { mornings }
 import ../rules/plan { Order }
 import ../rules/samples { write_out }
@@ -13,7 +13,7 @@ test "a card works just when its pile says that it does" (draft: Draft) {
 
 test "a second hand isn't needed once the chore is done" {
   errand = write_out([:card(:go(:cottage)), :card(:help), :card(:help)])
-  expect send(errand, mornings[2]).results.values() == [true, true, false]
+  expect send(errand, morning_of(1, 3)).results.values() == [true, true, false]
   check_results(errand)
 }
 

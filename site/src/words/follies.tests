@@ -1,8 +1,8 @@
 import ../art/staging { staging_of }
 import ../rules/errand { Card, Errand }
 import ../rules/goods { Spot }
-import ../rules/helpers { Draft, in_order }
-import ../rules/mornings { Morning, deadline, mornings }
+import ../rules/helpers { Draft, in_order, morning_of }
+import ../rules/mornings { Morning, deadline }
 import ../rules/plan { Ware }
 import ../rules/rounds { Round, RoundNumber }
 import ../rules/samples { Sketch, write_out }
@@ -27,7 +27,7 @@ test "the blame is right in a full errand, whose last group had no card left to 
 
 test "Farmer Dunn pockets eggs that are handed to him, and the reason points to a swap" {
   ware: Ware = each(:requested, :named(:eggs))
-  strip = send(in_order([:go(:dairy), :knock, :hand_over(ware), :go(:bakery)]), mornings[0])
+  strip = send(in_order([:go(:dairy), :knock, :hand_over(ware), :go(:bakery)]), morning_of(1, 1))
   [panel] = strip.panels.filter(it => it.culprit() is not none) else panic("not one absurdity")
   :absurd(folly, culprit) = panel.event else panic("only an absurdity has a culprit")
   expect panel.time == 7 * 60 + 20 and culprit == 3 and strip.results.get(3) == true
@@ -38,7 +38,7 @@ test "Farmer Dunn pockets eggs that are handed to him, and the reason points to 
 }
 
 test "whoever is handed the thing that they want is glad of it" {
-  morning = mornings[each(0..10)]
+  morning = morning_of(1, each(1..=10))
   for host in Person.all {
     place = morning.place_of(host, deadline) else continue
     for item in Item.all.filter(it => it.kind == morning.price_of(host)) {

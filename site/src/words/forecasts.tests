@@ -1,5 +1,5 @@
 // These read every dealt morning's words as a player would, and hold them against the village.
-import ../rules/helpers { dealt_mornings, keepers_of }
+import ../rules/helpers { dealt_mornings, keepers_of, morning_of }
 import ../rules/mornings { deadline, start_time }
 import ../rules/rounds { Round }
 import ../rules/village { Item }
@@ -46,7 +46,7 @@ test "every forecast tells who has butter, who is out or busy and what's missing
 
 test "a forecast reads as a few plain sentences" {
   morning = Morning {
-    ..Round.of(1).mornings[9],
+    ..morning_of(1, 10),
     absences: [(:pell, :back_at(8 * 60 + 15)), (:quill, :over_at(:pond))],
   }
 
@@ -54,7 +54,7 @@ test "a forecast reads as a few plain sentences" {
     == "Only Farmer Dunn has butter. Mrs. Pell is out until 8:15, "
       + "Farmer Dunn has forty cheeses to turn, and Parson Quill is taking the air by the pond. "
       + "The bakery has no eggs, and the goat is at large."
-  expect forecast_for(Round.of(1).mornings[0])
+  expect forecast_for(morning_of(1, 1))
     == "Mrs. Pell has butter, and so has Farmer Dunn. Everyone is at home."
 }
 

@@ -1,9 +1,10 @@
 // These read a hint as a player would, check what it says, and write the errand that it describes.
 import ../rules/errand { Errand }
-import ../rules/helpers { dealt_mornings, keepers_of, one_of }
+import ../rules/helpers {
+  butter_run, dealt_mornings, hand_bowl, keepers_of, morning_of, one_of, star_time,
+}
 import ../rules/mornings { Rumor, deadline, mornings }
 import ../rules/plan { Order }
-import ../rules/rounds { Round }
 import ../rules/samples { Sketch, write_out }
 import ../rules/strip { send }
 import ../rules/village { Place }
@@ -29,7 +30,7 @@ test "in any round, a hint that sends Pim to find a neighbor says to do so if th
 
 test "the longest kind of hint has every obstacle, in the order that Pim meets them" {
   morning = Morning {
-    ..mornings[9],
+    ..morning_of(1, 10),
     rumors: [
       Rumor { teller: :baker, kind: :goat, place: :dairy },
       Rumor { teller: :dunn, kind: :goat, place: :green },
@@ -48,61 +49,57 @@ test "the longest kind of hint has every obstacle, in the order that Pim meets t
 }
 
 test "a hint for a long wait has him read the note, and then wait once" {
-  expect Round.of(42).mornings[1].hint
+  expect morning_of(42, 2).hint
     == "Farmer Dunn has butter to swap for eggs. "
       + "He is out until 8:30, so knock at the dairy to read the note. If the knock fails, wait. "
       + "Then swap the eggs."
 }
 
-fn cards(orders: [Order]) -> List<Sketch> { orders.map(order => Sketch.card(order)) }
-
-// He takes the steps before the door, finds the neighbor if the knock fails, and does his business.
-fn star_time(morning: Morning, before: [Order], person: Person, business: [Order]) -> Text? {
-  call = [Sketch.card(:go(person.home)), one_of([:knock, :find(person)])]
-  go_home = cards([:go(:bakery), :hand_over(:named(:butter))])
-  strip = send(write_out(cards(before) + call + cards(business) + go_home), morning)
-  if strip.grade() == :perfect { strip.delivery_time().map(clock) } else { none }
-}
-
-const bowl_for_butter: List<Order> = [:hand_over(:named(:bowl)), :borrow(:butter)]
+const bowl_for_butter: List<Order> = [hand_bowl, :borrow(:butter)]
 
 test "a hint makes finding a neighbor what to do if the knock fails" {
-  morning = Round.of(2).mornings[6]
+  morning = morning_of(2, 7)
   expect morning.hint.contains(
     "knock at the cottage to read the note. If the knock fails, go and find her."
   )
-  expect star_time(morning, [:go(:dairy), :fetch(:named(:bowl))], :pell, bowl_for_butter) == "8:00"
+  get_bowl: List<Order> = [:go(:dairy), :fetch(:named(:bowl))]
+  errand = butter_run(:cottage, [:knock, :find(:pell)], bowl_for_butter, before: get_bowl)
+  expect star_time(send(errand, morning)) == "8:00"
 }
 
 test "a hint leads to a swap by the pond" {
-  morning = Round.of(42).mornings[7]
+  morning = morning_of(42, 8)
   expect morning.hint
     == "Farmer Dunn has butter to swap for eggs. "
       + "He is by the pond, so knock at the dairy to read the note. "
       + "If the knock fails, go and find him. Then swap the eggs."
-  expect star_time(morning, [], :dunn, [:swap(:eggs)]) == "7:45"
+  errand = butter_run(:dairy, [:knock, :find(:dunn)], [:swap(:eggs)])
+  expect star_time(send(errand, morning)) == "7:45"
 }
 
 test "round 1's seventh hint makes finding Mrs. Pell what to do if the knock fails" {
-  expect mornings[6].hint
+  expect morning_of(1, 7).hint
     == "When he knocks, he reads the note on her door. If the knock fails, he can go and find her."
-  expect star_time(mornings[6], [], :pell, bowl_for_butter) == "7:50"
+  errand = butter_run(:cottage, [:knock, :find(:pell)], bowl_for_butter)
+  expect star_time(send(errand, morning_of(1, 7))) == "7:50"
 }
 
 test "round 1's last hint has the knock at the parsonage, and the goat handed over" {
-  expect mornings[9].hint
+  expect morning_of(1, 10).hint
     == "Help Farmer Dunn and get his news. Knock at the parsonage. "
       + "If the knock fails, go and find the parson. Fetch his goat and hand her over. "
       + "Then borrow his eggs and go back to swap them. There’s no time to wait about."
   business: List<Order> = [
     :fetch(:named(:goat)), :hand_over(:named(:goat)), :borrow(:eggs), :go(:dairy), :swap(:eggs),
   ]
-  expect star_time(mornings[9], [:go(:dairy), :help, :ask_news], :quill, business) == "9:10"
+  get_news: List<Order> = [:go(:dairy), :help, :ask_news]
+  errand = butter_run(:parsonage, [:knock, :find(:quill)], business, before: get_news)
+  expect star_time(send(errand, morning_of(1, 10))) == "9:10"
 }
 
 test "there's no hint when the only butter is in town, or there are no eggs to swap for it" {
-  expect hint_for(Morning { ..mornings[3], absences: [(:dunn, :in_town)] }) is none
-  expect hint_for(Morning { ..mornings[4], absences: [(:quill, :in_town)] }) is none
+  expect hint_for(Morning { ..morning_of(1, 4), absences: [(:dunn, :in_town)] }) is none
+  expect hint_for(Morning { ..morning_of(1, 5), absences: [(:quill, :in_town)] }) is none
 }
 
 data Route { steps: List<Sketch> = [], place: Place = :bakery }

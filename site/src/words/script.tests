@@ -1,6 +1,8 @@
 import ../rules/errand { Errand }
 import ../rules/goods { Goods, Loan, Spot }
-import ../rules/helpers { Draft, dealt_mornings, in_order, one_of }
+import ../rules/helpers {
+  Draft, cards, dealt_mornings, hand_bowl, hand_butter, in_order, morning_of, one_of, stubborn,
+}
 import ../rules/memory { Fact }
 import ../rules/mornings { Morning, Rumor, deadline, mornings, start_time }
 import ../rules/obey { obey }
@@ -12,9 +14,6 @@ import ../rules/strip { Strip, send }
 import ../rules/village { Item }
 import ./phrases { fact_text }
 
-const hand_bowl = Order.hand_over(:named(:bowl))
-const hand_butter = Order.hand_over(:named(:butter))
-
 // The lines under a clock that says this time.
 fn lines_at(strip: Strip, time: Str) -> List<Line> {
   strip.panels.filter(panel => clock(panel.time) == time).flat_map(script_of)
@@ -25,7 +24,7 @@ fn absurd_times(strip: Strip) -> List<Text> {
 }
 
 test "the second morning is told as it happened" {
-  scripts = send(first_draft, mornings[1]).panels.map(script_of)
+  scripts = send(first_draft, morning_of(1, 2)).panels.map(script_of)
   expect scripts[1..4].map(lines => lines[0]) == [
     Line.caption("Off to Mrs. Pell’s cottage."),
     :caption("The goat accepts the blue bowl."),
@@ -34,7 +33,7 @@ test "the second morning is told as it happened" {
 }
 
 test "the reader is told the rumor, the note and the request that Pim goes by" {
-  lines = send(bakers_errand, mornings[9]).panels.flat_map(script_of)
+  lines = send(bakers_errand, morning_of(1, 10)).panels.flat_map(script_of)
   expect lines.has(:reply("I’m sure I saw the goat on the green."))
   expect lines.has(:pim("“Find me by the pond.”"))
   expect lines.has(:pim("Parson Quill? By the pond! The note said so."))
@@ -52,7 +51,7 @@ test "he finds Mrs. Pell where he saw her, and that fails while she's busy" {
     :card(:go(:bakery)),
     :card(hand_butter),
   ])
-  strip = send(errand, mornings[2])
+  strip = send(errand, morning_of(1, 3))
   expect lines_at(strip, "7:30") == [
     Line.pim("Mrs. Pell? At the cottage! I saw for myself."),
     :reply("Not now! These sheets won’t wring themselves."),
@@ -73,7 +72,7 @@ test "everyone has an answer when they have no news, no swap or no butter for hi
     :card(:ask_news),
     one_of([:borrow(:butter), :go(:bakery)]),
   ])
-  strip = send(errand, mornings[0])
+  strip = send(errand, morning_of(1, 1))
   lines = strip.panels.filter(panel => panel.card is not none).flat_map(script_of)
   expect lines.filter(line => line is :reply(_)) == [
     Line.reply("Yes. We need butter."),
@@ -96,7 +95,7 @@ test "the goat gulps the eggs but leaves the bowl, which he can fetch on the spo
     :fetch(:named(:bowl)),
     :go(:bakery),
   ])
-  strip = send(errand, mornings[1])
+  strip = send(errand, morning_of(1, 2))
   expect lines_at(strip, "7:15").has(:reply("Gulp."))
     and lines_at(strip, "7:20").has(:reply("Meh."))
   expect absurd_times(strip) == ["7:15", "7:20"]
@@ -110,14 +109,14 @@ test "the goat gulps the eggs but leaves the bowl, which he can fetch on the spo
 test "with no place left to look, he doesn't deny having heard of one" {
   fetch = Sketch.card(:fetch(:named(:spectacles)))
   errand = write_out([:card(:go(:cottage)), :card(:ask_news), :try_each([fetch, fetch])])
-  lines = send(errand, mornings[7]).panels.flat_map(script_of)
+  lines = send(errand, morning_of(1, 8)).panels.flat_map(script_of)
   expect lines.has(:pim("I’ve no idea where to look for the spectacles."))
 }
 
 test "Mrs. Pell thanks him for the butter that she has just lent" {
   give_back: List<Order> = [:go(:cottage), hand_bowl, :borrow(:butter), hand_butter]
   errand = in_order(give_back + [:go(:dairy), :swap(:eggs), :go(:bakery), hand_butter])
-  strip = send(errand, mornings[0])
+  strip = send(errand, morning_of(1, 1))
   expect lines_at(strip, "7:25")
     == [Line.caption("He hands over Mrs. Pell’s butter."), :reply("Back so soon? Thank you.")]
   expect strip.delivery_time() == 7 * 60 + 55 and strip.grade() == :perfect
@@ -127,7 +126,7 @@ test "Mrs. Pell thanks him for the butter that she has just lent" {
 test "butter that Mrs. Pell didn't lend is still an absurd gift" {
   errand =
     in_order([:go(:dairy), :swap(:eggs), :go(:cottage), hand_bowl, hand_butter, :go(:bakery)])
-  strip = send(errand, mornings[0])
+  strip = send(errand, morning_of(1, 1))
   expect absurd_times(strip) == ["7:35"]
   expect lines_at(strip, "7:35").has(:reply("For me? Whatever for?"))
 }
@@ -140,7 +139,7 @@ const get_two_pats: List<Order> = [
 
 test "with two pats, he hands the parson the one that he's owed" {
   errand = in_order(get_two_pats + [:go(:parsonage), hand_butter, :go(:bakery), hand_butter])
-  strip = send(errand, mornings[0])
+  strip = send(errand, morning_of(1, 1))
   expect lines_at(strip, "8:10")
     == [Line.caption("He hands over the dairy’s butter."), :reply("Back so soon? Thank you.")]
   expect absurd_times(strip) == ["7:30", "7:55"]
@@ -151,7 +150,7 @@ test "with two pats, he hands the parson the one that he's owed" {
 
 test "with two pats, anyone who isn't owed the second gets the first, as does the pump" {
   place: Place = each(:bakery, :dairy, :green)
-  goods = send(in_order(get_two_pats + [:go(place), hand_butter]), mornings[0]).goods
+  goods = send(in_order(get_two_pats + [:go(place), hand_butter]), morning_of(1, 1)).goods
   expect goods.items_at(:carried) == [Item.dunn_butter]
 }
 
@@ -162,7 +161,7 @@ test "whoever lends a thing thanks him for it, and only its owner greets it as t
     (:bowl, :kept_by(:pell)),
     (item, :kept_by(lender)),
   ]
-  var outing = Outing(Morning { ..mornings[0], items: spots })
+  var outing = Outing(Morning { ..morning_of(1, 1), items: spots })
   outing.walk_to(lender.home, :walked)
   outing.borrow(item, lender)
   expect obey(edit outing, Instruction { card: 1, order: :hand_over(:named(item.kind)) })
@@ -182,13 +181,13 @@ test "whoever lends a thing thanks him for it, and only its owner greets it as t
 test "Farmer Dunn's “I swap, for eggs” is a request even once he has some" {
   call_on_both: List<Order> = [:go(:dairy), :swap(:eggs), :go(:cottage), :knock, :go(:dairy)]
   errand = write_out(
-    call_on_both.map(order => Sketch.card(order)) + [
+    cards(call_on_both) + [
       one_of([:borrow(:butter), :hand_over(:requested), :shrug]),
       :card(:go(:bakery)),
       :card(hand_butter),
     ]
   )
-  strip = send(errand, mornings[0])
+  strip = send(errand, morning_of(1, 1))
   expect lines_at(strip, "7:45") == [
     Line.pim("Please may I borrow—"),
     :reply("I don’t lend. I swap, for eggs."),
@@ -204,14 +203,14 @@ test "Farmer Dunn's “I swap, for eggs” is a request even once he has some" {
 
 test "once Farmer Dunn has eggs, his greeting asks for nothing" {
   errand = in_order([:go(:dairy), :swap(:eggs), :knock])
-  strip = send(errand, mornings[0])
+  strip = send(errand, morning_of(1, 1))
   expect lines_at(strip, "7:20") == [Line.pim("Good morning!"), :reply("Morning, lad.")]
   expect strip.memory.last_request() is none
 }
 
 test "on the eighth morning, the rumor is of the pond and the request is for spectacles" {
   errand = in_order([:go(:dairy), :ask_news, :go(:parsonage), :knock, :go(:bakery)])
-  strip = send(errand, mornings[7])
+  strip = send(errand, morning_of(1, 8))
   expect lines_at(strip, "7:15").has(:reply("I’m sure I saw the spectacles by the pond."))
   expect lines_at(strip, "7:30")
     .has(:reply("Who’s there? Find my spectacles first, whoever you are."))
@@ -219,7 +218,7 @@ test "on the eighth morning, the rumor is of the pond and the request is for spe
 
 test "on the fourth morning, Farmer Dunn is back when his note says" {
   errand = write_out([:card(:go(:dairy)), one_of([:knock, :wait]), :card(:go(:bakery))])
-  strip = send(errand, mornings[3])
+  strip = send(errand, morning_of(1, 4))
   expect lines_at(strip, "7:15").has(:pim("“Back at 8:00.”"))
   expect lines_at(strip, "8:00").has(:caption("45 minutes later, Farmer Dunn appears."))
   expect strip.memory.facts.map(fact_text)
@@ -228,9 +227,8 @@ test "on the fourth morning, Farmer Dunn is back when his note says" {
 
 test "the bird doesn't move in by ten if he's stranded after it" {
   help_first: List<Order> = [:knock, :go(:cottage), :help, :go(:pond)]
-  errand =
-    write_out(help_first.map(order => Sketch.card(order)) + [one_of([:wait, :wait, :go(:green)])])
-  strip = send(errand, mornings[2])
+  errand = write_out(cards(help_first) + [one_of([:wait, :wait, :go(:green)])])
+  strip = send(errand, morning_of(1, 3))
   expect lines_at(strip, "10:05").last() == Line.caption(
     "With no card to go on to, he stays on the green. By 10:05, a bird has moved in."
   )
@@ -238,7 +236,7 @@ test "the bird doesn't move in by ten if he's stranded after it" {
 }
 
 test "a wait that follows a question to the cow is as long as the clocks say" {
-  strip = send(write_out([:card(:go(:dairy)), one_of([:borrow(:butter), :wait])]), mornings[3])
+  strip = send(write_out([:card(:go(:dairy)), one_of([:borrow(:butter), :wait])]), morning_of(1, 4))
   expect strip.panels[2..4].map(panel => clock(panel.time)) == ["7:15", "8:00"]
   expect script_of(strip.panels[3]) == [Line.caption("45 minutes later, Farmer Dunn appears.")]
 }
@@ -249,11 +247,11 @@ test "no caption contradicts the clock, on any errand" (draft: Draft) {
 
 test "no caption contradicts the clock, whenever two cards are started" {
   orders: List<Order> = [:go(:green), :knock, :wait, :help, :ask_news, :borrow(:butter)]
-  (morning, place) = each((mornings[2], Place.cottage), (mornings[3], Place.dairy))
+  (morning, place) = each((morning_of(1, 3), Place.cottage), (morning_of(1, 4), Place.dairy))
 
   // Each lap of the bakery takes five minutes.
   for laps in 0..36 {
-    arrive = (List.filled(laps, Order.go(:bakery)) + [:go(place)]).map(order => Sketch.card(order))
+    arrive = cards(List.filled(laps, Order.go(:bakery)) + [:go(place)])
     for first in orders {
       for second in orders {
         // The second card is a fallback if the first fails, and comes next if it works.
@@ -343,14 +341,14 @@ fn check_reply(text: Str, speaker: Person, panel: Panel, at_dawn: Goods) {
 
 test "a rumor of any thing at any place is told as Pim takes it" {
   rumor = Rumor { teller: :pell, kind: Kind.all[each(0..5)], place: Place.all[each(0..6)] }
-  told = check_words(inquiry_at(:cottage), Morning { ..mornings[0], rumors: [rumor] })
+  told = check_words(inquiry_at(:cottage), Morning { ..morning_of(1, 1), rumors: [rumor] })
   expect told.any(fact => fact.news == :is_at(:thing(rumor.kind), rumor.place))
 }
 
 test "a request for any thing is made as Pim takes it" {
   kind = Kind.all[each(0..5)]
   lost: List<(Item, Spot)> = [(:goat, :lying(:green)), (:spectacles, :lying(:pond))]
-  morning = Morning { ..mornings[0], items: lost, parson_lost: kind }
+  morning = Morning { ..morning_of(1, 1), items: lost, parson_lost: kind }
   expect check_words(inquiry_at(:parsonage), morning).any(fact => fact.news == :wants(:quill, kind))
 }
 
@@ -360,7 +358,7 @@ test "any note on any door says where its writer is, or when they'll be back" {
     + Place.all.filter(place => place != writer.home).map(place => Absence.over_at(place))
     + List.filled_by(33, at => Absence.back_at(deadline - 5 * at))
   for absence in absences {
-    morning = Morning { ..mornings[0], absences: [(writer, absence)] }
+    morning = Morning { ..morning_of(1, 1), absences: [(writer, absence)] }
     expect send(inquiry_at(writer.home), morning).panels[2].event == :read_note(absence)
     _ = check_words(inquiry_at(writer.home), morning)
   }
@@ -371,7 +369,7 @@ fn inquiry_at(place: Place) -> Errand {
   orders = [Order.go(place), :knock, :help, :knock, :borrow(:goat), :ask_news]
     + Person.all.map(person => Order.find(person))
     + Kind.all.map(kind => Order.fetch(:named(kind)))
-  write_out(orders.map(order => one_of([order, :shrug])))
+  write_out(stubborn(cards(orders)))
 }
 
 // Reads the strip as a player would, by its words and pictures, and never by its events. What that
