@@ -41,9 +41,17 @@ pub fn go_to_round(tab: BrowserTab, typed: Str) {
   tab.press_in("Go to round", "enter")
 }
 
-pub fn open_round(tab: BrowserTab) -> Text { tab.texts(css(".round b")).join("") }
+pub fn shown_round(tab: BrowserTab) -> Text { tab.texts(css(".round b")).join("") }
+
+pub fn ask_for_answer(tab: BrowserTab) { pick(tab, "More", "Copy the baker’s own errand") }
 
 pub fn copy_answer(tab: BrowserTab) {
-  pick(tab, "More", "Copy the baker’s own errand")
+  ask_for_answer(tab)
   tab.click("Show me")
+}
+
+// Damages what's saved under this key.
+pub fn cut_in_half(tab: BrowserTab, key: Str, is_heard: Bool = true) {
+  saved = tab.stored(:local, key) else panic("nothing was saved")
+  tab.store(:local, key, saved[..saved.size / 2], is_heard: is_heard)
 }

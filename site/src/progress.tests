@@ -1,6 +1,8 @@
 import random
 import test_tabs { BrowserTab, css, open_blank_tab, open_tab, role }
-import ./helpers { copy_answer, go_to_round, open_round, pick, scoreboard, shape, slip }
+import ./helpers {
+  copy_answer, cut_in_half, go_to_round, pick, scoreboard, shape, shown_round, slip,
+}
 import ./rules/rounds { Round }
 
 with test_tabs
@@ -93,12 +95,12 @@ test "the account lists the records from the lowest round, and each leads to its
 
   expect listed(tab) == [lines[1], lines[2], lines[0]]
   tab.click(lines[2])
-  expect open_round(tab) == "Round 42" and scoreboard(tab) == ten_stars
+  expect shown_round(tab) == "Round 42" and scoreboard(tab) == ten_stars
   tab.click(lines[0])
-  expect open_round(tab) == "Round 999" and scoreboard(tab) == ""
+  expect shown_round(tab) == "Round 999" and scoreboard(tab) == ""
   tab.click(lines[2])
   tab.reload()
-  expect open_round(tab) == "Round 42" and listed(tab) == [lines[1], lines[2], lines[0]]
+  expect shown_round(tab) == "Round 42" and listed(tab) == [lines[1], lines[2], lines[0]]
 }
 
 test "two tabs keep their own rounds, and each other's records" {
@@ -108,10 +110,10 @@ test "two tabs keep their own rounds, and each other's records" {
   remove(one, knock_at_dairy)
   one.click("Send Pim out")
   both = ["Round 1: 36 cards", win(two, 2)]
-  expect open_round(one) == "Round 1" and scoreboard(one) == ten_stars and listed(one) == both
+  expect shown_round(one) == "Round 1" and scoreboard(one) == ten_stars and listed(one) == both
   for tab in [one, two] {
     tab.reload()
-    expect open_round(tab) == "Round 2" and listed(tab) == both
+    expect shown_round(tab) == "Round 2" and listed(tab) == both
   }
 }
 
@@ -134,7 +136,7 @@ test "when another tab's save lands on top of a win at the same moment, both rec
   // The other tab read the records before this win was saved.
   tab.store(:local, "rounds", saved_rounds("7", each("[7,50]", "[7,50],[1,40]")))
   tab.reload()
-  expect open_round(tab) == "Round 7" and listed(tab) == [own, "Round 7: 50 cards"]
+  expect shown_round(tab) == "Round 7" and listed(tab) == [own, "Round 7: 50 cards"]
 }
 
 const errand_notice = "The saved errand couldn’t be read."
@@ -142,19 +144,13 @@ const rounds_notice = "The saved rounds and records couldn’t be read."
 
 fn notices(tab: BrowserTab) -> List<Text> { tab.texts(css(".unreadable")) }
 
-fn cut_in_half(tab: BrowserTab, key: Str) {
-  saved = tab.stored(:local, key) else panic("nothing was saved")
-  tab.store(:local, key, saved[..saved.size / 2])
-  tab.reload()
-}
-
 test "an errand that was saved before there were rounds opens in round 1" {
   tab = open_blank_tab()
   saved = `{"errand":[{"id":1,"face":{"group":"do_all"}},`
     + `{"id":2,"parent":1,"face":{"order":{"go":"pond"}}},{"id":3,"face":{"order":"knock"}}]}`
   tab.store(:local, "errand", saved)
   tab.visit("/")
-  expect open_round(tab) == "Round 1" and record(tab) == no_record and notices(tab).is_empty()
+  expect shown_round(tab) == "Round 1" and record(tab) == no_record and notices(tab).is_empty()
   expect tab.texts(css(".slip .words")) == ["Do all of these", "Go to the pond", "Knock"]
 }
 
@@ -162,11 +158,11 @@ test "an earlier version's save opens with its notice of damage, until he's sent
   tab = open_blank_tab()
   tab.store(:local, "rounds", `{"last_chosen":7,"records":{"fewest":[[7,50]]},"was_damaged":true}`)
   tab.visit("/")
-  expect open_round(tab) == "Round 7" and record(tab) == "Record: 50 cards"
+  expect shown_round(tab) == "Round 7" and record(tab) == "Record: 50 cards"
   expect notices(tab) == [rounds_notice]
   tab.click("Send Pim out")
   tab.reload()
-  expect open_round(tab) == "Round 7" and record(tab) == "Record: 50 cards"
+  expect shown_round(tab) == "Round 7" and record(tab) == "Record: 50 cards"
   expect notices(tab).is_empty()
 }
 
@@ -174,8 +170,9 @@ test "a damaged errand costs neither the round nor a record" {
   tab = open_tab("/")
   line = win(tab, 42)
   cut_in_half(tab, "errand")
+  tab.reload()
   expect shape(tab) == "1 -2 --3 --4 --5 6 7" and notices(tab) == [errand_notice]
-  expect open_round(tab) == "Round 42" and listed(tab) == [line]
+  expect shown_round(tab) == "Round 42" and listed(tab) == [line]
 }
 
 test "damaged rounds and records start afresh, with the errand whole and a notice until he's sent" {
@@ -183,7 +180,8 @@ test "damaged rounds and records start afresh, with the errand whole and a notic
   _ = win(tab, 42)
   cards = shape(tab)
   cut_in_half(tab, "rounds")
-  expect open_round(tab) == "Round 1" and record(tab) == no_record and listed(tab).is_empty()
+  tab.reload()
+  expect shown_round(tab) == "Round 1" and record(tab) == no_record and listed(tab).is_empty()
   expect shape(tab) == cards and notices(tab) == [rounds_notice]
   tab.click("Send Pim out")
   expect notices(tab).is_empty()
@@ -202,7 +200,7 @@ test "the notice outlasts an edit, a new round and a reload, but not a sending, 
   if changes_round { tab.click("Next round") }
   if not is_full { tab.reload() }
   expect notices(tab) == [rounds_notice]
-  expect open_round(tab) == if changes_round { "Round 2" } else { "Round 1" }
+  expect shown_round(tab) == if changes_round { "Round 2" } else { "Round 1" }
   for button in ["Send Pim out", "Next round"] {
     tab.click(button)
     expect notices(tab).is_empty()
@@ -218,7 +216,7 @@ test "a round or a record that can't be is damage too" {
   for text in damaged {
     tab.store(:local, "rounds", text)
     tab.reload()
-    expect notices(tab) == [rounds_notice] and open_round(tab) == "Round 1"
+    expect notices(tab) == [rounds_notice] and shown_round(tab) == "Round 1"
     expect listed(tab).is_empty()
   }
 }
@@ -230,7 +228,7 @@ test "a tab that had read the records before they were damaged says so, and save
   tab.click("Next round")
   expect notices(tab) == [rounds_notice]
   tab.reload()
-  expect open_round(tab) == "Round 2" and listed(tab) == [line]
+  expect shown_round(tab) == "Round 2" and listed(tab) == [line]
 }
 
 test "with no room to save, the round and the records last until there is" {
@@ -240,11 +238,11 @@ test "with no room to save, the round and the records last until there is" {
   tab.set_storage_full(true)
   second = win(tab, 2)
   tab.click("Next round")
-  expect open_round(tab) == "Round 3" and listed(tab) == [first, second]
+  expect shown_round(tab) == "Round 3" and listed(tab) == [first, second]
   tab.set_storage_full(false)
   tab.click("Next round")
   tab.reload()
-  expect open_round(tab) == "Round 4" and listed(tab) == [first, second]
+  expect shown_round(tab) == "Round 4" and listed(tab) == [first, second]
 }
 
 test "a sending mends damage for every tab, and ends the notice there" {
@@ -266,7 +264,7 @@ test "a sending mends a save that's damaged again while its notice is up" {
   tab.store(:local, "rounds", "damaged again")
   tab.click("Send Pim out")
   tab.reload()
-  expect notices(tab).is_empty() and open_round(tab) == "Round 2"
+  expect notices(tab).is_empty() and shown_round(tab) == "Round 2"
 }
 
 test "an open tab saves its records again when a second tab starts afresh after damage" {
@@ -274,15 +272,14 @@ test "an open tab saves its records again when a second tab starts afresh after 
   one = open_tab("/")
   line = win(one, 1)
   one.reload()
-  saved = one.stored(:local, "rounds") else panic("nothing was saved")
-  one.store(:local, "rounds", saved[..saved.size / 2])
+  cut_in_half(one, "rounds")
   two = open_tab("/")
   two.click("Next round")
   expect record(one) == "Record: 38 cards" and listed(two) == [line]
   for tab in [one, two] {
     tab.reload()
     expect listed(tab) == ["Round 1: 38 cards"] and notices(tab) == [rounds_notice]
-    expect open_round(tab) == "Round 2"
+    expect shown_round(tab) == "Round 2"
   }
 
   two.click("Send Pim out")

@@ -1,9 +1,11 @@
 import test_tabs { css, in_row, open_tab }
-import ../helpers { open_and_send, open_morning, pick, scoreboard, shape, slip }
+import ../helpers {
+  ask_for_answer, copy_answer, open_and_send, open_morning, pick, scoreboard, shape, slip,
+}
+import ../rules/errand { Errand }
 import ../rules/helpers as rule_helpers { one_of }
 import ../rules/plan { Order, Ware }
 import ../rules/samples { write_out }
-import ../rules/errand { Errand }
 
 with test_tabs
 
@@ -75,8 +77,7 @@ test "spectacles that were left on the green are in the tally and in the account
 
 test "the baker's errand wins, and its account still has the loans" {
   tab = open_tab("/")
-  pick(tab, "More", "Copy the baker’s own errand")
-  tab.click("Show me")
+  copy_answer(tab)
   tab.click("Send Pim out")
   expect scoreboard(tab) == "★★★★★★★★★★"
   open_morning(tab, 10)
@@ -91,7 +92,7 @@ test "the baker's errand wins, and its account still has the loans" {
 
 test "declining the answer leaves the errand alone" {
   tab = open_tab("/")
-  pick(tab, "More", "Copy the baker’s own errand")
+  ask_for_answer(tab)
   tab.press("escape")
   expect shape(tab) == "1 -2 --3 --4 --5 6 7"
 }
@@ -136,8 +137,7 @@ test "a tally doesn't end by saying that the goat has gone, once he has put her 
 test "the baker's challenge can be met, since waiting makes the knock at the dairy needless" {
   tab = open_tab("/")
   tab.resize(1280, 1600)
-  pick(tab, "More", "Copy the baker’s own errand")
-  tab.click("Show me")
+  copy_answer(tab)
   tab.click(slip(15))
   tab.click("Remove")
   tab.click("Account")
@@ -150,8 +150,7 @@ test "the baker's challenge can be met, since waiting makes the knock at the dai
 
 test "butter every morning isn't a win if there was nonsense too" {
   tab = open_tab("/")
-  pick(tab, "More", "Copy the baker’s own errand")
-  tab.click("Show me")
+  copy_answer(tab)
   pick(tab, "Go to…", "the bakery")
   tab.click("Account")
   tab.click("Send Pim out")

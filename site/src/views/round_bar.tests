@@ -1,5 +1,5 @@
 import test_tabs { BrowserTab, css, open_blank_tab, open_tab, role }
-import ../helpers { copy_answer, go_to_round, open_and_send, open_morning, open_round, scoreboard }
+import ../helpers { copy_answer, go_to_round, open_and_send, open_morning, scoreboard, shown_round }
 import ../rules/rounds { Round }
 import ../rules/samples { bakers_errand, first_draft }
 import ../rules/strip { send }
@@ -13,13 +13,13 @@ test "a first visit is in round 1, and every page of the book says so" {
   tab = open_tab("/")
   for page in 0..12 {
     open_morning(tab, page)
-    expect open_round(tab) == "Round 1"
+    expect shown_round(tab) == "Round 1"
   }
 }
 
 // The page runs as JavaScript and this test doesn't, so it also shows that the two deal alike.
 fn check_mornings(tab: BrowserTab, number: RoundNumber, is_sent: Bool) {
-  expect open_round(tab) == "Round {number}"
+  expect shown_round(tab) == "Round {number}"
   for at, morning in Round.of(number).mornings {
     open_morning(tab, at + 1)
     tab.click("Ask the baker for a hint")
@@ -61,21 +61,21 @@ test "anything but a round's number is refused, and neither that nor the open ro
   for typed in ["0", "1000", "-3", "2.5", "butter", ""] {
     for (text, is_refused) in [(typed, true), ("42", false)] {
       go_to_round(tab, text)
-      expect tab.is_visible(refusal) == is_refused and open_round(tab) == "Round 42"
+      expect tab.is_visible(refusal) == is_refused and shown_round(tab) == "Round 42"
       expect (tab.texts(css(".comic li")), scoreboard(tab), tab.stored(:local, "rounds")) == before
     }
   }
 
   go_to_round(tab, "butter")
   tab.click("Next round")
-  expect open_round(tab) == "Round 43" and not tab.is_visible(refusal)
+  expect shown_round(tab) == "Round 43" and not tab.is_visible(refusal)
 }
 
 test "the keys go on to the next round, until there's none" {
   tab = open_tab("/")
   go_to_round(tab, "998")
   for key in ["tab", "tab", "enter"] { tab.press(key) }
-  expect open_round(tab) == "Round 999" and tab.is_disabled("Next round")
+  expect shown_round(tab) == "Round 999" and tab.is_disabled("Next round")
 }
 
 test "a new round keeps the errand and Undo, and nothing that came of the old one" {
@@ -84,12 +84,12 @@ test "a new round keeps the errand and Undo, and nothing that came of the old on
   tab.click(role(:button, "Never mind"))
   expect tab.is_visible("Send him again")
   tab.click("Next round")
-  expect open_round(tab) == "Round 2" and tab.is_visible("38 cards")
+  expect shown_round(tab) == "Round 2" and tab.is_visible("38 cards")
   expect scoreboard(tab) == "" and not tab.is_visible("Send him again")
 
   // The errand is now just as it was sent, but that was in another round.
   tab.click("Undo")
-  expect open_round(tab) == "Round 2" and tab.is_visible("37 cards")
+  expect shown_round(tab) == "Round 2" and tab.is_visible("37 cards")
   expect tab.count(css(".verdict, .untried, .culprit, .comic, .stamp, .tally")) == 0
   tab.click("Account")
   expect tab.count(css(".totals")) == 0
@@ -126,9 +126,9 @@ test "a reload opens the round last chosen, but an open tab keeps its own" {
   go_to_round(two, "5")
   one.click("Send Pim out")
   go_to_round(one, "1")
-  expect open_round(one) == "Round 1" and scoreboard(one) == "★✗✗✗✗✗✗✗✗✗"
+  expect shown_round(one) == "Round 1" and scoreboard(one) == "★✗✗✗✗✗✗✗✗✗"
   one.reload()
-  expect open_round(one) == "Round 5"
+  expect shown_round(one) == "Round 5"
 }
 
 test "Ctrl+Z and Delete in the round's field leave the errand alone" {
@@ -150,5 +150,5 @@ test "on a phone, a finger can choose a round" {
   tab.type("Go to round", "998")
   tab.tap("Go")
   tab.tap("Next round")
-  expect open_round(tab) == "Round 999" and not tab.overflows_horizontally(css("html"))
+  expect shown_round(tab) == "Round 999" and not tab.overflows_horizontally(css("html"))
 }

@@ -1,5 +1,5 @@
 import test_tabs { BrowserTab, css, open_blank_tab, open_tab, role, wait }
-import ../helpers { open_and_send, pick, saved_text, shape, slip }
+import ../helpers { cut_in_half, open_and_send, pick, saved_text, shape, slip }
 import ../rules/samples { Sketch, bakers_errand, first_draft, write_out }
 
 with test_tabs
@@ -166,8 +166,7 @@ test "the desk says that a save couldn't be read, until the next edit" {
   tab = open_tab("/")
   expect not tab.has_text(css("#desk"), unreadable_notice)
   tab.click(role(:button, "Knock"))
-  saved = tab.stored(:local, "errand") else panic("nothing was saved")
-  tab.store(:local, "errand", saved[..saved.size / 2], is_heard: false)
+  cut_in_half(tab, "errand", is_heard: false)
   tab.reload()
   expect shape(tab) == first_shape and tab.has_text(css("#desk"), unreadable_notice)
   tab.click(role(:button, "Knock"))
