@@ -1,6 +1,11 @@
+// The saved errand: reloads, damage, and Undo across two tabs. The desk's controls are tested in
+// views/writing_desk.tests.
 import random
 import test_tabs { BrowserTab, css, open_tab, role }
-import ./helpers { copy_answer, open_and_send, pick, saved_text, slip }
+import ./helpers {
+  copy_answer, cut_in_half, errand_notice, first_shape, open_and_send, pick, saved_text, shape,
+  slip,
+}
 import ./rules/samples { Sketch, write_out }
 
 with test_tabs
@@ -9,6 +14,37 @@ fn count(tab: BrowserTab) -> Text { tab.texts(css(".card-count")).join("") }
 
 fn add_two_cards(tab: BrowserTab) {
   for card in ["Knock", "Lend a hand"] { tab.click(role(:button, card)) }
+}
+
+// A tab that the browser has frozen isn't told of another tab's saves.
+fn save_unheard(tab: BrowserTab, errand: Errand) {
+  tab.store(:local, "errand", saved_text(errand), is_heard: false)
+}
+
+type Change = add | wrap | rewrite | remove | move | clear | undo | redo
+
+fn make(tab: BrowserTab, change: Change) {
+  match change {
+    :add => tab.click(role(:button, "Knock"))
+    :wrap => pick(tab, "Wrap in…", "Do all of these")
+    :rewrite => pick(tab, "Change…", "the pond")
+    :remove => tab.click("Remove")
+    :move => tab.click("Move down")
+    :clear => {
+      pick(tab, "More", "Clear all the cards")
+      tab.click("Clear them")
+    }
+    :undo => tab.click("Undo")
+    :redo => tab.click("Redo")
+  }
+}
+
+// Leaves the desk so that each kind of change can be made.
+fn open_midway() -> BrowserTab {
+  tab = open_tab("/")
+  for change in [Change.add, :add, :undo] { make(tab, change) }
+  tab.click(slip(3))
+  tab
 }
 
 test "changing a card to what it already says is no step" {
@@ -20,6 +56,148 @@ test "changing a card to what it already says is no step" {
   expect tab.is_disabled("Undo")
   tab.click("Redo")
   expect count(tab) == "8 cards"
+}
+
+test "the errand survives a reload, and a damaged one gives way to the first draft" {
+  tab = open_tab("/")
+  tab.click(slip(1))
+  tab.click("Remove")
+  tab.reload()
+  expect shape(tab) == "6 7"
+  tab.store(:local, "errand", `{"errand":[{"id":1,"parent":1,"face":{"group":"do_all"}}]}`)
+  tab.reload()
+  expect shape(tab) == first_shape
+}
+
+test "the errand can still be written while it can't be saved" {
+  tab = open_midway()
+  tab.set_storage_full(true)
+  for change in [Change.add, :add, :add, :undo] { make(tab, change) }
+  expect tab.is_visible("10 cards")
+  tab.set_storage_full(false)
+  make(tab, :redo)
+  tab.reload()
+  expect tab.is_visible("11 cards")
+}
+
+test "the desk says that a save couldn't be read, until the next edit" {
+  tab = open_tab("/")
+  expect not tab.has_text(css("#desk"), errand_notice)
+  tab.click(role(:button, "Knock"))
+  cut_in_half(tab, "errand", is_heard: false)
+  tab.reload()
+  expect shape(tab) == first_shape and tab.has_text(css("#desk"), errand_notice)
+  tab.click(role(:button, "Knock"))
+  expect not tab.has_text(css("#desk"), errand_notice)
+  tab.reload()
+  expect tab.is_visible("8 cards") and not tab.has_text(css("#desk"), errand_notice)
+}
+
+test "a save is either opened or said to be unreadable, whatever it holds" {
+  set_time_limit(120s)
+  good = saved_text(write_out([:all([:card(:help)])]))
+  damaged: List<Text> = [
+    "",
+    "null",
+    `{}`,
+    good[..good.size - 1],
+    good.replace("help", "yodel"),
+    good.replace(`"id":2`, `"id":1`),
+    good.replace(`"parent":1`, `"parent":2`),
+  ]
+  readable = [
+    (good, "1 -2"),
+    (saved_text(write_out([])), ""),
+    (saved_text(first_draft), first_shape),
+  ]
+  tab = open_tab("/")
+  is_reloaded = each(false, true)
+  var last_read: Text = first_shape
+  for at, text in damaged {
+    tab.store(:local, "errand", text)
+    if is_reloaded { tab.reload() }
+    expect tab.has_text(css("#desk"), errand_notice)
+    expect shape(tab) == if is_reloaded { first_shape } else { last_read }
+
+    (saved, cards) = readable[at % readable.size]
+    tab.store(:local, "errand", saved)
+    if is_reloaded { tab.reload() }
+    expect shape(tab) == cards and not tab.has_text(css("#desk"), errand_notice)
+    last_read = cards
+  }
+}
+
+test "the notice outlasts all but an edit, and any edit ends it, even one that can't be saved" {
+  set_time_limit(120s)
+  tab = open_tab("/")
+  tab.store(:local, "errand", "damaged")
+  tab.reload()
+  tab.click("Send Pim out")
+  tab.click(slip(3))
+  expect tab.has_text(css("#desk"), errand_notice)
+
+  (change, is_storage_full) = each(
+    (Change.add, true),
+    (Change.wrap, false),
+    (Change.rewrite, false),
+    (Change.remove, false),
+    (Change.move, false),
+  )
+  tab.set_storage_full(is_storage_full)
+  make(tab, change)
+  expect not tab.has_text(css("#desk"), errand_notice)
+  make(tab, :undo)
+  expect shape(tab) == first_shape and not tab.has_text(css("#desk"), errand_notice)
+}
+
+test "a tab that finds the save damaged at its next edit mends it, and loses nothing" {
+  tab = open_midway()
+  tab.store(:local, "errand", "damaged", is_heard: false)
+  make(tab, :add)
+  expect tab.is_visible("9 cards") and not tab.has_text(css("#desk"), errand_notice)
+  tab.reload()
+  expect tab.is_visible("9 cards") and not tab.has_text(css("#desk"), errand_notice)
+}
+
+test "two tabs share the errand, and either can undo the other's work" {
+  (one, other) = (open_tab("/"), open_tab("/"))
+  one.click(slip(7))
+  other.click(slip(6))
+  one.click("Remove")
+  expect not other.is_visible("Remove")
+  other.click(slip(6))
+  other.click("Remove")
+  expect shape(one) == "1 -2 --3 --4 --5"
+  one.click("Undo")
+  expect shape(one) == "1 -2 --3 --4 --5 6" and shape(other) == "1 -2 --3 --4 --5 6"
+}
+
+test "a tab that missed another's save doesn't write its own older errand over it" {
+  tab = open_tab("/")
+  save_unheard(tab, write_out([:all([:card(:help)])]))
+  tab.click(role(:button, "Knock"))
+  tab.reload()
+  expect tab.texts(css(".slip .words")) == ["Do all of these", "Lend a hand"]
+}
+
+test "no change is saved over an errand that the player hasn't seen, which is shown instead" {
+  set_time_limit(120s)
+  tab = open_midway()
+  seen = shape(tab)
+  newer = write_out(List.filled(9, Sketch.card(:help)))
+  save_unheard(tab, newer)
+  make(tab, Change.all[each(0..8)])
+  expect tab.stored(:local, "errand") == saved_text(newer)
+  expect shape(tab) == "1 2 3 4 5 6 7 8 9"
+  expect tab.is_disabled("Redo") and not tab.is_visible("Remove")
+  make(tab, :add)
+  expect shape(tab) == "1 2 3 4 5 6 7 8 9 10"
+  for cards in ["1 2 3 4 5 6 7 8 9", seen, first_shape] {
+    make(tab, :undo)
+    expect shape(tab) == cards
+  }
+
+  expect tab.is_disabled("Undo")
 }
 
 test "Undo brings my errand back from behind another tab's edits" {
@@ -44,7 +222,7 @@ test "Undo brings my errand back from behind another tab's edits" {
 test "Undo brings my errand back after a clearing of the desk that this tab missed" {
   tab = open_tab("/")
   add_two_cards(tab)
-  tab.store(:local, "errand", saved_text(Errand()), is_heard: false)
+  save_unheard(tab, Errand())
   tab.click(role(:button, "Knock"))
   expect count(tab) == "0 cards" and tab.is_enabled("Undo")
   for (button, cards) in [("Undo", "9 cards"), ("Redo", "0 cards"), ("Undo", "9 cards")] {

@@ -2,6 +2,11 @@ import json
 import test_tabs { BrowserTab, css, open_tab, role }
 import ./rules/errand { Errand }
 
+// What `shape` gives for the first draft.
+pub const first_shape = "1 -2 --3 --4 --5 6 7"
+
+pub const errand_notice = "The saved errand couldn’t be read."
+
 pub fn saved_text(errand: Errand) -> Text { `{"errand":` + json.encode(errand) + "}" }
 
 // Opens the page with this errand on the desk, and sends Pim out with it.

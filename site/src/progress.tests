@@ -1,7 +1,8 @@
 import random
 import test_tabs { BrowserTab, css, open_blank_tab, open_tab, role }
 import ./helpers {
-  copy_answer, cut_in_half, go_to_round, pick, scoreboard, shape, shown_round, slip,
+  copy_answer, cut_in_half, errand_notice, first_shape, go_to_round, pick, scoreboard, shape,
+  shown_round, slip,
 }
 import ./rules/rounds { Round }
 
@@ -103,6 +104,16 @@ test "the account lists the records from the lowest round, and each leads to its
   expect shown_round(tab) == "Round 42" and listed(tab) == [lines[1], lines[2], lines[0]]
 }
 
+test "a reload opens the round last chosen, but an open tab keeps its own" {
+  (one, two) = (open_tab("/"), open_tab("/"))
+  go_to_round(two, "5")
+  one.click("Send Pim out")
+  go_to_round(one, "1")
+  expect shown_round(one) == "Round 1" and scoreboard(one) == "★✗✗✗✗✗✗✗✗✗"
+  one.reload()
+  expect shown_round(one) == "Round 5"
+}
+
 test "two tabs keep their own rounds, and each other's records" {
   set_time_limit(120s)
   (one, two) = (open_tall(), open_tab("/"))
@@ -139,7 +150,6 @@ test "when another tab's save lands on top of a win at the same moment, both rec
   expect shown_round(tab) == "Round 7" and listed(tab) == [own, "Round 7: 50 cards"]
 }
 
-const errand_notice = "The saved errand couldn’t be read."
 const rounds_notice = "The saved rounds and records couldn’t be read."
 
 fn notices(tab: BrowserTab) -> List<Text> { tab.texts(css(".unreadable")) }
@@ -171,7 +181,7 @@ test "a damaged errand costs neither the round nor a record" {
   line = win(tab, 42)
   cut_in_half(tab, "errand")
   tab.reload()
-  expect shape(tab) == "1 -2 --3 --4 --5 6 7" and notices(tab) == [errand_notice]
+  expect shape(tab) == first_shape and notices(tab) == [errand_notice]
   expect shown_round(tab) == "Round 42" and listed(tab) == [line]
 }
 

@@ -121,16 +121,6 @@ test "the menu's answer wins the open round, and the baker measures the player a
     == List.filled_by(10, at => "{at + 1}. {round.mornings[at].title}")
 }
 
-test "a reload opens the round last chosen, but an open tab keeps its own" {
-  (one, two) = (open_tab("/"), open_tab("/"))
-  go_to_round(two, "5")
-  one.click("Send Pim out")
-  go_to_round(one, "1")
-  expect shown_round(one) == "Round 1" and scoreboard(one) == "★✗✗✗✗✗✗✗✗✗"
-  one.reload()
-  expect shown_round(one) == "Round 5"
-}
-
 test "Ctrl+Z and Delete in the round's field leave the errand alone" {
   tab = open_tab("/")
   tab.click(role(:button, "Knock"))
