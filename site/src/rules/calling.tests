@@ -6,8 +6,7 @@ import ./goods { Loan }
 import ./helpers { butter_run, cards, dealt_mornings, morning_of, one_of, star_time }
 import ./mornings { Morning, mornings }
 import ./plan { Order }
-import ./rounds { Round }
-import ./samples { Sketch, bakers_errand, write_out }
+import ./samples { Sketch, write_out }
 import ./strip { Strip, send }
 import ./village { Place }
 
@@ -127,14 +126,6 @@ test "he waits for someone who is due at ten, but only an hour for someone who i
   )
   morning = Morning { ..morning_of(1, 4), absences: [(:dunn, :back_at(back))] }
   expect endings(:wait, dairy_errand, morning) == [ending]
-}
-
-test "round 42 is as it was, and so is how each answer fares there" {
-  round = Round.of(42)
-  expect morning_of(42, 2).title == "The Last Pat in the Village" and round.answer.cards.size == 63
-  expect round.mornings.all(morning => send(round.answer, morning).grade() == :perfect)
-  expect star_time(send(round.answer, morning_of(42, 2))) == "9:45"
-  expect round.mornings.count(morning => send(bakers_errand, morning).grade() == :perfect) == 6
 }
 
 // When and where the comic first draws someone.

@@ -1,5 +1,6 @@
 // Writes errands for the tests, finds mornings and reads strips.
 import ../words/phrases { clock }
+import ../words/script { Line, script_of }
 import ./errand { Errand }
 import ./mornings { Morning }
 import ./plan { Order }
@@ -94,4 +95,13 @@ pub fn keepers_of(kind: Kind, morning: Morning) -> List<Person> {
 // When the butter came, if the morning earned its star.
 pub fn star_time(strip: Strip) -> Text? {
   if strip.grade() == :perfect { strip.delivery_time().map(clock) } else { none }
+}
+
+// The lines under a clock that says this time.
+pub fn lines_at(strip: Strip, time: Str) -> List<Line> {
+  strip.panels.filter(panel => clock(panel.time) == time).flat_map(script_of)
+}
+
+pub fn absurd_times(strip: Strip) -> List<Text> {
+  strip.panels.filter(panel => panel.culprit() is not none).map(panel => clock(panel.time))
 }

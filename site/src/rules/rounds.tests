@@ -2,7 +2,7 @@
 import codec
 import sha256
 import ./goods { Loan }
-import ./helpers { Draft, dealt_mornings, keepers_of, one_of }
+import ./helpers { Draft, dealt_mornings, keepers_of, morning_of, one_of, star_time }
 import ./account { Account }
 import ./mornings { start_time }
 import ./plan { Order }
@@ -73,6 +73,14 @@ test "every round is won by its answer, which has at most 90 cards" {
 test "the baker's 37 cards miss at least three stars in every dealt round" {
   set_time_limit(120s)
   for number in 2..=999 { expect stars(bakers_errand, Round.of(number)) <= 7 }
+}
+
+test "round 42's 63-card answer wins all ten mornings, and round 1's answer six" {
+  round = Round.of(42)
+  expect round.answer.cards.size == 63 and stars(round.answer, round) == 10
+  expect stars(bakers_errand, round) == 6
+  expect morning_of(42, 2).title == "The Last Pat in the Village"
+  expect star_time(send(round.answer, morning_of(42, 2))) == "9:45"
 }
 
 test "no two mornings of a round have the same troubles, and no two rounds the same mornings" {

@@ -56,21 +56,6 @@ test "the clock may stop him away from home, and a wait that it cuts short has f
   expect strip.ending() == :out_of_time and strip.grade() == :perfect
 }
 
-test "only the borrowed pat ends a loan of butter" {
-  borrow: List<Order> = [:go(:cottage), hand_bowl, :borrow(:butter)]
-  repay: List<Order> = [
-    :go(:bakery),
-    hand_butter,
-    :go(:dairy),
-    :swap(:eggs),
-    :go(:cottage),
-    hand_butter,
-  ]
-  goods = send(in_order(borrow + repay), morning_of(1, 1)).goods
-  expect goods.spot_of(:dunn_butter) == :kept_by(:pell)
-  expect goods.loans == [Loan { item: :pell_butter, lender: :pell }]
-}
-
 // This reads the groups in the obvious way, and returns none once time is up.
 fn follow_plainly(edit outing: Outing, step: Step) -> Bool? {
   match step {

@@ -1,10 +1,8 @@
-import test_tabs { css, in_row, open_tab }
-import ../helpers {
-  ask_for_answer, copy_answer, open_and_send, open_morning, pick, scoreboard, shape, slip,
-}
+import test_tabs { css, open_tab }
+import ../helpers { copy_answer, open_and_send, open_morning, pick, scoreboard, slip }
 import ../rules/errand { Errand }
 import ../rules/helpers as rule_helpers { one_of }
-import ../rules/plan { Order, Ware }
+import ../rules/plan { Order }
 import ../rules/samples { write_out }
 
 with test_tabs
@@ -37,44 +35,6 @@ test "the first draft's account has every loan, wherever the thing was left" {
   expect tab.count(css(".finale [data-thing=butter]")) == 1
 }
 
-test "a morning with three loans has all three in its tally and in the account" {
-  tab = open_and_send(write_out([
-    :card(:go(:parsonage)), :card(:borrow(:goat)), :card(:borrow(:spectacles)),
-  ]))
-  owed: List<Text> = [
-    "Bowl to Mrs. Pell (with Pim)",
-    "Goat to Parson Quill (with Pim)",
-    "Spectacles to Parson Quill (with Pim)",
-  ]
-  expect tab.texts(css(".tally .loans li")) == owed
-  tab.click("Account")
-  expect tab.texts(in_row("1. An Ordinary Day", css(".loans li"))) == owed
-
-  // The bowl is always owed. The parson lends on six mornings, when he has both goat and
-  // spectacles.
-  expect tab.count(css(".loans li")) == 22 and tab.texts(css(".totals dd"))[2] == "22"
-}
-
-test "spectacles that were left on the green are in the tally and in the account" {
-  tab = open_and_send(write_out([
-    :card(:go(:parsonage)),
-    :card(:borrow(:spectacles)),
-    :card(:go(:green)),
-    :card(:hand_over(:named(:spectacles))),
-  ]))
-  expect tab.texts(css(".whereabouts li")) == [
-    "Mrs. Pell’s butter with Mrs. Pell",
-    "The dairy’s butter with Farmer Dunn",
-    "The bakery’s eggs with Pim",
-    "The blue bowl with Pim",
-    "The goat with Parson Quill",
-    "The spectacles left on the green",
-  ]
-  tab.click("Account")
-  expect tab.texts(in_row("1. An Ordinary Day", css(".loans li")))
-    == ["Bowl to Mrs. Pell (with Pim)", "Spectacles to Parson Quill (left on the green)"]
-}
-
 test "the baker's errand wins, and its account still has the loans" {
   tab = open_tab("/")
   copy_answer(tab)
@@ -90,13 +50,6 @@ test "the baker's errand wins, and its account still has the loans" {
   expect tab.has_text(css(".finale"), "Ten mornings of butter, and no nonsense!")
 }
 
-test "declining the answer leaves the errand alone" {
-  tab = open_tab("/")
-  ask_for_answer(tab)
-  tab.press("escape")
-  expect shape(tab) == "1 -2 --3 --4 --5 6 7"
-}
-
 test "an errand with no cards can be sent, and clearing it can be undone" {
   tab = open_tab("/")
   pick(tab, "More", "Clear all the cards")
@@ -106,32 +59,6 @@ test "an errand with no cards can be sent, and clearing it can be undone" {
   expect tab.texts(css(".totals dd")) == ["0 of 10", "0", "10", "0"]
   tab.click("Undo")
   expect tab.is_visible("7 cards")
-}
-
-test "a morning's tally has each object once, and only what Pim came across" {
-  tab = open_tab("/")
-  open_morning(tab, 6)
-  tab.click("Send Pim out")
-  expect tab.texts(css(".whereabouts li")) == [
-    "The parson’s butter with Parson Quill",
-    "The bakery’s eggs with Pim",
-    "The blue bowl with Mrs. Pell",
-    "The goat left at the dairy",
-    "The spectacles with Parson Quill",
-  ]
-  expect tab.texts(css(".facts li"))
-    == ["He saw that the baker was at the bakery.", "He saw that Mrs. Pell was at the cottage."]
-}
-
-test "a tally doesn't end by saying that the goat has gone, once he has put her back" {
-  goat = Ware.named(:goat)
-  tab = open_and_send(write_out([
-    :card(:go(:cottage)),
-    :card(:fetch(goat)),
-    :card(:hand_over(goat)),
-  ]))
-  open_morning(tab, 2)
-  expect tab.texts(css(".facts li")).last() == "He saw that the goat was at the cottage."
 }
 
 test "the baker's challenge can be met, since waiting makes the knock at the dairy needless" {

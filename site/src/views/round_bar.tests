@@ -1,5 +1,5 @@
 import test_tabs { BrowserTab, css, open_blank_tab, open_tab, role }
-import ../helpers { copy_answer, go_to_round, open_and_send, open_morning, scoreboard, shown_round }
+import ../helpers { go_to_round, open_and_send, open_morning, scoreboard, shown_round }
 import ../rules/rounds { Round }
 import ../rules/samples { bakers_errand, first_draft }
 import ../rules/strip { send }
@@ -104,21 +104,6 @@ test "a new round has no culprit to find, and its hint is folded away" {
   expect tab.count(css(".absurd button")) == 3 and tab.is_visible(css("details p"))
   tab.click("Next round")
   expect tab.count(css(".absurd button, .culprit")) == 0 and not tab.is_visible(css("details p"))
-}
-
-test "the menu's answer wins the open round, and the baker measures the player against it" {
-  set_time_limit(120s)
-  number: RoundNumber = each(2, 42, 999)
-  tab = open_tab("/")
-  go_to_round(tab, "{number}")
-  copy_answer(tab)
-  tab.click("Account")
-  tab.click("Send Pim out")
-  round = Round.of(number)
-  expect scoreboard(tab) == "★★★★★★★★★★" and tab.is_visible("{round.answer.cards.size} cards")
-  expect tab.has_text(css(".finale"), "in under {round.answer.cards.size} cards?")
-  expect tab.texts(css(".ledger button.link"))
-    == List.filled_by(10, at => "{at + 1}. {round.mornings[at].title}")
 }
 
 test "Ctrl+Z and Delete in the round's field leave the errand alone" {

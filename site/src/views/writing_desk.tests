@@ -1,6 +1,10 @@
 // The desk's controls. Saving, damage and two tabs are tested in desk.tests.
 import test_tabs { BrowserTab, css, open_blank_tab, open_tab, role, wait }
-import ../helpers { first_shape, open_and_send, pick, saved_text, shape, slip }
+import ../helpers {
+  ask_for_answer, copy_answer, first_shape, go_to_round, open_and_send, pick, saved_text,
+  scoreboard, shape, slip,
+}
+import ../rules/rounds { Round, RoundNumber }
 import ../rules/samples { Sketch, bakers_errand, write_out }
 
 with test_tabs
@@ -199,6 +203,28 @@ test "one moved card is worth asking about, and Escape leaves the desk just as i
   expect shape(tab) == "1 -2 --3 --4 -5 6 7" and tab.is_visible("Add after “Borrow the butter”")
   tab.click("Undo")
   expect shape(tab) == first_shape and tab.is_disabled("Undo")
+}
+
+test "declining the answer leaves the errand alone" {
+  tab = open_tab("/")
+  ask_for_answer(tab)
+  tab.press("escape")
+  expect shape(tab) == first_shape
+}
+
+test "the menu's answer wins the open round, and the baker measures the player against it" {
+  set_time_limit(120s)
+  number: RoundNumber = each(2, 42, 999)
+  tab = open_tab("/")
+  go_to_round(tab, "{number}")
+  copy_answer(tab)
+  tab.click("Account")
+  tab.click("Send Pim out")
+  round = Round.of(number)
+  expect scoreboard(tab) == "★★★★★★★★★★" and tab.is_visible("{round.answer.cards.size} cards")
+  expect tab.has_text(css(".finale"), "in under {round.answer.cards.size} cards?")
+  expect tab.texts(css(".ledger button.link"))
+    == List.filled_by(10, at => "{at + 1}. {round.mornings[at].title}")
 }
 
 // This many groups, each inside the one before, and these cards in the last.

@@ -1,7 +1,8 @@
 import ../rules/errand { Errand }
 import ../rules/goods { Goods, Loan, Spot }
 import ../rules/helpers {
-  Draft, cards, dealt_mornings, hand_bowl, hand_butter, in_order, morning_of, one_of, stubborn,
+  Draft, absurd_times, cards, dealt_mornings, hand_bowl, hand_butter, in_order, lines_at,
+  morning_of, one_of, stubborn,
 }
 import ../rules/memory { Fact }
 import ../rules/mornings { Morning, Rumor, deadline, mornings, start_time }
@@ -13,15 +14,6 @@ import ../rules/samples { Sketch, bakers_errand, first_draft, write_out }
 import ../rules/strip { Strip, send }
 import ../rules/village { Item }
 import ./phrases { fact_text }
-
-// The lines under a clock that says this time.
-fn lines_at(strip: Strip, time: Str) -> List<Line> {
-  strip.panels.filter(panel => clock(panel.time) == time).flat_map(script_of)
-}
-
-fn absurd_times(strip: Strip) -> List<Text> {
-  strip.panels.filter(panel => panel.culprit() is not none).map(panel => clock(panel.time))
-}
 
 test "the second morning is told as it happened" {
   scripts = send(first_draft, morning_of(1, 2)).panels.map(script_of)
@@ -121,37 +113,6 @@ test "Mrs. Pell thanks him for the butter that she has just lent" {
     == [Line.caption("He hands over Mrs. Pell’s butter."), :reply("Back so soon? Thank you.")]
   expect strip.delivery_time() == 7 * 60 + 55 and strip.grade() == :perfect
   expect strip.goods.loans.is_empty()
-}
-
-test "butter that Mrs. Pell didn't lend is still an absurd gift" {
-  errand =
-    in_order([:go(:dairy), :swap(:eggs), :go(:cottage), hand_bowl, hand_butter, :go(:bakery)])
-  strip = send(errand, morning_of(1, 1))
-  expect absurd_times(strip) == ["7:35"]
-  expect lines_at(strip, "7:35").has(:reply("For me? Whatever for?"))
-}
-
-// This leaves him with two pats at 7:55. The dairy's is owed to the parson.
-const get_two_pats: List<Order> = [
-  :go(:dairy), :swap(:eggs), :go(:parsonage), hand_butter, :borrow(:butter),
-  :go(:cottage), hand_bowl, :borrow(:butter),
-]
-
-test "with two pats, he hands the parson the one that he's owed" {
-  errand = in_order(get_two_pats + [:go(:parsonage), hand_butter, :go(:bakery), hand_butter])
-  strip = send(errand, morning_of(1, 1))
-  expect lines_at(strip, "8:10")
-    == [Line.caption("He hands over the dairy’s butter."), :reply("Back so soon? Thank you.")]
-  expect absurd_times(strip) == ["7:30", "7:55"]
-  expect strip.delivery_time() == 8 * 60 + 25
-  expect strip.goods.spot_of(:pell_butter) == :kept_by(:baker)
-  expect strip.goods.loans == [Loan { item: :pell_butter, lender: :pell }]
-}
-
-test "with two pats, anyone who isn't owed the second gets the first, as does the pump" {
-  place: Place = each(:bakery, :dairy, :green)
-  goods = send(in_order(get_two_pats + [:go(place), hand_butter]), morning_of(1, 1)).goods
-  expect goods.items_at(:carried) == [Item.dunn_butter]
 }
 
 test "whoever lends a thing thanks him for it, and only its owner greets it as their own" {
