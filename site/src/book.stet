@@ -16,7 +16,7 @@ pub var leaf = Leaf.village
 var sent_version: Version? = none
 pub live sent = @sent_version?.errand
 
-// This changes with each sending, so that the strip is dealt out afresh even if it's the same.
+// This changes with each sending, so that the strip is laid out afresh even if it's the same.
 pub var edition = 0
 
 pub live strips: List<Strip> = if @sent is some(errand) {

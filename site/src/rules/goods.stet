@@ -46,7 +46,7 @@ pub spec fn Goods.accounts_for(self, earlier: Goods) -> Bool {
 }
 
 // Nothing has been lent, returned, or taken from anyone.
-pub spec fn Goods.has_no_dealings_since(self, earlier: Goods) -> Bool {
+pub spec fn Goods.has_no_trades_since(self, earlier: Goods) -> Bool {
   (every loan: Loan { @loans.has(loan) == earlier.loans.has(loan) }) and every item: Item {
     if earlier.spot_of(item) is :kept_by(_) { @spot_of(item) == earlier.spot_of(item) }
   }

@@ -1,11 +1,11 @@
 // Carries out one card, precisely as it's written.
 import ./calling
-import ./dealing
 import ./goods { Loan }
 import ./memory { Memory }
 import ./outing { Outing }
 import ./plan { Instruction, Order, Ware }
 import ./searching
+import ./trading
 import ./village { Item, Kind, Place }
 
 // These say what a card means to him. They're given his memory, and can't see the morning.
@@ -74,7 +74,7 @@ pub fn obey(edit outing: Outing, instruction: Instruction) -> Bool {
     instruction.order is :fetch(ware) and meant_by(ware, (old outing).memory) == kind
   }
 
-  claim before dealing.hand_over(_, kind) {
+  claim before trading.hand_over(_, kind) {
     instruction.order is :hand_over(ware) and meant_by(ware, (old outing).memory) == kind
   }
 
@@ -98,10 +98,10 @@ pub fn obey(edit outing: Outing, instruction: Instruction) -> Bool {
     :wait => calling.wait(edit outing)
     :help => calling.help(edit outing)
     :ask_news => calling.ask_news(edit outing)
-    :borrow(kind) => dealing.borrow(edit outing, kind)
-    :swap(kind) => dealing.swap(edit outing, kind)
+    :borrow(kind) => trading.borrow(edit outing, kind)
+    :swap(kind) => trading.swap(edit outing, kind)
     :hand_over(ware) =>
-      meaning_of(edit outing, ware) is some(kind) and dealing.hand_over(edit outing, kind)
+      meaning_of(edit outing, ware) is some(kind) and trading.hand_over(edit outing, kind)
     :shrug => {
       outing.show(:shrugged)
       true

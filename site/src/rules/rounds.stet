@@ -6,7 +6,7 @@ import ./errand { Errand }
 import ./mornings { Morning, mornings }
 import ./samples { bakers_errand, roving_errand }
 import ./strip { send }
-import ./troubles { draw, neighbors, pick }
+import ./troubles { neighbors, pick, roll_troubles }
 import ./village { Person }
 
 pub const last_round = 999
@@ -44,21 +44,21 @@ fn lay_out_slots(edit rng: Rng) -> List<Slot> {
   List.filled_by(mornings.size, at => Slot { only_butter: keepers[at], foils_baker: foils[at] })
 }
 
-// Draws mornings until each slot has one that fits. The tests deal every round, so this ends.
+// Rolls mornings until each slot has one that fits. The tests deal every round, so this ends.
 fn deal(number: RoundNumber, answer: Errand) -> List<Morning> {
   claim every morning in result { earns_star(answer, morning) }
 
   var rng = random.new(number), dealt = List<Morning>()
   slots = lay_out_slots(edit rng)
   while slots.get(dealt.size) is some(slot) {
-    drawn = draw(edit rng, slot.only_butter)
-    if dealt.any(other => have_same_troubles(other, drawn)) { continue }
-    titles = titles_for(drawn).filter(title => dealt.all(other => other.title != title))
+    rolled = roll_troubles(edit rng, slot.only_butter)
+    if dealt.any(other => have_same_troubles(other, rolled)) { continue }
+    titles = titles_for(rolled).filter(title => dealt.all(other => other.title != title))
     if titles.is_empty() { continue }
-    hint = hint_for(drawn) else continue
+    hint = hint_for(rolled) else continue
 
     title = pick(edit rng, titles)
-    morning = Morning { ..drawn, title, forecast: forecast_for(drawn), hint }
+    morning = Morning { ..rolled, title, forecast: forecast_for(rolled), hint }
     if slot.foils_baker and earns_star(bakers_errand, morning) { continue }
     if earns_star(answer, morning) { dealt.push(morning) }
   }

@@ -173,7 +173,7 @@ test "Pim knows nothing of a title, a forecast or a hint" (number: RoundNumber, 
   }
 }
 
-// Friends share rounds by number, and records are saved by it. Whatever changes what's drawn, or
+// Friends share rounds by number, and records are saved by it. Whatever changes what's rolled, or
 // how either answer fares, deals other mornings under the same numbers, and fails this.
 test "the rounds are the ones that players already have" {
   set_time_limit(120s)

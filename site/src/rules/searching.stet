@@ -6,7 +6,7 @@ import ./village { Kind, Person, Place }
 
 pub fn go(edit outing: Outing, place: Place) -> Bool {
   claim outing.is_caught_up()
-  claim outing.goods.has_no_dealings_since((old outing).goods)
+  claim outing.goods.has_no_trades_since((old outing).goods)
 
   if place == outing.place {
     outing.spend(tick_minutes)
@@ -21,7 +21,7 @@ pub fn go(edit outing: Outing, place: Place) -> Bool {
 // Goes to where he believes that something is, which may not be where it is.
 fn follow_lead(edit outing: Outing, subject: Subject) -> Bool {
   proved require outing.is_caught_up()
-  claim outing.goods.has_no_dealings_since((old outing).goods)
+  claim outing.goods.has_no_trades_since((old outing).goods)
   spec known = (old outing).memory.lead_to(subject)
   claim result == (known is not none)
   claim outing.place == (known?.place else (old outing).place)
@@ -41,7 +41,7 @@ fn follow_lead(edit outing: Outing, subject: Subject) -> Bool {
 pub fn find(edit outing: Outing, person: Person) -> Bool {
   proved require outing.is_caught_up()
   claim outing.is_caught_up()
-  claim outing.goods.has_no_dealings_since((old outing).goods)
+  claim outing.goods.has_no_trades_since((old outing).goods)
   claim if (old outing).memory.lead_to(:person(person)) is none {
     not result and outing.place == (old outing).place
   }
@@ -56,7 +56,7 @@ pub fn find(edit outing: Outing, person: Person) -> Bool {
 pub fn fetch(edit outing: Outing, kind: Kind) -> Bool {
   proved require outing.is_caught_up()
   claim outing.is_caught_up()
-  claim outing.goods.has_no_dealings_since((old outing).goods)
+  claim outing.goods.has_no_trades_since((old outing).goods)
   claim outing.place == (old outing).place
   claim if result { outing.carried(kind) is not none }
 

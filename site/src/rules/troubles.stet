@@ -11,7 +11,7 @@ const usual_chores: List<(Person, Chore)> = [(:pell, :laundry), (:dunn, :cheeses
 const beyond_bakery = Place.all.filter(place => place != :bakery)
 
 // Each list is in a fixed order, so two mornings with the same troubles have equal lists.
-pub fn draw(edit rng: Rng, only_butter: Person?) -> Morning {
+pub fn roll_troubles(edit rng: Rng, only_butter: Person?) -> Morning {
   weather = pick(edit rng, Weather.all)
   var morning = Morning { title: "", forecast: "", hint: "", weather, items: [] }
   stock_larders(edit morning, edit rng, only_butter)

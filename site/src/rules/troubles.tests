@@ -5,21 +5,21 @@ import ./mornings { deadline, start_time }
 import ./samples { roving_errand }
 import ./strip { send }
 
-fn drawn(seed: Int, only_butter: Person? = none) -> Morning {
+fn rolled(seed: Int, only_butter: Person? = none) -> Morning {
   var rng = random.new(seed)
-  draw(edit rng, only_butter)
+  roll_troubles(edit rng, only_butter)
 }
 
 test "some neighbor has butter, and the only butter if that's asked for" (seed: Int) {
-  keepers = keepers_of(:butter, drawn(seed))
+  keepers = keepers_of(:butter, rolled(seed))
   expect not keepers.is_empty() and not keepers.has(:baker)
   for person in neighbors {
-    expect keepers_of(:butter, drawn(seed, only_butter: person)) == [person]
+    expect keepers_of(:butter, rolled(seed, only_butter: person)) == [person]
   }
 }
 
 test "the bowl is owed, and the bakery has only the baker in it" (seed: Int) {
-  morning = drawn(seed)
+  morning = rolled(seed)
   goods = morning.goods_at_dawn()
   expect goods.loans == [Loan { item: :bowl, lender: :pell }]
   expect goods.items_at(:lying(:bakery)).is_empty()
@@ -30,7 +30,7 @@ test "the bowl is owed, and the bakery has only the baker in it" (seed: Int) {
 }
 
 test "no two people are ever in one place" (seed: Int) {
-  morning = drawn(seed)
+  morning = rolled(seed)
   for time in start_time..=deadline {
     places = Person.all.filter_map(person => morning.place_of(person, time))
     expect Set.of(places).size == places.size
@@ -40,7 +40,7 @@ test "no two people are ever in one place" (seed: Int) {
 // Back at eight, Farmer Dunn is missed at the first call, and the parson's eggs are needed too.
 test "the roving errand gets butter past troubles that round 1 doesn't mix" {
   morning = Morning {
-    ..drawn(0),
+    ..rolled(0),
     items: [
       (:dunn_butter, :kept_by(:dunn)),
       (:baker_eggs, :elsewhere),

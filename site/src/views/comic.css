@@ -12,7 +12,7 @@ li {
   flex: 1 1 15.5rem;
   max-width: 100%;
   margin: 0;
-  animation: deal 300ms ease-out backwards;
+  animation: appear 300ms ease-out backwards;
 }
 
 li.absurd { flex-basis: 29rem; }
@@ -143,7 +143,7 @@ mark {
   mark { border-color: CanvasText; background: Mark; box-shadow: none; color: MarkText; forced-color-adjust: none; }
 }
 
-@keyframes deal {
+@keyframes appear {
   from { opacity: 0; translate: 0 0.6rem; }
 }
 

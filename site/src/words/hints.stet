@@ -31,7 +31,7 @@ fn way_to_butter(person: Person, morning: Morning) -> List<Text>? {
 fn way_to_borrow(kind: Kind, lender: Person, morning: Morning) -> List<Text>? {
   if not morning.has_at_dawn(lender, kind) { return none }
   price = Item.all.first_where(item => item.kind == morning.price_of(lender))
-  (terms, deal): (Text, Text) = match price?.kind.label {
+  (terms, lead_in): (Text, Text) = match price?.kind.label {
     some(thing) => (", but wants {thing} first", "Hand over {thing}, and then")
     none => ("", "Then")
   }
@@ -39,7 +39,7 @@ fn way_to_borrow(kind: Kind, lender: Person, morning: Morning) -> List<Text>? {
   var way: List<Text> = ["{lender.label} has {kind.name} to lend{terms}."]
   if price is some(item) { way.append(way_to_fetch(item, morning)) }
   way.append(try way_to_meet(lender, morning, was_just_named: way.size == 1))
-  way.push("{deal} borrow {kind.label}.")
+  way.push("{lead_in} borrow {kind.label}.")
   way
 }
 
