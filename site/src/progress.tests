@@ -25,7 +25,7 @@ fn remove(tab: BrowserTab, id: Int) {
   tab.click("Remove")
 }
 
-// This is tall enough to show all of the baker's errand.
+// This is tall enough to show all of round 1's answer.
 fn open_tall() -> BrowserTab {
   tab = open_tab("/")
   tab.resize(1280, 2000)

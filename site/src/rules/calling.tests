@@ -4,8 +4,9 @@ import ../words/script { Line, script_of }
 import ./errand { Errand }
 import ./goods { Loan }
 import ./helpers { butter_run, cards, dealt_mornings, morning_of, one_of, star_time }
-import ./mornings { Morning, mornings }
+import ./mornings { Morning }
 import ./plan { Order }
+import ./round_one { round_one_mornings }
 import ./samples { Sketch, write_out }
 import ./strip { Strip, send }
 import ./village { Place }
@@ -218,7 +219,7 @@ fn plain_wait(morning: Morning, place: Place, start: Int, has_knocked: Bool) -> 
 
 test "every wait goes as the rules say, wherever and whenever it's begun" {
   set_time_limit(120s)
-  for morning in mornings + dealt_mornings(last: 10) {
+  for morning in round_one_mornings + dealt_mornings(last: 10) {
     for place in Place.all {
       for has_knocked in [false, true] {
         for idling in 0..160 by 5 {

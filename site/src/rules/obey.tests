@@ -6,7 +6,7 @@ import ./village { Person }
 
 data Trial { outing: Outing, did_work: Bool, event: Event }
 
-// Obeys every order on the morning that has this number, and reports on the last of them.
+// Obeys every order on this morning of round 1, and reports on the last of them.
 fn trial(number: Int, orders: [Order]) -> Trial {
   var outing = Outing(morning_of(1, number)), did_work = false
   for card, order in orders { did_work = obey(edit outing, Instruction { card, order }) }

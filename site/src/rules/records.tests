@@ -1,5 +1,5 @@
 import json
-import ./samples { bakers_errand, first_draft }
+import ./samples { first_draft, round_one_answer }
 
 // Adds some cards that change nothing.
 fn padded(errand: Errand, count: Int) -> Errand {
@@ -22,14 +22,14 @@ test "only ten stars make a win, and not with the round's own answer" {
 }
 
 test "a win in one round isn't a win in another" {
-  expect Win.of(Round.of(2), padded(bakers_errand, 1)) is none
+  expect Win.of(Round.of(2), padded(round_one_answer, 1)) is none
 }
 
 test "the answer doesn't count when it's written out with other cards" {
-  var rewritten = padded(bakers_errand, 1)
+  var rewritten = padded(round_one_answer, 1)
   _ = rewritten.add(:order(:hand_over(:named(:butter))), none)
   for id in [37, 38] { rewritten.remove(id) }
-  expect not rewritten.is_same_as(bakers_errand) and Win.of(Round.of(1), rewritten) is none
+  expect not rewritten.is_same_as(round_one_answer) and Win.of(Round.of(1), rewritten) is none
 }
 
 test "records are each round's fewest cards, in order, and read back as they were saved" (

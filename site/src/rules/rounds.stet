@@ -3,8 +3,9 @@ import random { Rng }
 import ../words/forecasts { forecast_for, titles_for }
 import ../words/hints { hint_for }
 import ./errand { Errand }
-import ./mornings { Morning, mornings }
-import ./samples { bakers_errand, roving_errand }
+import ./mornings { Morning, mornings_per_round }
+import ./round_one { round_one_mornings }
+import ./samples { dealt_round_answer, round_one_answer }
 import ./strip { send }
 import ./troubles { neighbors, pick, roll_troubles }
 import ./village { Person }
@@ -20,8 +21,11 @@ pub fn Round.of(number: RoundNumber) -> Round {
   // A dealt round is won by its answer. Round 1 is only tested.
   claim number == 1 or every morning in result.mornings { earns_star(result.answer, morning) }
 
-  if number == 1 { return Round { number, mornings, answer: bakers_errand } }
-  Round { number, mornings: deal(number, roving_errand), answer: roving_errand }
+  if number == 1 {
+    return Round { number, mornings: round_one_mornings, answer: round_one_answer }
+  }
+
+  Round { number, mornings: deal(number, dealt_round_answer), answer: dealt_round_answer }
 }
 
 // Reads what the player has typed.
@@ -31,17 +35,17 @@ fn earns_star(errand: Errand, morning: Morning) -> Bool {
   send(errand, morning).grade() == :perfect
 }
 
-// What one of a round's mornings has to be like.
-data Slot { only_butter: Person?, foils_baker: Bool }
+// What one of a round's mornings has to be like. A foil is one that round 1's answer can't win.
+data Slot { only_butter: Person?, is_foil: Bool }
 
 const least_foils = 3
 
 fn lay_out_slots(edit rng: Rng) -> List<Slot> {
-  var keepers = List.filled_by(mornings.size, at => neighbors.get(at))
-  var foils = List.filled_by(mornings.size, at => at < least_foils)
+  var keepers = List.filled_by(mornings_per_round, at => neighbors.get(at))
+  var foils = List.filled_by(mornings_per_round, at => at < least_foils)
   rng.shuffle(edit keepers)
   rng.shuffle(edit foils)
-  List.filled_by(mornings.size, at => Slot { only_butter: keepers[at], foils_baker: foils[at] })
+  List.filled_by(mornings_per_round, at => Slot { only_butter: keepers[at], is_foil: foils[at] })
 }
 
 // Rolls mornings until each slot has one that fits. The tests deal every round, so this ends.
@@ -59,7 +63,7 @@ fn deal(number: RoundNumber, answer: Errand) -> List<Morning> {
 
     title = pick(edit rng, titles)
     morning = Morning { ..rolled, title, forecast: forecast_for(rolled), hint }
-    if slot.foils_baker and earns_star(bakers_errand, morning) { continue }
+    if slot.is_foil and earns_star(round_one_answer, morning) { continue }
     if earns_star(answer, morning) { dealt.push(morning) }
   }
 

@@ -56,9 +56,9 @@ test "a round is typed as a whole number from 1 to 999, and as nothing else" {
   }
 }
 
-test "round 1 is the mornings that were written by hand, and the baker's errand answers it" {
-  expect Round.of(1) == Round { number: 1, mornings, answer: bakers_errand }
-  expect bakers_errand.cards.size == 37
+test "round 1 is the mornings that were written by hand, and has an answer of its own" {
+  expect Round.of(1) == Round { number: 1, mornings: round_one_mornings, answer: round_one_answer }
+  expect round_one_answer.cards.size == 37
 }
 
 test "every round is won by its answer, which has at most 90 cards" {
@@ -70,15 +70,15 @@ test "every round is won by its answer, which has at most 90 cards" {
   }
 }
 
-test "the baker's 37 cards miss at least three stars in every dealt round" {
+test "round 1's answer misses at least three stars in every dealt round" {
   set_time_limit(120s)
-  for number in 2..=999 { expect stars(bakers_errand, Round.of(number)) <= 7 }
+  for number in 2..=999 { expect stars(round_one_answer, Round.of(number)) <= 7 }
 }
 
 test "round 42's 63-card answer wins all ten mornings, and round 1's answer six" {
   round = Round.of(42)
   expect round.answer.cards.size == 63 and stars(round.answer, round) == 10
-  expect stars(bakers_errand, round) == 6
+  expect stars(round_one_answer, round) == 6
   expect morning_of(42, 2).title == "The Last Pat in the Village"
   expect star_time(send(round.answer, morning_of(42, 2))) == "9:45"
 }

@@ -1,4 +1,5 @@
-// The errand that the player starts from, and one that gets through all ten mornings.
+// The errand that the player starts from, and the two answers: one to round 1, and one to all the
+// dealt rounds. The menu calls the open round's answer "the baker's own errand".
 import ./errand { Errand }
 import ./plan { Order }
 
@@ -55,7 +56,7 @@ const call_on_quill = Sketch.all([
   ]),
 ])
 
-pub const bakers_errand = write_out([
+pub const round_one_answer = write_out([
   :card(:ask_news),
   :try_each([call_on_pell, call_on_dunn, call_on_quill]),
   :card(:go(:bakery)),
@@ -70,9 +71,9 @@ const swap_with_dunn = Sketch.all([
 
 const borrow_from_quill = Sketch.try_each([:card(:borrow(:butter)), :card(:borrow(:eggs))])
 
-// This is the answer to every dealt round. He walks round the village first, so he needs no rumors,
-// and he calls a second time on whoever was out, which is quicker than waiting at the wrong door.
-pub const roving_errand = write_out([
+// He walks round the village first, so he needs no rumors, and he calls a second time on whoever
+// was out, which is quicker than waiting at the wrong door.
+pub const dealt_round_answer = write_out([
   :card(:go(:green)),
   :card(:go(:pond)),
   :try_each([

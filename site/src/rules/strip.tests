@@ -1,20 +1,20 @@
 import ./goods { Loan }
 import ./helpers { Draft, cards, hand_bowl, hand_butter, in_order, morning_of, stubborn }
 import ./memory { Subject }
-import ./mornings { mornings }
 import ./plan { Mode, Order }
-import ./samples { Sketch, bakers_errand, first_draft, write_out }
+import ./round_one { round_one_mornings }
+import ./samples { Sketch, first_draft, round_one_answer, write_out }
 import ./village { Kind, Person, Place }
 
 const fetch_butter: List<Order> = [:go(:dairy), :swap(:eggs), :go(:bakery)]
 
 fn Strip.ending(self) -> Event { @panels[@panels.size - 1].event }
 
-test "the baker's errand is perfect on every morning" {
-  expect send(bakers_errand, morning_of(1, each(1..=10))).grade() == :perfect
+test "round 1's answer is perfect on each of its mornings" {
+  expect send(round_one_answer, morning_of(1, each(1..=10))).grade() == :perfect
 }
 
-test "the first draft works on the first morning alone" {
+test "the first draft works on round 1's first morning alone" {
   number = each(1..=10)
   expect send(first_draft, morning_of(1, number)).grade()
     == if number == 1 { :perfect } else { :no_butter }
@@ -83,7 +83,7 @@ fn follow_plainly(edit outing: Outing, step: Step) -> Bool? {
 
 test "any errand goes as a plain reading of it would" (sketches: List<Sketch>) {
   errand = write_out(stubborn(sketches))
-  for morning in mornings {
+  for morning in round_one_mornings {
     var outing = Outing(morning)
     _ = follow_plainly(edit outing, errand.plan())
     panels = send(errand, morning).panels
@@ -96,7 +96,7 @@ test "what's owed is just what the comic shows being borrowed and not given back
 ) {
   first = [Order.go(each(:cottage, :parsonage)), hand_bowl]
   errand = write_out(stubborn(cards(first + orders)))
-  for morning in mornings {
+  for morning in round_one_mornings {
     strip = send(errand, morning)
     var owed: List<Loan> = [Loan { item: :bowl, lender: :pell }]
     for panel in strip.panels {
@@ -116,7 +116,7 @@ test "what's owed is just what the comic shows being borrowed and not given back
 
 test "a thing that he never sees or hears of makes no difference to him" (orders: List<Order>) {
   errand = write_out(stubborn(cards(orders + [:fetch(:named(:spectacles))])))
-  for morning in mornings {
+  for morning in round_one_mornings {
     absent = send(errand, Morning { ..morning, items: morning.items + [(:spectacles, :elsewhere)] })
     if absent.panels.any(panel => panel.place == :pond) { continue }
     hidden =
@@ -151,7 +151,7 @@ fn mark_plainly(
 
 test "every card and group is marked as a plain reading of the cards would mark it" (draft: Draft) {
   errand = draft.errand()
-  for morning in mornings {
+  for morning in round_one_mornings {
     var outing = Outing(morning), marks = Map<Int, Bool>()
     ending = mark_plainly(edit outing, errand.cards, none, :do_all, edit marks)
     strip = send(errand, morning)
@@ -163,7 +163,7 @@ test "every card and group is marked as a plain reading of the cards would mark 
 
 test "a morning is perfect just when the baker has butter by ten, with no nonsense" (draft: Draft) {
   errand = draft.errand()
-  for morning in mornings {
+  for morning in round_one_mornings {
     strip = send(errand, morning)
     buttered =
       strip.panels.first_where(panel => panel.goods.find(:butter, :kept_by(:baker)) is not none)
@@ -213,7 +213,7 @@ test "he searches where the comic last put a thing, and forgets nothing that it 
   errand = draft.errand()
   subjects =
     Person.all.map(person => Subject.person(person)) + Kind.all.map(kind => Subject.thing(kind))
-  for morning in mornings {
+  for morning in round_one_mornings {
     strip = send(errand, morning)
     for at, panel in strip.panels {
       earlier = strip.panels[..at]

@@ -2,7 +2,7 @@ import random
 import ./goods { Loan }
 import ./helpers { keepers_of }
 import ./mornings { deadline, start_time }
-import ./samples { roving_errand }
+import ./samples { dealt_round_answer }
 import ./strip { send }
 
 fn rolled(seed: Int, only_butter: Person? = none) -> Morning {
@@ -38,7 +38,7 @@ test "no two people are ever in one place" (seed: Int) {
 }
 
 // Back at eight, Farmer Dunn is missed at the first call, and the parson's eggs are needed too.
-test "the roving errand gets butter past troubles that round 1 doesn't mix" {
+test "the dealt rounds' answer gets butter past troubles that round 1 doesn't mix" {
   morning = Morning {
     ..rolled(0),
     items: [
@@ -53,5 +53,5 @@ test "the roving errand gets butter past troubles that round 1 doesn't mix" {
     parson_lost: :goat,
   }
 
-  expect send(roving_errand, morning).grade() == :perfect
+  expect send(dealt_round_answer, morning).grade() == :perfect
 }

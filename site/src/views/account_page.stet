@@ -6,7 +6,7 @@ import ../art/places { Countryside, Landmark, Sky }
 import ../art/things { At, Buns, Thing }
 import ../book
 import ../rules/account { Account }
-import ../rules/mornings { mornings }
+import ../rules/mornings { mornings_per_round }
 import ../words/phrases { clock }
 import ./morning_tally { Loans }
 import ./record_list { RecordList }
@@ -23,7 +23,7 @@ pub view AccountPage() {
       </div>
       <dl class="totals">
         <div>
-          <dt>"Mornings with butter"</dt><dd>"{@account.buttered()} of {mornings.size}"</dd>
+          <dt>"Mornings with butter"</dt><dd>"{@account.buttered()} of {mornings_per_round}"</dd>
         </div>
         <div><dt>"Absurdities"</dt><dd>{@account.absurdities()}</dd></div>
         <div><dt>"Unreturned loans"</dt><dd>{@account.loans()}</dd></div>

@@ -35,7 +35,7 @@ test "the first draft's account has every loan, wherever the thing was left" {
   expect tab.count(css(".finale [data-thing=butter]")) == 1
 }
 
-test "the baker's errand wins, and its account still has the loans" {
+test "the account of a win still has the loans" {
   tab = open_tab("/")
   copy_answer(tab)
   tab.click("Send Pim out")

@@ -1,7 +1,7 @@
 // The comic book, with a tab for each page. The mornings' tabs double as the scoreboard.
 import widgets/tabs
 import ../book { Leaf }
-import ../rules/mornings { mornings }
+import ../rules/mornings { mornings_per_round }
 import ../rules/strip { Grade }
 import ./account_page { AccountPage }
 import ./morning_page { MorningPage }
@@ -9,7 +9,7 @@ import ./round_bar { RoundBar }
 import ./village_guide { VillageGuide }
 
 const leaves: List<Leaf> =
-  [Leaf.village] + List.filled_by(mornings.size, at => Leaf.morning(at)) + [Leaf.account]
+  [Leaf.village] + List.filled_by(mornings_per_round, at => Leaf.morning(at)) + [Leaf.account]
 
 pub view BookPages() {
   <section id="book" aria-label="The ten mornings">

@@ -4,10 +4,10 @@ import test_tabs { BrowserTab, css, in_row }
 import ../helpers { go_to_round, open_and_send, open_morning, shape }
 import ../rules/errand { Errand }
 import ../rules/helpers as drafts { Draft, Part, Trip, in_order, morning_of, one_of }
-import ../rules/mornings { mornings }
 import ../rules/plan { Order }
+import ../rules/round_one { round_one_mornings }
 import ../rules/rounds { Round }
-import ../rules/samples { bakers_errand, write_out }
+import ../rules/samples { round_one_answer, write_out }
 import ../rules/strip { Strip, send }
 import ../rules/village { Item, Kind, Person, Place }
 import ../words/follies { explanation }
@@ -37,7 +37,9 @@ test "the page shows all that came of a rambling errand" {
   check_page(Draft { first: parts[..6], last: parts[6..] }.errand(), index)
 }
 
-test "the page shows all of the baker's longest morning" { check_page(bakers_errand, 9) }
+test "the page shows all of the longest morning of round 1's answer" {
+  check_page(round_one_answer, 9)
+}
 
 test "the page shows eight loans, where one thing is owed to two people" {
   var orders: List<Order> = [:go(:cottage), :hand_over(:named(:bowl)), :borrow(:butter)]
@@ -112,7 +114,7 @@ test "a Wait for the parson, who came home during the card before, is just his g
 }
 
 fn check_page(errand: Errand, index: Int) {
-  strips = mornings.map(morning => send(errand, morning))
+  strips = round_one_mornings.map(morning => send(errand, morning))
   tab = open_and_send(errand)
   open_morning(tab, index + 1)
   check_desk(tab, errand, strips[index])
@@ -159,7 +161,7 @@ fn check_tally(tab: BrowserTab, strip: Strip) {
 
 fn check_account(tab: BrowserTab, strips: [Strip]) {
   for at, strip in strips {
-    expect tab.texts(in_row("{at + 1}. {mornings[at].title}", css(".loans li")))
+    expect tab.texts(in_row("{at + 1}. {round_one_mornings[at].title}", css(".loans li")))
       == loan_lines(strip)
   }
 

@@ -4,7 +4,7 @@ import ../rules/helpers as rule_helpers { butter_run }
 
 with test_tabs
 
-test "a knock and a fallback to the dairy mend the second morning" {
+test "a knock and a fallback to the dairy mend round 1's second morning" {
   tab = open_tab("/")
   tab.click(slip(3))
   expect tab.is_visible("Add after “Go to Mrs. Pell’s cottage”")

@@ -1,6 +1,6 @@
 // The page of the book for one morning.
 import ../book
-import ../rules/mornings { Morning, mornings }
+import ../rules/mornings { Morning, mornings_per_round }
 import ../rules/outing { Outing }
 import ../rules/strip { Strip }
 import ../words/phrases { clock }
@@ -30,7 +30,7 @@ pub view MorningPage(index: Int) {
         <summary>"Ask the baker for a hint"</summary>
         <p>{@morning.hint}</p>
       </details>
-      if index + 1 < mornings.size {
+      if index + 1 < mornings_per_round {
         <button on.click={book.jump_to(:morning(index + 1))}>"Next morning"</button>
       } else {
         <button on.click={book.jump_to(:account)}>"See the final account"</button>

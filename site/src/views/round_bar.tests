@@ -1,7 +1,7 @@
 import test_tabs { BrowserTab, css, open_blank_tab, open_tab, role }
 import ../helpers { go_to_round, open_and_send, open_morning, scoreboard, shown_round }
 import ../rules/rounds { Round }
-import ../rules/samples { bakers_errand, first_draft }
+import ../rules/samples { first_draft, round_one_answer }
 import ../rules/strip { send }
 import ../words/phrases { clock }
 
@@ -79,7 +79,7 @@ test "the keys go on to the next round, until there's none" {
 }
 
 test "a new round keeps the errand and Undo, and nothing that came of the old one" {
-  tab = open_and_send(bakers_errand)
+  tab = open_and_send(round_one_answer)
   open_morning(tab, 3)
   tab.click(role(:button, "Never mind"))
   expect tab.is_visible("Send him again")

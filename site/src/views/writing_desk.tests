@@ -5,7 +5,7 @@ import ../helpers {
   scoreboard, shape, slip,
 }
 import ../rules/rounds { Round, RoundNumber }
-import ../rules/samples { Sketch, bakers_errand, write_out }
+import ../rules/samples { Sketch, round_one_answer, write_out }
 
 with test_tabs
 
@@ -159,7 +159,7 @@ test "the cards aren't cleared or replaced until the player agrees" {
     ("Go back to the first draft", "Go back", "7 cards"),
   )
   tab = open_tab("/")
-  tab.store(:local, "errand", saved_text(bakers_errand))
+  tab.store(:local, "errand", saved_text(round_one_answer))
   pick(tab, "More", item)
   expect tab.is_visible("37 cards")
   tab.click("Cancel")

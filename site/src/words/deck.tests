@@ -1,8 +1,8 @@
 import ../rules/errand { Errand }
 import ../rules/events { Panel }
 import ../rules/helpers { Draft, Part, morning_of }
-import ../rules/mornings { mornings }
 import ../rules/plan { Order }
+import ../rules/round_one { round_one_mornings }
 import ../rules/samples { write_out }
 import ../rules/strip { send }
 
@@ -20,12 +20,14 @@ test "a second hand isn't needed once the chore is done" {
 test "asking the cow for news has failed, even if Farmer Dunn then comes home" {
   first: List<Part> = [:trip(:bowl_for_butter), :trip(:call_at(:dairy)), :card(:ask_news)]
   errand = Draft { first, last: [:card(:ask_news)] }.errand()
-  expect mornings.any(it => send(errand, it).panels.any(panel => panel.event == :came_home(:dunn)))
+  expect round_one_mornings.any(
+    it => send(errand, it).panels.any(panel => panel.event == :came_home(:dunn))
+  )
   check_results(errand)
 }
 
 fn check_results(errand: Errand) {
-  for morning in mornings {
+  for morning in round_one_mornings {
     strip = send(errand, morning)
     for id, did_work in strip.results {
       some(:order(order)) = errand.card(id)?.face else panic("a result isn't any order's")

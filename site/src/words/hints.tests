@@ -3,8 +3,9 @@ import ../rules/errand { Errand }
 import ../rules/helpers {
   butter_run, dealt_mornings, hand_bowl, keepers_of, morning_of, one_of, star_time,
 }
-import ../rules/mornings { Rumor, deadline, mornings }
+import ../rules/mornings { Rumor, deadline }
 import ../rules/plan { Order }
+import ../rules/round_one { round_one_mornings }
 import ../rules/samples { Sketch, write_out }
 import ../rules/strip { send }
 import ../rules/village { Place }
@@ -21,7 +22,7 @@ test "every hint is true, and doing just what it says earns a star with that nei
 
 test "in any round, a hint that sends Pim to find a neighbor says to do so if the knock fails" {
   set_time_limit(120s)
-  for morning in mornings + dealt_mornings() {
+  for morning in round_one_mornings + dealt_mornings() {
     for sentence in morning.hint.lower_ascii().split('.') {
       if sentence.contains("find") { expect sentence.trim().starts_with("if the knock fails,") }
     }

@@ -5,17 +5,18 @@ import ../rules/helpers {
   morning_of, one_of, stubborn,
 }
 import ../rules/memory { Fact }
-import ../rules/mornings { Morning, Rumor, deadline, mornings, start_time }
+import ../rules/mornings { Morning, Rumor, deadline, start_time }
 import ../rules/obey { obey }
 import ../rules/outing { Outing }
 import ../rules/plan { Instruction, Order }
+import ../rules/round_one { round_one_mornings }
 import ../rules/rounds { Round, RoundNumber }
-import ../rules/samples { Sketch, bakers_errand, first_draft, write_out }
+import ../rules/samples { Sketch, first_draft, round_one_answer, write_out }
 import ../rules/strip { Strip, send }
 import ../rules/village { Item }
 import ./phrases { fact_text }
 
-test "the second morning is told as it happened" {
+test "round 1's second morning is told as it happened" {
   scripts = send(first_draft, morning_of(1, 2)).panels.map(script_of)
   expect scripts[1..4].map(lines => lines[0]) == [
     Line.caption("Off to Mrs. Pell’s cottage."),
@@ -25,7 +26,7 @@ test "the second morning is told as it happened" {
 }
 
 test "the reader is told the rumor, the note and the request that Pim goes by" {
-  lines = send(bakers_errand, morning_of(1, 10)).panels.flat_map(script_of)
+  lines = send(round_one_answer, morning_of(1, 10)).panels.flat_map(script_of)
   expect lines.has(:reply("I’m sure I saw the goat on the green."))
   expect lines.has(:pim("“Find me by the pond.”"))
   expect lines.has(:pim("Parson Quill? By the pond! The note said so."))
@@ -169,7 +170,7 @@ test "once Farmer Dunn has eggs, his greeting asks for nothing" {
   expect strip.memory.last_request() is none
 }
 
-test "on the eighth morning, the rumor is of the pond and the request is for spectacles" {
+test "on round 1's eighth morning, the rumor is of the pond and the request is for spectacles" {
   errand = in_order([:go(:dairy), :ask_news, :go(:parsonage), :knock, :go(:bakery)])
   strip = send(errand, morning_of(1, 8))
   expect lines_at(strip, "7:15").has(:reply("I’m sure I saw the spectacles by the pond."))
@@ -177,7 +178,7 @@ test "on the eighth morning, the rumor is of the pond and the request is for spe
     .has(:reply("Who’s there? Find my spectacles first, whoever you are."))
 }
 
-test "on the fourth morning, Farmer Dunn is back when his note says" {
+test "on round 1's fourth morning, Farmer Dunn is back when his note says" {
   errand = write_out([:card(:go(:dairy)), one_of([:knock, :wait]), :card(:go(:bakery))])
   strip = send(errand, morning_of(1, 4))
   expect lines_at(strip, "7:15").has(:pim("“Back at 8:00.”"))
@@ -203,7 +204,7 @@ test "a wait that follows a question to the cow is as long as the clocks say" {
 }
 
 test "no caption contradicts the clock, on any errand" (draft: Draft) {
-  for morning in mornings { check_clocks(send(draft.errand(), morning)) }
+  for morning in round_one_mornings { check_clocks(send(draft.errand(), morning)) }
 }
 
 test "no caption contradicts the clock, whenever two cards are started" {
@@ -244,11 +245,11 @@ fn check_clocks(strip: Strip) {
 }
 
 test "the words say just what Pim goes by, on any errand" (draft: Draft) {
-  for morning in mornings { _ = check_words(draft.errand(), morning) }
+  for morning in round_one_mornings { _ = check_words(draft.errand(), morning) }
 }
 
 test "the words say just what Pim goes by, at each place on each morning" {
-  for morning in mornings {
+  for morning in round_one_mornings {
     for place in Place.all { _ = check_words(inquiry_at(place), morning) }
   }
 }
