@@ -29,7 +29,7 @@ pub fn speak_up(edit outing: Outing, folly: Folly) -> Person? {
 
 // What someone is still waiting to be given, if anything.
 pub fn request_of(outing: Outing, host: Person) -> Kind? {
-  price = try outing.morning.price_of(host)
+  price = try outing.troubles.price_of(host)
   if outing.goods.find(price, :kept_by(host)) is not none { return none }
   price
 }
@@ -64,7 +64,7 @@ pub fn knock(edit outing: Outing) -> Bool {
 
   if outing.host() is some(host) { return greet(edit outing, host) }
 
-  absence = outing.morning.absence_of(resident) else panic("whoever isn't absent is at home")
+  absence = outing.troubles.absence_of(resident) else panic("whoever isn't absent is at home")
   note = Event.read_note(absence)
   match absence {
     :over_at(place) => outing.hear(:is_at(:person(resident), place), :note_from(resident), note)
@@ -92,8 +92,8 @@ pub fn wait(edit outing: Outing) -> Bool {
   claim if outing.time > start + 60 {
     any person: Person {
       person.home == door
-        and outing.morning.place_of(person, outing.time) == door
-        and outing.morning.place_of(person, outing.time - 5) is none
+        and outing.troubles.place_of(person, outing.time) == door
+        and outing.troubles.place_of(person, outing.time - 5) is none
     }
   }
 
@@ -165,7 +165,7 @@ pub fn ask_news(edit outing: Outing) -> Bool {
   claim identical(outing.goods, (old outing).goods)
 
   host = speak_up(edit outing, :asked_fixture_for_news) else return false
-  if outing.morning.rumors.first_where(told => told.teller == host) is some(rumor) {
+  if outing.troubles.rumors.first_where(told => told.teller == host) is some(rumor) {
     outing.hear(
       :is_at(:thing(rumor.kind), rumor.place),
       :told_by(host),

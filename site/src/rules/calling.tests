@@ -100,16 +100,14 @@ test "until he has read the note, he can't tell a neighbor who is due back from 
   expect endings(:wait, errand, due) == ["fails at 8:10: 60 minutes pass. Nobody comes."]
 
   // That's as far as the end of the wait. He's then stranded there, and sees who has come by ten.
-  in_town = Morning { ..due, absences: [(:dunn, :in_town)] }
+  var in_town = copy due
+  in_town.troubles.absences = [(:dunn, :in_town)]
   expect send(errand, due).panels[..3] == send(errand, in_town).panels[..3]
 }
 
 test "he goes by this door's note after he has been away and read another" {
-  morning = Morning {
-    ..morning_of(1, 4),
-    absences: [(:pell, :back_at(9 * 60)), (:dunn, :back_at(9 * 60 + 30))],
-  }
-
+  var morning = morning_of(1, 4)
+  morning.troubles.absences = [(:pell, :back_at(9 * 60)), (:dunn, :back_at(9 * 60 + 30))]
   errand = write_out([
     :card(:go(:dairy)),
     one_of([:knock, :go(:cottage)]),
@@ -125,7 +123,8 @@ test "he waits for someone who is due at ten, but only an hour for someone who i
     (10 * 60, "works at 10:00: 165 minutes later, Farmer Dunn appears."),
     (10 * 60 + 5, "fails at 8:15: 60 minutes pass. Nobody comes."),
   )
-  morning = Morning { ..morning_of(1, 4), absences: [(:dunn, :back_at(back))] }
+  var morning = morning_of(1, 4)
+  morning.troubles.absences = [(:dunn, :back_at(back))]
   expect endings(:wait, dairy_errand, morning) == [ending]
 }
 
@@ -192,7 +191,9 @@ test "any card that waits for an answer shows who came home meanwhile, at once, 
 
   // He asks at 7:15, and gives up on an answer at 7:25.
   for back in [7 * 60 + 20, 7 * 60 + 25, 7 * 60 + 30] {
-    strip = send(errand, Morning { ..morning_of(1, 1), absences: [(person, :back_at(back))] })
+    var morning = morning_of(1, 1)
+    morning.troubles.absences = [(person, :back_at(back))]
+    strip = send(errand, morning)
     is_back = back <= 7 * 60 + 25
     expect first_drawn(person, strip) == if is_back { "7:25 {person.home.at}" } else { none }
     expect strip.memory.lead_to(:person(person))?.place == if is_back { person.home } else { none }
@@ -205,8 +206,9 @@ test "any card that waits for an answer shows who came home meanwhile, at once, 
 fn plain_wait(morning: Morning, place: Place, start: Int, has_knocked: Bool) -> (Int, Bool) {
   end = min(start + 60, 10 * 60)
   for person in Person.all {
-    match morning.absence_of(person) {
-      none if person.home == place and morning.chore_of(person) is none => return (start, true)
+    match morning.troubles.absence_of(person) {
+      none if person.home == place and morning.troubles.chore_of(person) is none =>
+        return (start, true)
       some(:over_at(haunt)) if haunt == place => return (start, true)
       some(:back_at(back)) if person.home == place and (has_knocked or back <= end) =>
         return (max(start, back), true)
@@ -231,7 +233,7 @@ test "every wait goes as the rules say, wherever and whenever it's begun" {
           (start, shown) = (outing.time, outing.panels.size)
           did_work = wait(edit outing)
           expect (outing.time, did_work) == plain_wait(morning, place, start, has_knocked)
-          is_busy = morning.chores.any(entry => entry.0.home == place)
+          is_busy = morning.troubles.chores.any(entry => entry.0.home == place)
           expect outing.panels[shown..].any(panel => panel.culprit() is not none) == is_busy
         }
       }
@@ -242,7 +244,7 @@ test "every wait goes as the rules say, wherever and whenever it's begun" {
 test "in every round, a knock and one Wait get him to each neighbor who is due back" {
   set_time_limit(120s)
   for morning in dealt_mornings() {
-    for (person, absence) in morning.absences {
+    for (person, absence) in morning.troubles.absences {
       :back_at(back) = absence else continue
       strip = send(butter_run(person.home, [:knock, :wait], []), morning)
       expect strip.panels[3].event == :waited(back - (7 * 60 + 15), person)

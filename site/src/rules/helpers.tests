@@ -2,12 +2,13 @@
 import ../words/phrases { clock }
 import ../words/script { Line, script_of }
 import ./errand { Errand }
-import ./mornings { Morning }
+import ./goods { Spot }
+import ./mornings { Morning, Troubles }
 import ./plan { Order }
 import ./rounds { Round, RoundNumber, last_round }
 import ./samples { Sketch, write_out }
 import ./strip { Strip }
-import ./village { Kind, Person, Place }
+import ./village { Item, Kind, Person, Place }
 
 pub const hand_bowl = Order.hand_over(:named(:bowl))
 pub const hand_butter = Order.hand_over(:named(:butter))
@@ -80,6 +81,12 @@ pub fn morning_of(round: RoundNumber, number: Int) -> Morning {
   Round.of(round).mornings[number - 1]
 }
 
+// The same morning, with these things moved.
+pub fn with_items(take morning: Morning, items: [(Item, Spot)]) -> Morning {
+  morning.troubles.items += items
+  morning
+}
+
 // Every morning of rounds 2 to `last`.
 pub fn dealt_mornings(last: RoundNumber = last_round) -> List<Morning> {
   var dealt = List<Morning>()
@@ -87,8 +94,8 @@ pub fn dealt_mornings(last: RoundNumber = last_round) -> List<Morning> {
   dealt
 }
 
-pub fn keepers_of(kind: Kind, morning: Morning) -> List<Person> {
-  goods = morning.goods_at_dawn()
+pub fn keepers_of(kind: Kind, troubles: Troubles) -> List<Person> {
+  goods = troubles.goods_at_dawn()
   Person.all.filter(person => goods.find(kind, :kept_by(person)) is not none)
 }
 

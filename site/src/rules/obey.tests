@@ -1,7 +1,5 @@
 import ./events { Event }
-import ./goods { Spot }
 import ./helpers { hand_bowl, morning_of }
-import ./mornings { Morning }
 import ./village { Person }
 
 data Trial { outing: Outing, did_work: Bool, event: Event }
@@ -139,8 +137,9 @@ test "he takes other cards literally too" {
 
 test "a gift is absurd unless it's butter for the baker, or anything else for its owner" {
   (item, host) = (Item.all[each(0..8)], Person.all[each(0..4)])
-  basket: List<(Item, Spot)> = [(:baker_eggs, :elsewhere), (item, :carried)]
-  var outing = Outing(Morning { ..morning_of(1, 1), items: basket })
+  var morning = morning_of(1, 1)
+  morning.troubles.items = [(:baker_eggs, :elsewhere), (item, :carried)]
+  var outing = Outing(morning)
   outing.walk_to(host.home, :walked)
   expect obey(edit outing, Instruction { card: 1, order: :hand_over(:named(item.kind)) })
   is_welcome = (host, item) is (:baker, :pell_butter | :dunn_butter | :quill_butter | :baker_eggs)

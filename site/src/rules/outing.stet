@@ -2,7 +2,7 @@
 import ./events { Event, Folly, Panel, is_drawn_in, is_learned_in }
 import ./goods { Goods, Spot }
 import ./memory { Fact, Memory, News, Source, Subject }
-import ./mornings { Chore, Morning, start_time }
+import ./mornings { Chore, Morning, Troubles, start_time }
 import ./village { Item, Kind, Person, Place }
 
 pub const walking_minutes = 10
@@ -11,7 +11,7 @@ pub const walking_minutes = 10
 pub const tick_minutes = 5
 
 pub type Outing {
-  pub readonly morning: Morning,
+  pub readonly troubles: Troubles,
   pub readonly goods: Goods,
   pub readonly memory: Memory,
   pub readonly time: Int = start_time,
@@ -28,7 +28,7 @@ pub type Outing {
   // Nobody is there only in a close-up, which would leave them out.
   claim draws_every_host(@panels)
   // If he expects someone home, it's at the time that they really come.
-  claim has_true_homecomings(@memory, @morning)
+  claim has_true_homecomings(@memory, @troubles)
   // No object leaves the village or turns up in it, even for one panel.
   claim every panel in @panels { panel.goods.has_same_objects(@goods) }
   // Nobody is left short of a thing without a loan to show for it, and Farmer Dunn lends nothing.
@@ -42,22 +42,23 @@ spec fn draws_every_host(panels: [Panel]) -> Bool {
   }
 }
 
-spec fn has_true_homecomings(memory: Memory, morning: Morning) -> Bool {
+spec fn has_true_homecomings(memory: Memory, troubles: Troubles) -> Bool {
   opaque
   every fact in memory.facts {
-    if fact.news is :is_due_home(person, time) { morning.absence_of(person) == :back_at(time) }
+    if fact.news is :is_due_home(person, time) { troubles.absence_of(person) == :back_at(time) }
   }
 }
 
 pub fn Outing.new(morning: Morning) -> Outing {
-  var outing = Outing { morning, goods: morning.goods_at_dawn(), memory: Memory() }
+  troubles = morning.troubles
+  var outing = Outing { troubles, goods: troubles.goods_at_dawn(), memory: Memory() }
   outing.show(:set_off)
   outing
 }
 
 // The person who is where he is.
 pub fn Outing.host(self) -> Person? {
-  Person.all.first_where(person => @morning.place_of(person, @time) == @place)
+  Person.all.first_where(person => @troubles.place_of(person, @time) == @place)
 }
 
 // Nobody has come or gone since the latest panel, which is when he last looked about him.
@@ -73,7 +74,7 @@ pub spec fn Outing.is_caught_up(self) -> Bool {
 // What that person is busy with.
 pub fn Outing.chore(self) -> Chore? {
   host = try @host()
-  if @helped.has(host) { none } else { @morning.chore_of(host) }
+  if @helped.has(host) { none } else { @troubles.chore_of(host) }
 }
 
 pub fn Outing.carried(self, kind: Kind) -> Item? { @goods.find(kind, :carried) }
@@ -82,7 +83,7 @@ pub fn Outing.is_delivered(self) -> Bool { @goods.find(:butter, :kept_by(:baker)
 
 spec fn Outing.is_here(self, subject: Subject) -> Bool {
   match subject {
-    :person(person) => @morning.place_of(person, @time) == @place
+    :person(person) => @troubles.place_of(person, @time) == @place
     :thing(kind) => any item: Item { item.kind == kind and @goods.spot_of(item) == :lying(@place) }
   }
 }
@@ -153,7 +154,7 @@ pub fn Outing.hear(edit self, news: News, source: Source, event: Event) {
 
   proved require @panel(event).teaches(Fact { news, source })
   proved require if news is :is_due_home(person, time) {
-    @morning.absence_of(person) == :back_at(time)
+    @troubles.absence_of(person) == :back_at(time)
   }
 
   // What the panel says is now the latest thing that he knows.

@@ -3,12 +3,12 @@ import random { Rng }
 import ../words/forecasts { forecast_for, titles_for }
 import ../words/hints { hint_for }
 import ./errand { Errand }
-import ./mornings { Morning, mornings_per_round }
+import ./mornings { Morning, Weather, mornings_per_round }
+import ./rolls { pick, roll_troubles }
 import ./round_one { round_one_mornings }
 import ./samples { dealt_round_answer, round_one_answer }
 import ./strip { send }
-import ./troubles { neighbors, pick, roll_troubles }
-import ./village { Person }
+import ./village { Person, neighbors }
 
 pub const last_round = 999
 
@@ -55,25 +55,18 @@ fn deal(number: RoundNumber, answer: Errand) -> List<Morning> {
   var rng = random.new(number), dealt = List<Morning>()
   slots = lay_out_slots(edit rng)
   while slots.get(dealt.size) is some(slot) {
-    rolled = roll_troubles(edit rng, slot.only_butter)
-    if dealt.any(other => have_same_troubles(other, rolled)) { continue }
-    titles = titles_for(rolled).filter(title => dealt.all(other => other.title != title))
+    weather = pick(edit rng, Weather.all)
+    troubles = roll_troubles(edit rng, slot.only_butter)
+    if dealt.any(other => other.troubles == troubles) { continue }
+    titles = titles_for(troubles).filter(title => dealt.all(other => other.title != title))
     if titles.is_empty() { continue }
-    hint = hint_for(rolled) else continue
+    hint = hint_for(troubles) else continue
 
     title = pick(edit rng, titles)
-    morning = Morning { ..rolled, title, forecast: forecast_for(rolled), hint }
+    morning = Morning { title, forecast: forecast_for(troubles), hint, weather, troubles }
     if slot.is_foil and earns_star(round_one_answer, morning) { continue }
     if earns_star(answer, morning) { dealt.push(morning) }
   }
 
   dealt
-}
-
-fn have_same_troubles(one: Morning, other: Morning) -> Bool {
-  one.items == other.items
-    and one.absences == other.absences
-    and one.chores == other.chores
-    and one.rumors == other.rumors
-    and one.parson_lost == other.parson_lost
 }

@@ -15,7 +15,8 @@ fn stars(errand: Errand, round: Round) -> Int {
 
 // All that a strip could show of a morning, apart from its words and weather.
 fn troubles_of(morning: Morning) -> Text {
-  goods = morning.goods_at_dawn()
+  troubles = morning.troubles
+  goods = troubles.goods_at_dawn()
   spots = Item.all.map(item => match goods.spot_of(item) {
     :lying(place) => place.name
     :elsewhere => "-"
@@ -24,12 +25,12 @@ fn troubles_of(morning: Morning) -> Text {
 
   people = Person.all.map(person => {
     home_from = (List.filled_by(37, at => start_time + 5 * at)).first_where(
-      time => morning.place_of(person, time) is not none
+      time => troubles.place_of(person, time) is not none
     )
     time = home_from else return "town"
-    rumor = morning.rumors.first_where(it => it.teller == person)
-    "{time} {morning.place_of(person, time)?.name else ""} {morning.chore_of(person)?.name else ""}"
-      + " {morning.price_of(person)?.name else ""} {rumor?.kind.name else ""} {rumor?.place.name else ""}"
+    rumor = troubles.rumors.first_where(it => it.teller == person)
+    "{time} {troubles.place_of(person, time)?.name else ""} {troubles.chore_of(person)?.name else ""}"
+      + " {troubles.price_of(person)?.name else ""} {rumor?.kind.name else ""} {rumor?.place.name else ""}"
   })
 
   "{spots.join(" ")}: {people.join(", ")}"
@@ -98,13 +99,13 @@ test "no two mornings of a round have the same troubles, and no two rounds the s
 test "in every dealt round, each neighbor has the only butter at least once" {
   set_time_limit(120s)
   for number in 2..=999 {
-    keepers = Round.of(number).mornings.map(morning => keepers_of(:butter, morning))
+    keepers = Round.of(number).mornings.map(morning => keepers_of(:butter, morning.troubles))
     for person in [Person.pell, :dunn, :quill] { expect keepers.has([person]) }
   }
 }
 
 test "each possibility turns up in rounds 2 to 50" {
-  dealt = dealt_mornings(last: 50)
+  dealt = dealt_mornings(last: 50).map(morning => morning.troubles)
   for person in [Person.pell, :dunn, :quill] {
     expect dealt.any(it => it.absence_of(person) == :in_town)
     expect dealt.any(it => it.absence_of(person) is some(:back_at(_)))

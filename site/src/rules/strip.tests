@@ -1,5 +1,7 @@
 import ./goods { Loan }
-import ./helpers { Draft, cards, hand_bowl, hand_butter, in_order, morning_of, stubborn }
+import ./helpers {
+  Draft, cards, hand_bowl, hand_butter, in_order, morning_of, stubborn, with_items,
+}
 import ./memory { Subject }
 import ./plan { Mode, Order }
 import ./round_one { round_one_mornings }
@@ -117,10 +119,9 @@ test "what's owed is just what the comic shows being borrowed and not given back
 test "a thing that he never sees or hears of makes no difference to him" (orders: List<Order>) {
   errand = write_out(stubborn(cards(orders + [:fetch(:named(:spectacles))])))
   for morning in round_one_mornings {
-    absent = send(errand, Morning { ..morning, items: morning.items + [(:spectacles, :elsewhere)] })
+    absent = send(errand, with_items(morning, [(:spectacles, :elsewhere)]))
     if absent.panels.any(panel => panel.place == :pond) { continue }
-    hidden =
-      send(errand, Morning { ..morning, items: morning.items + [(:spectacles, :lying(:pond))] })
+    hidden = send(errand, with_items(morning, [(:spectacles, :lying(:pond))]))
     expect hidden.panels.map(panel => panel.event) == absent.panels.map(panel => panel.event)
     expect hidden.memory == absent.memory
   }

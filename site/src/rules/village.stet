@@ -18,6 +18,8 @@ pub table Person | label: Str     | home: Place {
   quill          | "Parson Quill" | :parsonage
 }
 
+pub const neighbors: List<Person> = [:pell, :dunn, :quill]
+
 // A card names a kind of thing, since one pat of butter is as good as another.
 pub table Kind | label: Str       | is_edible: Bool {
   butter       | "the butter"     | true

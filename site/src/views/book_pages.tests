@@ -59,10 +59,11 @@ test "the pictures show who and what was dealt to each place" {
   tab.click("Send Pim out")
   for index, morning in Round.of(42).mornings {
     open_morning(tab, index + 1)
-    goods = morning.goods_at_dawn()
+    goods = morning.troubles.goods_at_dawn()
     for at, place in tour {
       panel = ".comic li:nth-child({at + 2}):has([data-place={place.name}])"
-      there = Person.all.filter(it => morning.place_of(it, 7 * 60 + 10 * (at + 1)) == place)
+      there =
+        Person.all.filter(it => morning.troubles.place_of(it, 7 * 60 + 10 * (at + 1)) == place)
       expect tab.count(css("{panel} [data-person]:not([data-person=pim])")) == there.size
       expect there.all(person => tab.count(css("{panel} [data-person={person.name}]")) == 1)
       for item in [Item.baker_eggs, :bowl, :goat, :spectacles] {

@@ -1,7 +1,7 @@
 import ../art/staging { staging_of }
 import ../rules/errand { Card, Errand }
 import ../rules/goods { Spot }
-import ../rules/helpers { Draft, in_order, morning_of }
+import ../rules/helpers { Draft, in_order, morning_of, with_items }
 import ../rules/mornings { Morning, deadline }
 import ../rules/plan { Ware }
 import ../rules/rounds { Round, RoundNumber }
@@ -40,15 +40,15 @@ test "Farmer Dunn pockets eggs that are handed to him, and the reason points to 
 test "whoever is handed the thing that they want is glad of it" {
   morning = morning_of(1, each(1..=10))
   for host in Person.all {
-    place = morning.place_of(host, deadline) else continue
-    for item in Item.all.filter(it => it.kind == morning.price_of(host)) {
+    place = morning.troubles.place_of(host, deadline) else continue
+    for item in Item.all.filter(it => it.kind == morning.troubles.price_of(host)) {
       basket: List<(Item, Spot)> = [(:baker_eggs, :elsewhere), (item, :carried)]
       errand = write_out([
         :card(:go(place)),
         :try_each([:card(:help), :card(:wait)]),
         :card(:hand_over(:named(item.kind))),
       ])
-      strip = send(errand, Morning { ..morning, items: morning.items + basket })
+      strip = send(errand, with_items(morning, basket))
       gift = strip.panels[strip.panels.size - 2]
       expect gift.goods.spot_of(item) == :kept_by(host)
       expect not script_of(gift).has(:reply("For me? Whatever for?"))
@@ -105,7 +105,7 @@ fn check_reason(reason: Str, card: Card, errand: Errand, morning: Morning, strip
       expect obeying is some(:hand_over(_)) and did_work
       [item] = given else panic("he hands over one thing at a time")
       expect panel.host != if item.kind == :butter { Person.baker } else { item.owner }
-      if panel.host is some(host) { expect morning.price_of(host) != item.kind }
+      if panel.host is some(host) { expect morning.troubles.price_of(host) != item.kind }
     }
     "The card said to hand them over, not to swap them." => {
       expect obeying is some(:hand_over(_)) and did_work and panel.host == :dunn

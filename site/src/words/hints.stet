@@ -1,56 +1,55 @@
 // The baker's hint for a dealt morning: whose butter to go for, and how to get past each obstacle.
 import ../rules/calling { usual_wait }
-import ../rules/mornings { Morning, start_time }
+import ../rules/mornings { Troubles, start_time }
 import ../rules/outing { walking_minutes }
-import ../rules/troubles { neighbors }
-import ../rules/village { Item, Kind, Person }
+import ../rules/village { Item, Kind, Person, neighbors }
 import ./phrases { capitalized, clock }
 
 // This takes the way that needs least explaining. It's none if nobody's butter can be had.
-pub fn hint_for(morning: Morning) -> Text? {
-  ways = neighbors.filter_map(person => way_to_butter(person, morning))
+pub fn hint_for(troubles: Troubles) -> Text? {
+  ways = neighbors.filter_map(person => way_to_butter(person, troubles))
   (try ways.min_by(way => way.size)).join(" ")
 }
 
 // Each way is a list of things to explain, in the order that Pim would need them.
-fn way_to_butter(person: Person, morning: Morning) -> List<Text>? {
-  if person != :dunn { return way_to_borrow(:butter, person, morning) }
-  if not morning.has_at_dawn(:dunn, :butter) { return none }
+fn way_to_butter(person: Person, troubles: Troubles) -> List<Text>? {
+  if person != :dunn { return way_to_borrow(:butter, person, troubles) }
+  if not troubles.has_at_dawn(:dunn, :butter) { return none }
 
   var way: List<Text> = ["Farmer Dunn has butter to swap for eggs."]
-  if not morning.bakery_has_eggs() {
+  if not troubles.bakery_has_eggs() {
     way.push("The bakery has none.")
-    way.append(try way_to_borrow(:eggs, :quill, morning))
+    way.append(try way_to_borrow(:eggs, :quill, troubles))
   }
 
-  way.append(try way_to_meet(:dunn, morning, was_just_named: way.size == 1))
+  way.append(try way_to_meet(:dunn, troubles, was_just_named: way.size == 1))
   way.push("Then swap the eggs.")
   way
 }
 
-fn way_to_borrow(kind: Kind, lender: Person, morning: Morning) -> List<Text>? {
-  if not morning.has_at_dawn(lender, kind) { return none }
-  price = Item.all.first_where(item => item.kind == morning.price_of(lender))
+fn way_to_borrow(kind: Kind, lender: Person, troubles: Troubles) -> List<Text>? {
+  if not troubles.has_at_dawn(lender, kind) { return none }
+  price = Item.all.first_where(item => item.kind == troubles.price_of(lender))
   (terms, lead_in): (Text, Text) = match price?.kind.label {
     some(thing) => (", but wants {thing} first", "Hand over {thing}, and then")
     none => ("", "Then")
   }
 
   var way: List<Text> = ["{lender.label} has {kind.name} to lend{terms}."]
-  if price is some(item) { way.append(way_to_fetch(item, morning)) }
-  way.append(try way_to_meet(lender, morning, was_just_named: way.size == 1))
+  if price is some(item) { way.append(way_to_fetch(item, troubles)) }
+  way.append(try way_to_meet(lender, troubles, was_just_named: way.size == 1))
   way.push("{lead_in} borrow {kind.label}.")
   way
 }
 
 // It's empty if the thing is in Pim's basket.
-fn way_to_fetch(item: Item, morning: Morning) -> List<Text> {
-  place = morning.lying_place_of(item) else return []
+fn way_to_fetch(item: Item, troubles: Troubles) -> List<Text> {
+  place = troubles.lying_place_of(item) else return []
   var way: List<Text> = ["Go and look {place.at}, and fetch {item.kind.label} from there."]
-  for rumor in morning.rumors {
+  for rumor in troubles.rumors {
     if rumor.kind != item.kind { continue }
     way.push(
-      if morning.bears_out(rumor) {
+      if troubles.bears_out(rumor) {
         "{capitalized(rumor.teller.label)}’s news is sound."
       } else {
         "Don’t trust {rumor.teller.label}’s news."
@@ -62,11 +61,11 @@ fn way_to_fetch(item: Item, morning: Morning) -> List<Text> {
 }
 
 // It's none if they're in town.
-fn way_to_meet(person: Person, morning: Morning, was_just_named: Bool = false) -> List<Text>? {
+fn way_to_meet(person: Person, troubles: Troubles, was_just_named: Bool = false) -> List<Text>? {
   (they, them): (Str, Str) = if person == :pell { ("She", "her") } else { ("He", "him") }
   (name, door) = (if was_just_named { they } else { person.label }, person.home.at)
-  absence = morning.absence_of(person) else {
-    if morning.chore_of(person) is none { return ["{name} is in, so call {door}."] }
+  absence = troubles.absence_of(person) else {
+    if troubles.chore_of(person) is none { return ["{name} is in, so call {door}."] }
     return ["{name} is busy, so lend a hand {door}."]
   }
 

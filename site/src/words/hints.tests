@@ -13,7 +13,7 @@ import ../rules/village { Place }
 test "every hint is true, and doing just what it says earns a star with that neighbor's butter" {
   set_time_limit(120s)
   for morning in dealt_mornings() {
-    strip = send(errand_from_hint(morning), morning)
+    strip = send(errand_from_hint(morning.hint, morning.troubles), morning)
     expect strip.grade() == :perfect
     [butter] = strip.goods.items_at(:kept_by(:baker)) else panic("the baker hasn't just one thing")
     expect morning.hint.starts_with("{butter.owner.label} has butter")
@@ -30,15 +30,15 @@ test "in any round, a hint that sends Pim to find a neighbor says to do so if th
 }
 
 test "the longest kind of hint has every obstacle, in the order that Pim meets them" {
-  morning = Morning {
-    ..morning_of(1, 10),
+  troubles = Troubles {
+    ..morning_of(1, 10).troubles,
     rumors: [
       Rumor { teller: :baker, kind: :goat, place: :dairy },
       Rumor { teller: :dunn, kind: :goat, place: :green },
     ],
   }
 
-  expect hint_for(morning)
+  expect hint_for(troubles)
     == "Farmer Dunn has butter to swap for eggs. The bakery has none. "
       + "Parson Quill has eggs to lend, but wants the goat first. "
       + "Go and look on the green, and fetch the goat from there. "
@@ -99,8 +99,8 @@ test "round 1's last hint has the knock at the parsonage, and the goat handed ov
 }
 
 test "there's no hint when the only butter is in town, or there are no eggs to swap for it" {
-  expect hint_for(Morning { ..morning_of(1, 4), absences: [(:dunn, :in_town)] }) is none
-  expect hint_for(Morning { ..morning_of(1, 5), absences: [(:quill, :in_town)] }) is none
+  expect hint_for(Troubles { ..morning_of(1, 4).troubles, absences: [(:dunn, :in_town)] }) is none
+  expect hint_for(Troubles { ..morning_of(1, 5).troubles, absences: [(:quill, :in_town)] }) is none
 }
 
 data Route { steps: List<Sketch> = [], place: Place = :bakery }
@@ -118,11 +118,11 @@ fn Route.go(edit self, place: Place) {
   @place = place
 }
 
-fn errand_from_hint(morning: Morning) -> Errand {
+fn errand_from_hint(hint: Str, troubles: Troubles) -> Errand {
   var route = Route {}, sought: Kind? = none, before = List<Text>()
   var away: (Person, Place)? = none
-  goods = morning.goods_at_dawn()
-  text = morning.hint.lower_ascii().replace("mrs.", "mrs").replace(",", "").replace("’s", "")
+  goods = troubles.goods_at_dawn()
+  text = hint.lower_ascii().replace("mrs.", "mrs").replace(",", "").replace("’s", "")
   for sentence in text.split('.') {
     var words = sentence.words().list().map(word => Text(word))
 
@@ -136,13 +136,13 @@ fn errand_from_hint(morning: Morning) -> Errand {
     match words {
       [] => {}
       [_, "dunn", "has", "butter", "to", "swap", "for", "eggs"] =>
-        expect keepers_of(:butter, morning).has(:dunn)
+        expect keepers_of(:butter, troubles).has(:dunn)
       ["the", "bakery", "has", "none"] => expect goods.find(:eggs, :carried) is none
       [_, name, "has", kind, "to", "lend"] =>
-        expect keepers_of(kind_named(kind), morning).has(person_named(name))
+        expect keepers_of(kind_named(kind), troubles).has(person_named(name))
       [_, name, "has", kind, "to", "lend", "but", "wants", "the", price, "first"] => {
-        expect keepers_of(kind_named(kind), morning).has(person_named(name))
-        expect morning.price_of(person_named(name)) == kind_named(price)
+        expect keepers_of(kind_named(kind), troubles).has(person_named(name))
+        expect troubles.price_of(person_named(name)) == kind_named(price)
       }
       ["go", "and", "look", _, "the", place, "and", "fetch", "the", kind, "from", "there"] => {
         expect goods.find(kind_named(kind), :lying(place_named(place))) is not none
@@ -151,23 +151,23 @@ fn errand_from_hint(morning: Morning) -> Errand {
         sought = kind_named(kind)
       }
       [_, name, "news", "is", "sound"] | ["don’t", "trust", _, name, "news"] => {
-        [rumor] = morning.rumors.filter(it => it.teller.name == name) else panic("not one rumor")
+        [rumor] = troubles.rumors.filter(it => it.teller.name == name) else panic("not one rumor")
         expect rumor.kind == sought and (rumor.place == route.place) == (words[0] != "don’t")
-        expect morning.place_of(rumor.teller, deadline) is not none
+        expect troubles.place_of(rumor.teller, deadline) is not none
       }
       [_, name, "is", "in", "so", "call", _, "the", door] => {
-        expect morning.place_of(person_named(name), start_time) == place_named(door)
+        expect troubles.place_of(person_named(name), start_time) == place_named(door)
         route.go(place_named(door))
       }
       [_, name, "is", "busy", "so", "lend", "a", "hand", _, "the", door] => {
-        expect morning.place_of(person_named(name), start_time) == place_named(door)
+        expect troubles.place_of(person_named(name), start_time) == place_named(door)
         route.go(place_named(door))
         route.add(:help)
       }
       [_, name, "is", "out", "until", time, "so", "wait" | "knock", _, "the", door, ..] => {
         back = List
           .filled_by(deadline, at => at)
-          .first_where(at => morning.place_of(person_named(name), at) == place_named(door))
+          .first_where(at => troubles.place_of(person_named(name), at) == place_named(door))
         expect back.map(clock) == time
         route.go(place_named(door))
         route.add(if words[7] == "knock" { :knock } else { :wait })
@@ -181,7 +181,7 @@ fn errand_from_hint(morning: Morning) -> Errand {
         route.place = place
       }
       [_, name, "is", _, "the", place, "so", "knock", _, "the", door, "to", "read", ..] => {
-        expect morning.place_of(person_named(name), start_time) == place_named(place)
+        expect troubles.place_of(person_named(name), start_time) == place_named(place)
         expect words[13..].join(" ") == "the note"
         route.go(place_named(door))
         route.add(:knock)

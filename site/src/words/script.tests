@@ -1,5 +1,5 @@
 import ../rules/errand { Errand }
-import ../rules/goods { Goods, Loan, Spot }
+import ../rules/goods { Goods, Loan }
 import ../rules/helpers {
   Draft, absurd_times, cards, dealt_mornings, hand_bowl, hand_butter, in_order, lines_at,
   morning_of, one_of, stubborn,
@@ -118,12 +118,13 @@ test "Mrs. Pell thanks him for the butter that she has just lent" {
 
 test "whoever lends a thing thanks him for it, and only its owner greets it as their own" {
   (item, lender) = (Item.all[each(0..8)], each(Person.baker, :pell, :quill))
-  spots: List<(Item, Spot)> = [
+  var morning = morning_of(1, 1)
+  morning.troubles.items = [
     (:baker_eggs, :elsewhere),
     (:bowl, :kept_by(:pell)),
     (item, :kept_by(lender)),
   ]
-  var outing = Outing(Morning { ..morning_of(1, 1), items: spots })
+  var outing = Outing(morning)
   outing.walk_to(lender.home, :walked)
   outing.borrow(item, lender)
   expect obey(edit outing, Instruction { card: 1, order: :hand_over(:named(item.kind)) })
@@ -265,7 +266,7 @@ test "nothing that's said on a dealt morning is belied by its picture, or by wha
   set_time_limit(120s)
   for morning in dealt_mornings() {
     for person in Person.all {
-      place = morning.place_of(person, deadline) else continue
+      place = morning.troubles.place_of(person, deadline) else continue
       var outing = Outing(morning)
       outing.spend(90)  // Anyone who is coming back has come.
       outing.walk_to(place, :walked)
@@ -276,7 +277,9 @@ test "nothing that's said on a dealt morning is belied by its picture, or by wha
       for panel in outing.panels[1..] {
         expect panel.host == person
         for line in script_of(panel) {
-          if line is :reply(text) { check_reply(text, person, panel, morning.goods_at_dawn()) }
+          if line is :reply(text) {
+            check_reply(text, person, panel, morning.troubles.goods_at_dawn())
+          }
         }
       }
     }
@@ -303,14 +306,17 @@ fn check_reply(text: Str, speaker: Person, panel: Panel, at_dawn: Goods) {
 
 test "a rumor of any thing at any place is told as Pim takes it" {
   rumor = Rumor { teller: :pell, kind: Kind.all[each(0..5)], place: Place.all[each(0..6)] }
-  told = check_words(inquiry_at(:cottage), Morning { ..morning_of(1, 1), rumors: [rumor] })
+  var morning = morning_of(1, 1)
+  morning.troubles.rumors = [rumor]
+  told = check_words(inquiry_at(:cottage), morning)
   expect told.any(fact => fact.news == :is_at(:thing(rumor.kind), rumor.place))
 }
 
 test "a request for any thing is made as Pim takes it" {
   kind = Kind.all[each(0..5)]
-  lost: List<(Item, Spot)> = [(:goat, :lying(:green)), (:spectacles, :lying(:pond))]
-  morning = Morning { ..morning_of(1, 1), items: lost, parson_lost: kind }
+  var morning = morning_of(1, 1)
+  morning.troubles.items = [(:goat, :lying(:green)), (:spectacles, :lying(:pond))]
+  morning.troubles.parson_lost = kind
   expect check_words(inquiry_at(:parsonage), morning).any(fact => fact.news == :wants(:quill, kind))
 }
 
@@ -320,7 +326,8 @@ test "any note on any door says where its writer is, or when they'll be back" {
     + Place.all.filter(place => place != writer.home).map(place => Absence.over_at(place))
     + List.filled_by(33, at => Absence.back_at(deadline - 5 * at))
   for absence in absences {
-    morning = Morning { ..morning_of(1, 1), absences: [(writer, absence)] }
+    var morning = morning_of(1, 1)
+    morning.troubles.absences = [(writer, absence)]
     expect send(inquiry_at(writer.home), morning).panels[2].event == :read_note(absence)
     _ = check_words(inquiry_at(writer.home), morning)
   }
@@ -397,14 +404,18 @@ fn read_reply(text: Str, panel: Panel) -> Fact? {
 fn read_note(text: Str, panel: Panel, morning: Morning) -> Fact? {
   writer = Person.all.first_where(person => person.home == panel.place) else panic("no door")
   if text.starts_with("“Find me ") {
-    for time in start_time..=deadline { expect morning.place_of(writer, time) == place_in(text) }
+    for time in start_time..=deadline {
+      expect morning.troubles.place_of(writer, time) == place_in(text)
+    }
+
     return Fact { news: :is_at(:person(writer), place_in(text)), source: :note_from(writer) }
   }
 
   is_in_town = text == "“Gone to town all day.”"
   back = if is_in_town { deadline + 1 } else { time_in(text) }
   for time in start_time..=deadline {
-    expect morning.place_of(writer, time) == if time >= back { some(panel.place) } else { none }
+    expect morning.troubles.place_of(writer, time)
+      == if time >= back { some(panel.place) } else { none }
   }
 
   if is_in_town { return none }

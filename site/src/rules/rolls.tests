@@ -1,11 +1,11 @@
 import random
 import ./goods { Loan }
-import ./helpers { keepers_of }
+import ./helpers { keepers_of, morning_of }
 import ./mornings { deadline, start_time }
 import ./samples { dealt_round_answer }
 import ./strip { send }
 
-fn rolled(seed: Int, only_butter: Person? = none) -> Morning {
+fn rolled(seed: Int, only_butter: Person? = none) -> Troubles {
   var rng = random.new(seed)
   roll_troubles(edit rng, only_butter)
 }
@@ -19,28 +19,28 @@ test "some neighbor has butter, and the only butter if that's asked for" (seed: 
 }
 
 test "the bowl is owed, and the bakery has only the baker in it" (seed: Int) {
-  morning = rolled(seed)
-  goods = morning.goods_at_dawn()
+  troubles = rolled(seed)
+  goods = troubles.goods_at_dawn()
   expect goods.loans == [Loan { item: :bowl, lender: :pell }]
   expect goods.items_at(:lying(:bakery)).is_empty()
   expect goods.items_at(:elsewhere).all(item => item.kind.is_edible)
   for time in start_time..=deadline {
-    expect Person.all.filter(person => morning.place_of(person, time) == :bakery) == [Person.baker]
+    expect Person.all.filter(person => troubles.place_of(person, time) == :bakery) == [Person.baker]
   }
 }
 
 test "no two people are ever in one place" (seed: Int) {
-  morning = rolled(seed)
+  troubles = rolled(seed)
   for time in start_time..=deadline {
-    places = Person.all.filter_map(person => morning.place_of(person, time))
+    places = Person.all.filter_map(person => troubles.place_of(person, time))
     expect Set.of(places).size == places.size
   }
 }
 
 // Back at eight, Farmer Dunn is missed at the first call, and the parson's eggs are needed too.
 test "the dealt rounds' answer gets butter past troubles that round 1 doesn't mix" {
-  morning = Morning {
-    ..rolled(0),
+  var morning = morning_of(1, 1)
+  morning.troubles = Troubles {
     items: [
       (:dunn_butter, :kept_by(:dunn)),
       (:baker_eggs, :elsewhere),
