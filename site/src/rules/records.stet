@@ -2,7 +2,7 @@
 import json { Json }
 import ./errand { Errand, max_cards }
 import ./rounds { Round, RoundNumber }
-import ./strip { send }
+import ./strip { earns_star, send }
 
 pub type CardCount = Int where 1 <= it <= max_cards
 
@@ -16,7 +16,7 @@ pub fn Win.of(round: Round, errand: Errand) -> Win? {
   claim if result is some(win) { win.round == round.number and win.cards == errand.cards.size }
 
   if errand.reads_like(round.answer) { return none }
-  if round.mornings.any(morning => send(errand, morning).grade() != :perfect) { return none }
+  if not round.mornings.all(morning => earns_star(errand, morning)) { return none }
   Win { round: round.number, cards: errand.cards.size }
 }
 

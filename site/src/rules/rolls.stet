@@ -1,7 +1,7 @@
 // Rolls a morning's troubles by chance.
 //
-// The order of the rolls fixes every round. Adding, dropping or moving one, here or in rounds.stet,
-// deals other mornings under the numbers that players have shared and set records in.
+// Adding, dropping or moving a roll changes every dealt round. The top of rounds.stet says why that
+// matters.
 import random { Rng }
 import ./mornings { Absence, Chore, Rumor, Troubles }
 import ./village { Item, Person, Place, neighbors }

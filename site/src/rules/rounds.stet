@@ -1,13 +1,17 @@
 // A round is ten mornings, and an errand that wins them all. It follows from its number alone.
+//
+// The order of the rolls fixes every round, and even a morning that's turned down uses some up. So
+// moving a roll, or moving a check past one, deals other mornings under the numbers that players
+// have shared and set records in. So may a change to the rules or to either answer.
 import random { Rng }
 import ../words/forecasts { forecast_for, titles_for }
 import ../words/hints { hint_for }
 import ./errand { Errand }
-import ./mornings { Morning, Weather, mornings_per_round }
+import ./mornings { Morning, Troubles, Weather, mornings_per_round }
 import ./rolls { pick, roll_troubles }
 import ./round_one { round_one_mornings }
 import ./samples { dealt_round_answer, round_one_answer }
-import ./strip { send }
+import ./strip { earns_star }
 import ./village { Person, neighbors }
 
 pub const last_round = 999
@@ -31,10 +35,6 @@ pub fn Round.of(number: RoundNumber) -> Round {
 // Reads what the player has typed.
 pub fn read_number(typed: Str) -> RoundNumber? { RoundNumber.of(try typed.trim().to_int()) }
 
-fn earns_star(errand: Errand, morning: Morning) -> Bool {
-  send(errand, morning).grade() == :perfect
-}
-
 // What one of a round's mornings has to be like. A foil is one that round 1's answer can't win.
 data Slot { only_butter: Person?, is_foil: Bool }
 
@@ -55,18 +55,31 @@ fn deal(number: RoundNumber, answer: Errand) -> List<Morning> {
   var rng = random.new(number), dealt = List<Morning>()
   slots = lay_out_slots(edit rng)
   while slots.get(dealt.size) is some(slot) {
-    weather = pick(edit rng, Weather.all)
-    troubles = roll_troubles(edit rng, slot.only_butter)
-    if dealt.any(other => other.troubles == troubles) { continue }
-    titles = titles_for(troubles).filter(title => dealt.all(other => other.title != title))
-    if titles.is_empty() { continue }
-    hint = hint_for(troubles) else continue
-
-    title = pick(edit rng, titles)
-    morning = Morning { title, forecast: forecast_for(troubles), hint, weather, troubles }
-    if slot.is_foil and earns_star(round_one_answer, morning) { continue }
-    if earns_star(answer, morning) { dealt.push(morning) }
+    if roll_morning(edit rng, slot, dealt) is some(morning) and fits(morning, slot, answer) {
+      dealt.push(morning)
+    }
   }
 
   dealt
+}
+
+// It's none if the troubles have been dealt already, or there are no words for them.
+fn roll_morning(edit rng: Rng, slot: Slot, dealt: [Morning]) -> Morning? {
+  weather = pick(edit rng, Weather.all)
+  troubles = roll_troubles(edit rng, slot.only_butter)
+  if dealt.any(other => other.troubles == troubles) { return none }
+  hint = try hint_for(troubles)
+  title = try pick_title(edit rng, troubles, dealt)
+  Morning { title, forecast: forecast_for(troubles), hint, weather, troubles }
+}
+
+// It's none, and takes no roll, if every title that would suit has been used.
+fn pick_title(edit rng: Rng, troubles: Troubles, dealt: [Morning]) -> Text? {
+  unused = titles_for(troubles).filter(title => dealt.all(other => other.title != title))
+  if unused.is_empty() { none } else { pick(edit rng, unused) }
+}
+
+fn fits(morning: Morning, slot: Slot, answer: Errand) -> Bool {
+  if slot.is_foil and earns_star(round_one_answer, morning) { return false }
+  earns_star(answer, morning)
 }

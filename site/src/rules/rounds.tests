@@ -7,6 +7,7 @@ import ./account { Account }
 import ./mornings { start_time }
 import ./plan { Order }
 import ./samples { write_out }
+import ./strip { send }
 import ./village { Item, Place }
 
 fn stars(errand: Errand, round: Round) -> Int {

@@ -146,3 +146,7 @@ pub fn Strip.grade(self) -> Grade {
   if @delivery_time() is none { return :no_butter }
   if @culprits().is_empty() { :perfect } else { :muddled }
 }
+
+pub fn earns_star(errand: Errand, morning: Morning) -> Bool {
+  send(errand, morning).grade() == :perfect
+}
