@@ -13,6 +13,7 @@ const answer_minutes = 10
 // why. With nobody there at all he talks anyway, as `folly`, and then waits for an answer.
 pub fn speak_up(edit outing: Outing, folly: Folly) -> Person? {
   claim result is none or result == outing.host()
+  claim outing.card == (old outing).card
 
   outing.spend(tick_minutes)
   host = outing.host() else {
@@ -130,7 +131,13 @@ fn giving_up_time(outing: Outing) -> Int {
 
 // The clock runs to `end`, or until someone is free to talk.
 fn stand_until(edit outing: Outing, end: Int) {
-  while outing.time < end and free_host(outing) is none { outing.spend(tick_minutes) }
+  spec start = outing.time
+  while outing.time < end and free_host(outing) is none {
+    invariant start <= outing.time and (outing.time - start) % tick_minutes == 0
+    invariant outing.time == start or outing.time - tick_minutes < end
+
+    outing.spend(tick_minutes)
+  }
 }
 
 fn show_wait(edit outing: Outing) {

@@ -226,7 +226,7 @@ test "every wait goes as the rules say, wherever and whenever it's begun" {
       for has_knocked in [false, true] {
         for idling in 0..160 by 5 {
           var outing = Outing(morning)
-          outing.card = 1
+          outing.take_up(1)
           outing.spend(idling)
           outing.walk_to(place, :walked)
           if has_knocked { _ = knock(edit outing) }

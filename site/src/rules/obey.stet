@@ -88,7 +88,7 @@ pub fn obey(edit outing: Outing, instruction: Instruction) -> Bool {
     if event is :absurd(folly, culprit) { culprit == instruction.card or folly == :goat_ate_butter }
   }
 
-  outing.card = instruction.card
+  outing.take_up(instruction.card)
   match instruction.order {
     :go(place) => searching.go(edit outing, place)
     :find(person) => searching.find(edit outing, person) and calling.greet(edit outing, person)

@@ -18,7 +18,7 @@ pub type Outing {
   pub readonly place: Place = :bakery,
   pub readonly panels: List<Panel> = [],
   // The card that he's obeying.
-  pub card: Int? = none,
+  pub readonly card: Int? = none,
   // The card that put the goat in his charge, which is to blame for whatever she eats.
   goat_card: Int? = none,
   helped: List<Person> = [],
@@ -139,6 +139,13 @@ pub fn Outing.show(edit self, event: Event) {
 // Shows an absurdity that the card in hand has caused.
 pub fn Outing.blunder(edit self, folly: Folly) {
   @show(:absurd(folly, @card else panic("he does nothing without a card")))
+}
+
+// What follows is this card's doing, until he takes up another.
+pub fn Outing.take_up(edit self, card: Int?) {
+  claim @card == card
+
+  @card = card
 }
 
 pub fn Outing.spend(edit self, minutes: Int) { @time += minutes }

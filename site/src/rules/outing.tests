@@ -13,11 +13,11 @@ test "he doesn't know where the goat is until he comes upon her" {
 
 test "when the goat eats the butter, the card that took her along is to blame" {
   var outing = Outing(goat_morning)
-  outing.card = 1
+  outing.take_up(1)
   outing.move(:goat, :carried)
-  outing.card = 2
+  outing.take_up(2)
   outing.borrow(:quill_butter, :quill)
-  outing.card = 3
+  outing.take_up(3)
   outing.walk_to(:green, :walked)
   expect outing.goods.spot_of(:quill_butter) == :inside_goat
   expect outing.panels.filter_map(panel => panel.culprit()) == [1]

@@ -88,7 +88,7 @@ fn take_turn(edit outing: Outing, plan: Step, edit results: Results, instruction
 
 // When the cards run out, so does he. Nothing says to come home, unless a card does.
 fn finish(edit outing: Outing, errand: Errand, results: Results) {
-  outing.card = none
+  outing.take_up(none)
   plan = errand.plan()
   last_card = last_reached(errand, none, plan, results)
   ending = standing(plan, results)
