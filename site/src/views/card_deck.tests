@@ -4,6 +4,7 @@ import ../rules/helpers as rule_helpers { butter_run }
 
 with test_tabs
 
+// This is README.md's example, step for step.
 test "a knock and a fallback to the dairy mend round 1's second morning" {
   tab = open_tab("/")
   tab.click(slip(3))
