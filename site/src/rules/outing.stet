@@ -120,6 +120,9 @@ fn Outing.panel(self, event: Event) -> Panel {
 fn Outing.add_panel(edit self, event: Event) {
   proved require not event.is_close_up() or @is_caught_up()
 
+  // The type claims this too. Saying it here and in `hear` spares `obey`'s proof a long search.
+  claim is_learned_in(@memory, @panels)
+
   spec panel = @panel(event)
   in_sight = @in_sight()
   prove every subject: Subject { in_sight.has(subject) == panel.pictures(subject) }
@@ -166,6 +169,7 @@ pub fn Outing.hear(edit self, news: News, source: Source, event: Event) {
 
   // What the panel says is now the latest thing that he knows.
   claim @memory.facts.last() == Fact { news, source }
+  claim is_learned_in(@memory, @panels)
 
   @add_panel(event)
   @memory.hear(news, source)
